@@ -1,0 +1,83 @@
+// The day's list, and everything that the clerk can do to it.
+import json { Json }
+import ./cases { Case, Change, Refusal }
+import ./hours { Hours, Minute }
+
+// The cases are in the order that the court would like to take them. Each keeps its number.
+pub type CourtList { pub readonly hours: Hours, pub readonly cases: List<Case> }
+  claim @cases.count(case => case.is_being_heard()) <= 1
+
+pub CourtList is Json
+
+pub fn CourtList.new(hours: Hours) -> CourtList { CourtList { hours, cases: [] } }
+
+pub fn CourtList.find(self, number: Int) -> Case? {
+  @cases.first_where(case => case.number == number)
+}
+
+pub fn CourtList.minutes_owed(self, now: Minute) -> Int {
+  claim result == 5 * @cases.sum(case => unspent_if_ready(case, @hours, now))
+
+  @cases.sum(case => case.minutes_owed(@hours, now))
+}
+
+// This says which strokes are owed without using the code that tallies them.
+spec fn unspent_if_ready(case: Case, hours: Hours, now: Minute) -> Int {
+  minutes_heard = match case.stage {
+    :waiting => case.heard_earlier
+    :being_heard(since) => case.heard_earlier + hours.sitting_between(since, now)
+    :not_ready | :finished(_) | :adjourned => return 0
+  }
+
+  max(0, case.strokes - minutes_heard / 5)
+}
+
+pub type Tap =
+  | on_case(number: Int, change: Change)
+  | add_case(name: Text, matter: Text, strokes: Size)
+  | move(number: Int, before: Int?)
+  | set_hours(Hours)
+
+pub Tap is Json
+
+pub fn CourtList.apply(edit self, tap: Tap, now: Minute) {
+  claim if fails { identical(self, old self) }
+
+  // No tap loses a case, or changes the time that a party was given unless it gives them another.
+  claim every earlier in old @cases {
+    any case in @cases {
+      case.number == earlier.number and (case.told == earlier.told or gives_time(tap, case))
+    }
+  }
+
+  match tap {
+    :on_case(number, change) => @change_case(number, change, now)
+    :add_case(name, matter, strokes) => {
+      @cases.push(Case { number: @cases.size + 1, name, matter, strokes })
+    }
+    :move(number, before) => @move(number, before)
+    :set_hours(hours) => @hours = hours
+  }
+}
+
+spec fn gives_time(tap: Tap, case: Case) -> Bool {
+  tap is :on_case(number, :send_away(until)) and number == case.number and case.told == until
+}
+
+fn CourtList.change_case(edit self, number: Int, change: Change, now: Minute) {
+  index = @index_of(number)
+  if change == :call_on and @cases.any(case => case.is_being_heard()) { fail Refusal.court_is_busy }
+  @cases[index].apply(change, @hours, now)
+}
+
+// Puts a case just before another, or last.
+fn CourtList.move(edit self, number: Int, before: Int?) {
+  from = @index_of(number)
+  to = if before is some(other) { @index_of(other) } else { @cases.size }
+  case = @cases.remove(from)
+  @cases.insert(if to > from { to - 1 } else { to }, case)
+}
+
+fn CourtList.index_of(self, number: Int) -> Size {
+  @cases.find_where(case => case.number == number) else fail Refusal.out_of_date
+}

@@ -1,0 +1,39 @@
+import ./hours { at }
+import ./samples { list_of }
+
+test "only the unspent strokes on ready cases are owed" {
+  var list = list_of([4, 8, 16, 32])
+  now = at(10, 0)
+  expect list.minutes_owed(now) == 300
+  list.apply(:on_case(2, :send_away(at(14, 0))), now)
+  expect list.minutes_owed(now) == 300
+  list.apply(:on_case(3, :stand_down), now)
+  expect list.minutes_owed(now) == 220
+  list.apply(:on_case(4, :adjourn), now)
+  expect list.minutes_owed(now) == 60
+  list.apply(:on_case(1, :call_on), now)
+  expect list.minutes_owed(at(10, 7)) == 55
+  expect list.minutes_owed(at(12, 0)) == 40
+}
+
+test "the court hears one case at a time" {
+  var list = list_of([1, 1])
+  list.apply(:on_case(1, :call_on), at(10, 0))
+  expect list.apply(:on_case(2, :call_on), at(10, 30)) fails :court_is_busy
+  list.apply(:on_case(1, :finish), at(10, 30))
+  list.apply(:on_case(2, :call_on), at(10, 30))
+}
+
+fn order_after(tap: Tap) -> List<Int> {
+  var list = list_of([1, 1, 1, 1])
+  list.apply(tap, 0)
+  list.cases.map(case => case.number)
+}
+
+test "a case moves up or down, and keeps its number" {
+  expect order_after(:move(4, 2)) == [1, 4, 2, 3]
+  expect order_after(:move(1, 4)) == [2, 3, 1, 4]
+  expect order_after(:move(2, none)) == [1, 3, 4, 2]
+  expect order_after(:move(2, 2)) == [1, 2, 3, 4]
+  expect order_after(:move(2, 9)) fails :out_of_date
+}
