@@ -1,0 +1,87 @@
+// Works out when each ready case is due. The court takes the list in order, but passes over a party
+// that's away, and only sits idle if there's nobody else to hear.
+import ./cases { Case, stroke_minutes }
+import ./court_list { CourtList }
+import ./hours { Hours, Minute }
+
+// A case's place in the day. The page takes every due time that it shows from one of these, so the
+// claim keeps it from showing a party as due before the time that they were given.
+pub type Slot { pub readonly case: Case, pub readonly due: Int, pub readonly ends: Int }
+  claim if @case.told is some(time) { @due >= time }
+
+pub fn forecast(list: CourtList, now: Minute) -> List<Slot> {
+  // Every ready case gets one slot, and no other case gets any.
+  spec ready = list.cases.filter(case => case.is_ready())
+  claim is_permutation(result.map(slot => slot.case), ready)
+
+  // Nobody is due in the past, at lunch, or while the case ahead of them is still being heard.
+  claim every slot in result { slot.due >= now and not list.hours.is_lunch(slot.due) }
+  claim every i in 1..result.size { result[i - 1].ends <= result[i].due }
+
+  // A case that's to end today gets just the sitting time that it still needs.
+  claim every slot in result {
+    if slot.ends <= list.hours.rises {
+      list.hours.sitting_between(slot.due, slot.ends) == slot.case.minutes_to_go(list.hours, now)
+    }
+  }
+
+  var queue = list.cases.filter(case => case.is_ready())
+  var slots = List<Slot>()
+  while not queue.is_empty() {
+    invariant is_permutation(slots.map(slot => slot.case) + queue, ready)
+    invariant every slot in slots {
+      now <= slot.due <= slot.ends and not list.hours.is_lunch(slot.due)
+    }
+
+    free_from = slots.last()?.ends else now
+    case = queue.remove(next_to_hear(queue, list.hours, free_from))
+    due = earliest_start(case, list.hours, free_from)
+    ends = list.hours.end_of_hearing(due, case.minutes_to_go(list.hours, now))
+    slots.push(Slot { case, due, ends })
+  }
+
+  slots
+}
+
+fn earliest_start(case: Case, hours: Hours, free_from: Int) -> Int {
+  hours.next_start(max(free_from, case.told else 0))
+}
+
+// A hearing that has begun goes on. Otherwise it's whoever can start soonest, in the list's order.
+fn next_to_hear(queue: [Case], hours: Hours, free_from: Int) -> Size {
+  if queue.find_where(case => case.is_being_heard()) is some(index) { return index }
+  starts = queue.map(case => earliest_start(case, hours, free_from))
+  soonest = starts.min()
+  starts.find_where(start => start == soonest) else panic("the queue is empty")
+}
+
+// Whether the case belongs above the heavy rule. That doesn't depend on its own strokes, so a row
+// never jumps across the rule from under the thumb that's tapping it.
+pub fn Slot.is_reached(self, hours: Hours) -> Bool { @due < hours.rises or @case.is_being_heard() }
+
+// The minutes of this case that would still be unheard when the court rises.
+pub fn Slot.minutes_short(self, hours: Hours, now: Minute) -> Int {
+  @case.minutes_to_go(hours, now) - hours.sitting_between(@due, @ends)
+}
+
+pub fn Slot.strokes_short(self, hours: Hours, now: Minute) -> Int {
+  @minutes_short(hours, now).ceil_div(stroke_minutes)
+}
+
+pub const quarter_hour = 15
+
+const minutes_to_settle = 5
+const shortest_break = 10
+const last_call_before_rising = 30
+
+// The time to offer a party who asks whether they can go, or none if they'd better stay. Those who
+// may not be reached are asked back for the last half hour, in case the list collapses.
+pub fn Slot.come_back_time(self, hours: Hours, now: Minute) -> Minute? {
+  // They get a real break, and are back before their turn and before the court rises.
+  claim if result is some(time) { now + 10 <= time and time < @due and time < hours.rises }
+
+  if @case.is_being_heard() or @case.is_away(now) { return none }
+  latest = min(@due - minutes_to_settle, hours.rises - last_call_before_rising)
+  time = latest.floor_div(quarter_hour) * quarter_hour
+  if time >= now + shortest_break { time } else { none }
+}
