@@ -25,7 +25,7 @@
 
 body { background: var(--shade); color: var(--ink); font-variant-numeric: tabular-nums }
 
-h1, h2 { margin: 0; font-weight: 700; letter-spacing: 0.02em; text-transform: uppercase }
+h1, h2 { margin: 0; font: 700 1.3rem/1.2 var(--font-heading); letter-spacing: 0.02em; text-transform: uppercase }
 
 .spread { display: flex; justify-content: center }
 
@@ -50,3 +50,18 @@ h1, h2 { margin: 0; font-weight: 700; letter-spacing: 0.02em; text-transform: up
 .masthead h1 { font-size: clamp(1rem, 5.2vw, 1.4rem) }
 
 .pinned { position: sticky; top: 0; z-index: 2; background: var(--paper) }
+
+.section-title { padding-bottom: 0.2rem; border-bottom: var(--line); font-size: 1.05rem }
+
+.case-number {
+  display: inline-grid;
+  flex: none;
+  place-items: center;
+  width: 2.1rem;
+  height: 2.1rem;
+  border: var(--line);
+  border-radius: 50%;
+  font: 700 1.2rem/1 var(--font-heading);
+}
+
+.in-court .case-number { background: var(--ink); color: var(--yellow) }

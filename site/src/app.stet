@@ -1,5 +1,6 @@
 // A court clerk's tally of the hearing time that's promised, against the sitting time that's left.
 import site
+import ./views/case_list { CaseList }
 import ./views/score { Score }
 
 const config = site.Config { base: "./" }
@@ -9,6 +10,7 @@ view Page() {
     <main class="tally-sheet">
       <header class="masthead"><h1>"Courtroom Minutes Tally"</h1></header>
       <div class="pinned"><Score/></div>
+      <CaseList/>
     </main>
   </div>
 }

@@ -6,3 +6,27 @@ pub fn score(tab: BrowserTab) -> Text {
   figures = tab.texts(css(".score dd"))
   "{figures[0]} owed, {figures[1]} left, {tab.texts(css(".balance dt"))[0]} {figures[2]}"
 }
+
+// Such as "3 Due 11:55", for each case in that part of the page.
+pub fn rows(tab: BrowserTab, part: Str) -> List<Text> {
+  numbers = tab.texts(css("{part} .case .case-number"))
+  standings = tab.texts(css("{part} .case .standing"))
+  List.filled_by(numbers.size, i => "{numbers[i]} {standings[i]}")
+}
+
+pub fn standing(tab: BrowserTab, number: Int) -> Text {
+  tab.texts(css("#case-{number} .standing"))[0]
+}
+
+pub fn notes(tab: BrowserTab, number: Int) -> Text { tab.texts(css("#case-{number} .notes"))[0] }
+
+// The strokes that are drawn beside a case, such as "2 spent, 3 unspent".
+pub fn strokes(tab: BrowserTab, number: Int) -> Text {
+  var parts = List<Text>()
+  for kind in ["spent", "unspent", "short", "struck", "overrun"] {
+    count = tab.count(css("#case-{number} .stroke.{kind}"))
+    if count > 0 { parts.push("{count} {kind}") }
+  }
+
+  parts.join(", ")
+}

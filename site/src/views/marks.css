@@ -1,0 +1,19 @@
+.marks { display: flex; flex-wrap: wrap; gap: 2px 4px }
+
+svg { width: 36px; height: 29px; overflow: visible }
+
+line { stroke: var(--ink); stroke-width: 3.4; stroke-linecap: round }
+
+.spent, .struck { stroke: var(--faint); stroke-width: 2 }
+.short { stroke: var(--red) }
+.overrun { stroke: var(--red); stroke-width: 3; stroke-dasharray: 0 2.99 }
+.strike { stroke-width: 2 }
+
+@media (prefers-reduced-motion: no-preference) {
+  .unspent, .short { animation: draw 160ms ease-out }
+}
+
+@keyframes draw {
+  from { stroke-dasharray: 0 13 }
+  to { stroke-dasharray: 12 13 }
+}
