@@ -2,7 +2,8 @@
 
 @palette { color: #ffd21f; gray: warm; buttons: ink }
 
-/* A workshop manual is printed in black, with safety yellow for controls and red for warnings. */
+/* A workshop manual is printed in black, with safety yellow for controls and red for warnings.
+   Blue is the ink of the stamp on a party that has been sent away. */
 :root {
   --ink: #16140f;
   --paper: #fbf8ef;
@@ -12,6 +13,7 @@
   --yellow: #ffd21f;
   --pale-yellow: #fff2b8;
   --red: #c2260f;
+  --blue: #1b459c;
   --line: 2px solid var(--ink);
   --hairline: 1px solid var(--ink);
   --hatch: repeating-linear-gradient(135deg, var(--faint) 0 1px, transparent 1px 6px);
@@ -65,3 +67,57 @@ h1, h2 { margin: 0; font: 700 1.3rem/1.2 var(--font-heading); letter-spacing: 0.
 }
 
 .in-court .case-number { background: var(--ink); color: var(--yellow) }
+
+/* A control has small capitals, and one large word or figure in a <b>. */
+.control {
+  display: flex;
+  flex-direction: column;
+  align-items: center;
+  justify-content: center;
+  gap: 0;
+  height: auto;
+  min-height: 3.1rem;
+  padding: 0 0.25rem;
+  border: var(--line);
+  border-radius: 4px;
+  background: #fff;
+  box-shadow: 0 3px 0 var(--ink);
+  color: var(--ink);
+  font: var(--label);
+  letter-spacing: 0.02em;
+  text-transform: uppercase;
+  white-space: nowrap;
+  user-select: none;
+}
+
+.control b { font-size: 1.4rem; font-weight: 700; line-height: 1.05 }
+.control small { color: inherit; font-size: 0.8rem; font-weight: 700 }
+.control svg { display: inline; width: 0.85em; height: 0.85em; stroke-width: 3; vertical-align: -0.06em }
+.control.yellow { background: var(--yellow) }
+.control.black { background: var(--ink); box-shadow: 0 3px 0 var(--soft-ink); color: var(--paper) }
+
+.control .detail {
+  max-width: 100%;
+  overflow: hidden;
+  font: 400 0.78rem/1.25 var(--font-sans);
+  letter-spacing: 0;
+  text-overflow: ellipsis;
+  text-transform: none;
+}
+
+button.control:active { box-shadow: none; translate: 0 3px }
+
+button.control:disabled {
+  border-color: var(--faint);
+  background: none;
+  box-shadow: none;
+  color: var(--soft-ink);
+  opacity: 1;
+  translate: none;
+}
+
+/* Quick taps are how strokes are added, so they mustn't zoom the page. The padding keeps a control
+   that gets the focus clear of the score and the dock. */
+html { scroll-padding-block: 10rem 9rem; touch-action: manipulation }
+
+.toasts { --toasts-inset: auto 1rem 9rem auto }

@@ -1,6 +1,8 @@
 // A court clerk's tally of the hearing time that's promised, against the sitting time that's left.
 import site
+import widgets/toasts
 import ./views/case_list { CaseList }
+import ./views/dock { Dock }
 import ./views/score { Score }
 
 const config = site.Config { base: "./" }
@@ -11,6 +13,8 @@ view Page() {
       <header class="masthead"><h1>"Courtroom Minutes Tally"</h1></header>
       <div class="pinned"><Score/></div>
       <CaseList/>
+      <Dock/>
     </main>
+    <toasts.ToastList/>
   </div>
 }

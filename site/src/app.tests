@@ -1,5 +1,5 @@
 import test_tabs { css, open_tab }
-import ./reading { notes, rows, score, standing, strokes }
+import ./reading { last_tap, notes, rows, score, standing, strokes }
 
 with test_tabs
 
@@ -25,4 +25,44 @@ test "the strokes that are drawn agree with the words under them" {
   expect (strokes(tab, 5), notes(tab, 5)) == ("8 unspent", "40 min · breaks for lunch")
   expect (strokes(tab, 9), notes(tab, 9)) == ("7 unspent, 4 short", "55 min · 20 won’t fit")
   expect tab.name_of(css("#case-2 .marks")) == "3 strokes unspent, 2 spent"
+}
+
+test "each stroke adds five minutes, and pushes a later case over the rule" {
+  tab = open_tab("/")
+  for _ in 0..6 { tab.click("Stroke +5 min, No. 3") }
+
+  expect (strokes(tab, 3), standing(tab, 9)) == ("12 unspent", "Due 16:25")
+  tab.click("Stroke +5 min, No. 3")
+  expect score(tab) == "315 owed, 230 left, Over by 85"
+  expect rows(tab, ".not-reached") == ["9 Not reached", "10 Not reached", "11 Not reached"]
+  expect tab.texts(css("#case-3 + .gap")) == ["Lunch, 13:00 to 14:00"]
+  expect standing(tab, 4) == "Due 14:00"
+}
+
+test "a case's strokes only count once it's ready" {
+  tab = open_tab("/")
+  tab.click("Stroke +5 min, No. 6")
+  expect score(tab) == "280 owed, 230 left, Over by 50"
+  tab.click("Mark ready, No. 6")
+  expect (score(tab), standing(tab, 6)) == ("315 owed, 230 left, Over by 85", "Due 14:20")
+}
+
+test "one tap sends a party away, and their minutes are still owed" {
+  tab = open_tab("/")
+  expect tab.texts(css("#case-3 .place")) == ["Stay close"]
+  tab.click("Send away till 12:15, No. 4")
+  expect tab.texts(css("#case-4 .place")) == ["Away till 12:15"]
+  expect (score(tab), standing(tab, 4)) == ("280 owed, 230 left, Over by 50", "Due 12:25")
+}
+
+test "Undo names the last tap, and takes the taps back one at a time" {
+  tab = open_tab("/")
+  untouched = tab.screen()
+  tab.click("Stroke +5 min, No. 3")
+  tab.click("Send away till 12:15, No. 4")
+  expect last_tap(tab) == "No. 4 told 12:15"
+  tab.click("Undo")
+  expect (last_tap(tab), strokes(tab, 3)) == ("No. 3 stroke added", "7 unspent")
+  tab.click("Undo")
+  expect tab.is_disabled("Undo") and tab.screen() == untouched
 }

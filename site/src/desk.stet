@@ -1,6 +1,10 @@
 // The clerk's desk: the day that's showing, and what follows from it.
+import widgets/toasts
+import ./rules/cases { Change }
+import ./rules/court_list { Tap }
 import ./rules/practice { practice_day }
 import ./rules/running_order { RunningOrder }
+import ./wording { explain }
 
 pub var day = practice_day()
 
@@ -10,3 +14,11 @@ pub live hours = @list.hours
 pub live minutes_owed = @list.minutes_owed(@now)
 pub live minutes_left = @hours.sitting_left(@now)
 pub live order = RunningOrder(@list, @now)
+
+pub fn tap(tap: Tap) {
+  @day.tap(tap) catch refusal { toasts.show(explain(refusal), kind: :warning) }
+}
+
+pub fn change_case(number: Int, change: Change) { tap(:on_case(number, change)) }
+
+pub fn undo() { @day.undo() }

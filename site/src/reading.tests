@@ -30,3 +30,5 @@ pub fn strokes(tab: BrowserTab, number: Int) -> Text {
 
   parts.join(", ")
 }
+
+pub fn last_tap(tab: BrowserTab) -> Text { tab.texts(css("#last-tap"))[0] }

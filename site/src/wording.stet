@@ -1,5 +1,39 @@
 // How the page puts times and taps into words.
+import ./rules/cases { Change, Refusal }
+import ./rules/court_list { Tap }
 
 pub fn clock_time(time: Int) -> Text { "{(time / 60).zero_pad(2)}:{(time % 60).zero_pad(2)}" }
 
 expect clock_time(545) == "09:05"
+
+pub fn describe(tap: Tap) -> Text {
+  match tap {
+    :on_case(number, change) => "No. {number} {describe_change(change)}"
+    :add_case(name, _, _) => "{name} added"
+    :move(number, some(before)) => "No. {number} put before No. {before}"
+    :move(number, none) => "No. {number} put last"
+    :set_hours(hours) => "Hours set, rising at {clock_time(hours.rises)}"
+  }
+}
+
+fn describe_change(change: Change) -> Text {
+  match change {
+    :add_stroke => "stroke added"
+    :remove_stroke => "stroke rubbed out"
+    :send_away(until) => "told {clock_time(until)}"
+    :call_on => "called on"
+    :finish => "ended"
+    :stand_down => "not ready"
+    :mark_ready => "ready"
+    :adjourn => "put off to another day"
+    :rename(_, _) => "renamed"
+  }
+}
+
+pub table explain(refusal: Refusal) -> Str {
+  :out_of_date     => "That case has moved on, so nothing was changed."
+  :no_stroke_left  => "There’s no unspent stroke to rub out."
+  :time_has_passed => "That time has already passed."
+  :party_is_away   => "They’re away until the time that you gave them."
+  :court_is_busy   => "Another case is being heard."
+}

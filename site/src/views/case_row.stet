@@ -4,6 +4,7 @@ import ../rules/cases { Case, stroke_minutes }
 import ../rules/forecast { Slot }
 import ../wording { clock_time }
 import ./marks { Marks }
+import ./row_controls { RowControls }
 
 pub view CaseRow(case: Case, slot: Slot? = none) {
   live tally = case.tally(desk.hours, desk.now)
@@ -26,8 +27,12 @@ pub view CaseRow(case: Case, slot: Slot? = none) {
         <p class="notes">
           <Minutes case={case}/>
           if @reached is some(turn) { <Warnings slot={turn}/> }
+          if case.told is some(time) and case.stage is :waiting | :not_ready {
+            " · told {clock_time(time)}"
+          }
         </p>
       </div>
+      if not case.is_dealt_with() { <RowControls case={case} slot={slot}/> }
     </div>
   </li>
 }

@@ -1,0 +1,15 @@
+.dock {
+  position: sticky;
+  bottom: 0;
+  z-index: 2;
+  display: grid;
+  gap: 0.55rem;
+  padding: 0.5rem var(--edge) max(0.7rem, env(safe-area-inset-bottom));
+  border-top: 3px solid var(--ink);
+  background: var(--shade);
+}
+
+.dock > * { min-width: 0 }
+
+.main-controls { display: flex; gap: 0.5rem }
+.main-controls > * { flex: 1; min-width: 0; min-height: 3.4rem }

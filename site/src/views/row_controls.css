@@ -1,0 +1,14 @@
+.place { display: grid; flex: none; width: 5.6rem }
+.add { flex: none; width: 4.6rem }
+
+p.control { margin: 0; background: none; box-shadow: none }
+p.remark { border-color: transparent; color: var(--soft-ink) }
+p.stamp { border: 4px double var(--blue); color: var(--blue); rotate: -3deg }
+
+@media (prefers-reduced-motion: no-preference) {
+  .stamp { animation: stamp 140ms ease-in }
+}
+
+@keyframes stamp {
+  from { opacity: 0; scale: 1.5 }
+}

@@ -1,0 +1,40 @@
+// The two controls that sit under the thumb on each row.
+import ../desk
+import ../rules/cases { Case }
+import ../rules/forecast { Slot }
+import ../wording { clock_time }
+
+pub view RowControls(case: Case, slot: Slot?) {
+  <div class="place">
+    if case.stage == :not_ready {
+      <button
+        class="control"
+        aria-label="Mark ready, No. {case.number}"
+        on.click={desk.change_case(case.number, :mark_ready)}
+      >
+        "Mark " <b>"ready"</b>
+      </button>
+    } else if case.is_away(desk.now) and case.told is some(time) {
+      <p class="control stamp">"Away till " <b>{clock_time(time)}</b></p>
+    } else if slot?.come_back_time(desk.hours, desk.now) is some(time) {
+      <button
+        class="control"
+        aria-label="Send away till {clock_time(time)}, No. {case.number}"
+        on.click={desk.change_case(case.number, :send_away(time))}
+      >
+        "Send away " <b><small>"till "</small>{clock_time(time)}</b>
+      </button>
+    } else {
+      <p class="control remark">
+        if case.is_being_heard() { "In court" } else { "Stay close" }
+      </p>
+    }
+  </div>
+  <button
+    class="control yellow add"
+    aria-label="Stroke +5 min, No. {case.number}"
+    on.click={desk.change_case(case.number, :add_stroke)}
+  >
+    "Stroke " <b>"+5" <small>" min"</small></b>
+  </button>
+}
