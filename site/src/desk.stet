@@ -2,6 +2,7 @@
 import widgets/toasts
 import ./rules/cases { Change }
 import ./rules/court_list { Tap }
+import ./rules/hours { last_minute }
 import ./rules/practice { practice_day }
 import ./rules/running_order { RunningOrder }
 import ./wording { explain }
@@ -22,3 +23,5 @@ pub fn tap(tap: Tap) {
 pub fn change_case(number: Int, change: Change) { tap(:on_case(number, change)) }
 
 pub fn undo() { @day.undo() }
+
+pub fn skip_ahead(minutes: Size) { @day.advance_to(min(@now + minutes, last_minute)) }

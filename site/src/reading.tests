@@ -1,4 +1,4 @@
-// Helpers that read the page back, for its tests.
+// Helpers that work the page and read it back, for its tests.
 import test_tabs { BrowserTab, css }
 
 // Such as "280 owed, 230 left, Over by 50".
@@ -32,3 +32,15 @@ pub fn strokes(tab: BrowserTab, number: Int) -> Text {
 }
 
 pub fn last_tap(tab: BrowserTab) -> Text { tab.texts(css("#last-tap"))[0] }
+
+pub fn clock(tab: BrowserTab) -> Text { tab.texts(css(".clock b"))[0] }
+
+pub fn court_button(tab: BrowserTab) -> Text { tab.texts(css("button.court > *")).join(": ") }
+
+pub fn press_court_button(tab: BrowserTab, label: Str) {
+  tab.click(css("button.court b", text: label))
+}
+
+pub fn skip(tab: BrowserTab, minutes: Int) {
+  for _ in 0..minutes / 5 { tab.click("Skip 5") }
+}

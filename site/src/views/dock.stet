@@ -1,11 +1,15 @@
 // The controls that stay at the bottom of the screen, within reach of a thumb.
 import icons { Icon }
 import ../desk
-import ../wording { describe }
+import ../rules/cases { Case }
+import ../rules/forecast { Slot }
+import ../wording { clock_time, describe }
+import ./clock { PracticeClock }
 
 pub view Dock() {
   <footer class="dock">
-    <div class="main-controls"><UndoButton/></div>
+    <div class="clock-controls"><PracticeClock/></div>
+    <div class="main-controls"><UndoButton/><CourtButton/></div>
   </footer>
 }
 
@@ -24,4 +28,50 @@ view UndoButton() {
     <b><Icon name={icons.undo_2}/>" Undo"</b>
     <span id="last-tap" class="detail">{last_tap}</span>
   </button>
+}
+
+// Does whatever the court needs next, which is to end the hearing or to call the next case on.
+view CourtButton() {
+  next = desk.order.reached.first()?.slot
+  can_act = next is some(slot) and (slot.case.is_being_heard() or slot.due == desk.now)
+
+  <button
+    class="control black court"
+    disabled={not can_act}
+    on.click={move_on(next?.case else return)}
+  >
+    if next is some(slot) {
+      <NextStep slot={slot}/>
+    } else {
+      <b>"Call on"</b>
+      <span class="detail">
+        if desk.minutes_left == 0 { "The court has risen" } else { "Nobody is due" }
+      </span>
+    }
+  </button>
+}
+
+fn move_on(case: Case) {
+  desk.change_case(case.number, if case.is_being_heard() { :finish } else { :call_on })
+}
+
+view NextStep(slot: Slot) {
+  case = slot.case
+
+  if case.is_being_heard() {
+    unspent = case.tally(desk.hours, desk.now).unspent
+    <b>"End No. {case.number}"</b>
+    <span class="detail">
+      if unspent > 0 {
+        "Strike off {unspent.with_noun("stroke", "strokes")}"
+      } else {
+        "No strokes left"
+      }
+    </span>
+  } else {
+    <b>"Call No. {case.number}"</b>
+    <span class="detail">
+      if slot.due == desk.now { {case.name} } else { "Not before {clock_time(slot.due)}" }
+    </span>
+  }
 }

@@ -1,0 +1,35 @@
+import icons { Icon }
+import ../desk
+import ../wording { clock_time }
+
+const practice_minute = 1s
+
+pub view PracticeClock() {
+  var is_running = false
+
+  task tick {
+    run while @is_running
+
+    loop {
+      await sleep(practice_minute)
+      desk.skip_ahead(1)
+      if desk.minutes_left == 0 { @is_running = false }
+    }
+  }
+
+  <ClockFace label="Practice clock"/>
+  <button
+    class="control"
+    disabled={desk.minutes_left == 0}
+    on.click={@is_running = not @is_running}
+  >
+    if @is_running { <Icon name={icons.pause}/>"Pause" } else { <Icon name={icons.play}/>"Run" }
+  </button>
+  <button class="control" on.click={desk.skip_ahead(5)}>
+    <Icon name={icons.skip_forward}/>"Skip 5"
+  </button>
+}
+
+view ClockFace(label: Str) {
+  <p class="clock">{label}<b>{clock_time(desk.now)}</b></p>
+}
