@@ -121,3 +121,37 @@ button.control:disabled {
 html { scroll-padding-block: 10rem 9rem; touch-action: manipulation }
 
 .toasts { --toasts-inset: auto 1rem 9rem auto }
+
+.part { display: grid; gap: 0.55rem }
+.part h3 { margin: 0; font: 700 1rem/1.2 var(--font-heading); letter-spacing: 0.04em; text-transform: uppercase }
+
+.controls { display: flex; flex-flow: row nowrap; align-items: stretch; gap: 0.5rem }
+.controls > * { flex: 1; min-width: 0 }
+
+input {
+  min-height: 3.1rem;
+  border: var(--line);
+  background: #fff;
+  color: var(--ink);
+  font: 700 1.25rem var(--font-heading);
+}
+
+:focus-visible { outline: 3px solid var(--blue); outline-offset: 2px }
+
+label { gap: 0.2rem; font: 700 1rem/1.2 var(--font-heading); letter-spacing: 0.04em; text-transform: uppercase }
+
+.hint { margin: 0; font-size: 0.9rem; line-height: 1.35; overflow-wrap: anywhere }
+
+.main-menu { min-width: 15rem; padding: 0; border: 3px solid var(--ink); background: var(--paper) }
+
+.main-menu [role^="menuitem"] {
+  min-height: 2.9rem;
+  padding-inline: 1rem;
+  border-bottom: var(--hairline);
+  font: 700 1.1rem var(--font-heading);
+  letter-spacing: 0.02em;
+  outline: none;
+  text-transform: uppercase;
+}
+
+.main-menu [role^="menuitem"]:focus { background: var(--yellow) }

@@ -1,8 +1,11 @@
 // A court clerk's tally of the hearing time that's promised, against the sitting time that's left.
 import site
 import widgets/toasts
+import ./views/case_form { AddCasePanel, RenamePanel }
 import ./views/case_list { CaseList }
+import ./views/case_panel { CasePanel }
 import ./views/dock { Dock }
+import ./views/panels
 import ./views/score { Score }
 
 const config = site.Config { base: "./" }
@@ -15,6 +18,17 @@ view Page() {
       <CaseList/>
       <Dock/>
     </main>
+    <OpenPanel/>
     <toasts.ToastList/>
   </div>
+}
+
+view OpenPanel() {
+  which = panels.showing else return
+
+  match which {
+    :case(number) => <CasePanel number={number}/>
+    :rename(number) => <RenamePanel number={number}/>
+    :add_case => <AddCasePanel/>
+  }
 }

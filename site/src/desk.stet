@@ -16,11 +16,17 @@ pub live minutes_owed = @list.minutes_owed(@now)
 pub live minutes_left = @hours.sitting_left(@now)
 pub live order = RunningOrder(@list, @now)
 
-pub fn tap(tap: Tap) {
-  @day.tap(tap) catch refusal { toasts.show(explain(refusal), kind: :warning) }
+// Returns false, and tells the clerk why, if the tap is refused.
+pub fn tap(tap: Tap) -> ignorable Bool {
+  @day.tap(tap) catch refusal {
+    toasts.show(explain(refusal), kind: :warning)
+    return false
+  }
+
+  true
 }
 
-pub fn change_case(number: Int, change: Change) { tap(:on_case(number, change)) }
+pub fn change_case(number: Int, change: Change) -> ignorable Bool { tap(:on_case(number, change)) }
 
 pub fn undo() { @day.undo() }
 

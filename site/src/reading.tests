@@ -1,5 +1,5 @@
 // Helpers that work the page and read it back, for its tests.
-import test_tabs { BrowserTab, css }
+import test_tabs { BrowserTab, css, role }
 
 // Such as "280 owed, 230 left, Over by 50".
 pub fn score(tab: BrowserTab) -> Text {
@@ -43,4 +43,11 @@ pub fn press_court_button(tab: BrowserTab, label: Str) {
 
 pub fn skip(tab: BrowserTab, minutes: Int) {
   for _ in 0..minutes / 5 { tab.click("Skip 5") }
+}
+
+pub fn open_case(tab: BrowserTab, number: Int) { tab.click(css("#case-{number} .heading")) }
+
+pub fn choose(tab: BrowserTab, item: Str) {
+  tab.click("Menu")
+  tab.click(role(:menuitem, item))
 }

@@ -38,7 +38,7 @@ pub fn Case.minutes_to_go(self, hours: Hours, now: Minute) -> Int {
 }
 
 // What has become of a case's strokes. `overrun` counts those that it has used and was never given.
-pub data Tally { spent: Int, unspent: Int, struck: Int, overrun: Int }
+pub data Tally { spent: Int = 0, unspent: Int = 0, struck: Int = 0, overrun: Int = 0 }
 
 pub fn Case.tally(self, hours: Hours, now: Minute) -> Tally {
   claim result.spent + result.unspent + result.struck == @strokes

@@ -15,6 +15,8 @@ pub fn CourtList.find(self, number: Int) -> Case? {
   @cases.first_where(case => case.number == number)
 }
 
+pub fn CourtList.is_court_busy(self) -> Bool { @cases.any(case => case.is_being_heard()) }
+
 pub fn CourtList.minutes_owed(self, now: Minute) -> Int {
   claim result == 5 * @cases.sum(case => unspent_if_ready(case, @hours, now))
 
@@ -66,7 +68,7 @@ spec fn gives_time(tap: Tap, case: Case) -> Bool {
 
 fn CourtList.change_case(edit self, number: Int, change: Change, now: Minute) {
   index = @index_of(number)
-  if change == :call_on and @cases.any(case => case.is_being_heard()) { fail Refusal.court_is_busy }
+  if change == :call_on and @is_court_busy() { fail Refusal.court_is_busy }
   @cases[index].apply(change, @hours, now)
 }
 

@@ -85,3 +85,13 @@ pub fn Slot.come_back_time(self, hours: Hours, now: Minute) -> Minute? {
   time = latest.floor_div(quarter_hour) * quarter_hour
   if time >= now + shortest_break { time } else { none }
 }
+
+// The quarter hours still to come at which the court will be sitting.
+pub fn times_to_choose_from(hours: Hours, now: Minute) -> List<Minute> {
+  var times = List<Minute>()
+  for time in 0..hours.rises by quarter_hour {
+    if time > now and time == hours.next_start(time) { times.push(time) }
+  }
+
+  times
+}

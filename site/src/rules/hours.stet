@@ -1,5 +1,6 @@
 // The court's hours, and the arithmetic of sitting time.
 import json { Json }
+import time { TimeOfDay }
 
 pub const last_minute = 24 * 60 - 1
 
@@ -7,6 +8,8 @@ pub const last_minute = 24 * 60 - 1
 pub type Minute = Int where 0 <= it <= last_minute
 
 pub fn at(hour: Int, minute: Int) -> Minute { hour * 60 + minute }
+
+pub fn minute_of(time: TimeOfDay) -> Minute { at(time.hour, time.minute) }
 
 // Lunch may be empty, or fall outside the sitting, as it does when the court only sits a morning.
 pub data Hours { opens: Minute, lunch_starts: Minute, lunch_ends: Minute, rises: Minute }

@@ -12,6 +12,8 @@
   text-align: start;
 }
 
+.heading > :global(svg) { flex: none; margin-inline: -0.45rem -0.3rem; stroke-width: 3 }
+
 .title { flex: 1; min-width: 0; overflow-wrap: anywhere }
 .title b { display: block; font: 700 1.2rem/1.1 var(--font-heading) }
 .title small { display: block; color: var(--soft-ink); font-size: 0.8rem; line-height: 1.25 }

@@ -1,9 +1,11 @@
 // One numbered row. A case has a slot only if it's ready.
+import icons { Icon }
 import ../desk
 import ../rules/cases { Case, stroke_minutes }
 import ../rules/forecast { Slot }
 import ../wording { clock_time }
 import ./marks { Marks }
+import ./panels
 import ./row_controls { RowControls }
 
 pub view CaseRow(case: Case, slot: Slot? = none) {
@@ -16,20 +18,19 @@ pub view CaseRow(case: Case, slot: Slot? = none) {
     class.in-court={case.is_being_heard()}
     class.dealt-with={case.is_dealt_with()}
   >
-    <div class="heading">
+    <button class="plain heading" aria-haspopup="dialog" on.click={panels.open(:case(case.number))}>
       <span class="case-number">"{case.number}"</span>
       <span class="title"><b>{case.name}</b><small>{case.matter}</small></span>
       <Standing case={case} reached={@reached}/>
-    </div>
+      <Icon name={icons.chevron_right}/>
+    </button>
     <div class="workings">
       <div class="count">
         <Marks tally={@tally} short={@reached?.strokes_short(desk.hours, desk.now) else 0}/>
         <p class="notes">
           <Minutes case={case}/>
           if @reached is some(turn) { <Warnings slot={turn}/> }
-          if case.told is some(time) and case.stage is :waiting | :not_ready {
-            " · told {clock_time(time)}"
-          }
+          <TimeGiven case={case}/>
         </p>
       </div>
       if not case.is_dealt_with() { <RowControls case={case} slot={slot}/> }
@@ -69,6 +70,14 @@ view Minutes(case: Case) {
   } else {
     <b>"{case.tally(desk.hours, desk.now).unspent * stroke_minutes} min"</b>
   }
+}
+
+// A ready party that's still away has a stamp in place of this.
+view TimeGiven(case: Case) {
+  time = case.told else return
+  is_back = case.stage == :waiting and not case.is_away(desk.now)
+
+  if is_back or case.stage == :not_ready { " · told {clock_time(time)}" }
 }
 
 view Warnings(slot: Slot) {

@@ -5,10 +5,11 @@ import ../rules/cases { Case }
 import ../rules/forecast { Slot }
 import ../wording { clock_time, describe }
 import ./clock { PracticeClock }
+import ./main_menu { MainMenu }
 
 pub view Dock() {
   <footer class="dock">
-    <div class="clock-controls"><PracticeClock/></div>
+    <div class="clock-controls"><PracticeClock/><MainMenu/></div>
     <div class="main-controls"><UndoButton/><CourtButton/></div>
   </footer>
 }

@@ -1,0 +1,39 @@
+import test_tabs { css, open_tab }
+import ../reading { choose, notes, open_case, rows, score }
+
+with test_tabs
+
+test "cases are added one after another, at the end of the list" {
+  tab = open_tab("/")
+  choose(tab, "Add a case")
+  tab.type("Name", " R v Ash ")
+  tab.type("Matter", "Warrant")
+  tab.double_click("Stroke +5 min")
+  tab.click("Add to the list")
+  expect tab.is_visible("R v Ash is No. 12 on the list.") and tab.is_disabled("Add to the list")
+  tab.type("Name", "R v Birch")
+  tab.press_in("Name", "enter")
+  tab.click("Close")
+  expect rows(tab, ".not-reached")[2..] == ["12 Not reached", "13 Not reached"]
+  expect tab.texts(css("#case-12 .title > *")) == ["R v Ash", "Warrant"]
+  expect (notes(tab, 13), score(tab)) == ("No estimate", "290 owed, 230 left, Over by 60")
+}
+
+test "a form with no name, or one that's abandoned, adds nothing" {
+  tab = open_tab("/")
+  choose(tab, "Add a case")
+  tab.type("Name", "  ")
+  tab.press_in("Name", "enter")
+  tab.type("Name", "R v Ash")
+  tab.press("escape")
+  expect tab.is_disabled("Undo") and tab.count(css(".case")) == 11
+}
+
+test "a case can be renamed" {
+  tab = open_tab("/")
+  open_case(tab, 3)
+  tab.click("Rename")
+  tab.type("Name", "R v Marchetta")
+  tab.click("Save")
+  expect tab.texts(css("#case-3 .title > *")) == ["R v Marchetta", "Sentence"]
+}

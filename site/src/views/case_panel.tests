@@ -1,0 +1,74 @@
+import test_tabs { css, open_tab }
+import ../reading { notes, open_case, press_court_button, rows, score, skip, standing, strokes }
+
+with test_tabs
+
+test "strokes can be rubbed out, down to none" {
+  tab = open_tab("/")
+  open_case(tab, 10)
+  tab.double_click("Rub out −5 min")
+  expect tab.is_visible("Estimate: 0 min") and tab.is_disabled("Rub out −5 min")
+  tab.click("Close")
+  expect (notes(tab, 10), score(tab)) == ("No estimate", "270 owed, 230 left, Over by 40")
+}
+
+test "a party can be sent away until any quarter hour when the court is sitting" {
+  tab = open_tab("/")
+  open_case(tab, 3)
+  expect tab.texts(css(".times button")).join(" ")
+    == "11:45 12:00 12:15 12:30 12:45 14:00 14:15 14:30 14:45 15:00 15:15 15:30 15:45 16:00 16:15"
+  tab.click("14:00")
+  expect rows(tab, ".reached")[1..5] == ["4 Due 11:55", "5 Due 12:10", "7 Due 12:50", "3 Due 14:25"]
+}
+
+test "another time can be typed, but not one that has passed" {
+  tab = open_tab("/")
+  open_case(tab, 3)
+  expect tab.is_disabled("Give this time")
+  tab.type("Another time", "11:39")
+  tab.click("Give this time")
+  expect tab.is_visible("That time has already passed.")
+  tab.type("Another time", "12:10")
+  tab.click("Give this time")
+  expect standing(tab, 3) == "Due 12:10" and tab.texts(css(".stamp")) == ["Away till 12:10"]
+  skip(tab, 30)
+  expect notes(tab, 3) == "30 min · told 12:10" and tab.count(css(".stamp")) == 0
+}
+
+test "the time that a party was given outlasts being held, put off and put back" {
+  tab = open_tab("/")
+  for label in ["16:15", "Hold as not ready", "Put off to another day", "Put back on the list"] {
+    open_case(tab, 3)
+    tab.click(label)
+  }
+
+  expect standing(tab, 3) == "Due 16:20"
+}
+
+test "a party that's back early can be called once the clerk has told them so" {
+  tab = open_tab("/")
+  tab.click("Send away till 14:15, No. 7")
+  press_court_button(tab, "End No. 2")
+  open_case(tab, 7)
+  expect tab.is_disabled("Call on party is away")
+  tab.click("Ask them back now")
+  open_case(tab, 7)
+  tab.click("Call on now")
+  expect rows(tab, ".reached")[..2] == ["7 On since 11:40", "3 Due 12:15"]
+}
+
+test "putting a case off can bring the day back within its hours" {
+  tab = open_tab("/")
+  open_case(tab, 9)
+  tab.click("Put off to another day")
+  expect (score(tab), strokes(tab, 9)) == ("225 owed, 230 left, To spare 5", "11 struck")
+  expect rows(tab, ".not-reached").is_empty() and standing(tab, 11) == "Due 16:05"
+}
+
+test "a hearing that's held stops spending its strokes" {
+  tab = open_tab("/")
+  open_case(tab, 2)
+  tab.click("Hold as not ready")
+  skip(tab, 10)
+  expect (score(tab), strokes(tab, 2)) == ("265 owed, 220 left, Over by 45", "2 spent, 3 unspent")
+}
