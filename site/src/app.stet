@@ -5,6 +5,8 @@ import ./views/case_form { AddCasePanel, RenamePanel }
 import ./views/case_list { CaseList }
 import ./views/case_panel { CasePanel }
 import ./views/dock { Dock }
+import ./views/hours_panel { HoursPanel }
+import ./views/order_panel { OrderPanel }
 import ./views/panels
 import ./views/score { Score }
 
@@ -30,5 +32,7 @@ view OpenPanel() {
     :case(number) => <CasePanel number={number}/>
     :rename(number) => <RenamePanel number={number}/>
     :add_case => <AddCasePanel/>
+    :order => <OrderPanel/>
+    :hours => <HoursPanel/>
   }
 }

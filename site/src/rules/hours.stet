@@ -11,6 +11,8 @@ pub fn at(hour: Int, minute: Int) -> Minute { hour * 60 + minute }
 
 pub fn minute_of(time: TimeOfDay) -> Minute { at(time.hour, time.minute) }
 
+pub fn time_of(minute: Minute) -> TimeOfDay { TimeOfDay.from_ms_since_midnight(minute * 60_000) }
+
 // Lunch may be empty, or fall outside the sitting, as it does when the court only sits a morning.
 pub data Hours { opens: Minute, lunch_starts: Minute, lunch_ends: Minute, rises: Minute }
   where opens < rises and lunch_starts <= lunch_ends

@@ -11,5 +11,7 @@ pub view MainMenu() {
   >
     view label() { <Icon name={icons.menu}/>"Menu" }
     <MenuItem on.click={panels.open(:add_case)}>"Add a case"</MenuItem>
+    <MenuItem on.click={panels.open(:order)}>"Change the order"</MenuItem>
+    <MenuItem on.click={panels.open(:hours)}>"Sitting hours"</MenuItem>
   </Menu>
 }

@@ -1,7 +1,7 @@
 // The panels that slide up from the bottom of the screen, one at a time.
 import widgets/dialog
 
-pub type Which = case(number: Int) | rename(number: Int) | add_case
+pub type Which = case(number: Int) | rename(number: Int) | add_case | order | hours
 
 pub var showing: Which? = none
 

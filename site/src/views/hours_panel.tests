@@ -1,0 +1,27 @@
+import test_tabs { css, open_tab }
+import ../reading { choose, score, standing }
+
+with test_tabs
+
+test "a short lunch and a late sitting make room for the whole list" {
+  tab = open_tab("/")
+  choose(tab, "Sitting hours")
+  tab.type("Lunch ends", "13:30")
+  tab.type("Court rises", "16:50")
+  expect tab.is_visible("That leaves 280 sitting minutes.")
+  tab.click("Set hours")
+  expect (score(tab), standing(tab, 11)) == ("280 owed, 280 left, To spare 0", "Due 16:30")
+  expect tab.texts(css(".heavy-rule > *")) == ["Day runs out at 16:50"]
+  tab.click("Undo")
+  expect score(tab) == "280 owed, 230 left, Over by 50"
+}
+
+test "hours that are missing or out of order can't be set" {
+  tab = open_tab("/")
+  for (field, entry) in [("Court rises", "10:00"), ("Lunch ends", "12:59"), ("Court sits", "")] {
+    choose(tab, "Sitting hours")
+    tab.type(field, entry)
+    expect tab.is_disabled("Set hours")
+    tab.click("Close")
+  }
+}

@@ -1,0 +1,7 @@
+.entry {
+  display: flex;
+  align-items: center;
+  gap: 0.6rem;
+  font: 700 1.2rem/1.1 var(--font-heading);
+  overflow-wrap: anywhere;
+}

@@ -1,0 +1,13 @@
+import test_tabs { css, open_tab }
+import ../reading { choose, last_tap, rows }
+
+test "moving a case up brings its time forward" with test_tabs {
+  tab = open_tab("/")
+  choose(tab, "Change the order")
+  tab.focus(css("dialog li:nth-child(2) button"))
+  for key in ["space", "up", "space"] { tab.press(key) }
+
+  tab.click("Close")
+  expect rows(tab, ".reached")[..3] == ["2 On since 11:30", "4 Due 11:55", "3 Due 12:10"]
+  expect last_tap(tab) == "No. 4 put before No. 3"
+}
