@@ -1,12 +1,16 @@
 // A court clerk's tally of the hearing time that's promised, against the sitting time that's left.
+import locale
 import site
+import widgets/dialog
 import widgets/toasts
+import ./desk
 import ./views/case_form { AddCasePanel, RenamePanel }
 import ./views/case_list { CaseList }
 import ./views/case_panel { CasePanel }
 import ./views/dock { Dock }
 import ./views/hours_panel { HoursPanel }
 import ./views/order_panel { OrderPanel }
+import ./views/own_list_notice { OwnListNotice }
 import ./views/panels
 import ./views/score { Score }
 
@@ -15,12 +19,19 @@ const config = site.Config { base: "./" }
 view Page() {
   <div class="light spread">
     <main class="tally-sheet">
-      <header class="masthead"><h1>"Courtroom Minutes Tally"</h1></header>
+      <header class="masthead">
+        <h1>"Courtroom Minutes Tally"</h1>
+        <p>
+          if desk.is_practicing { "Practice" } else { {locale.date(desk.own_date, :month_and_day)} }
+        </p>
+      </header>
       <div class="pinned"><Score/></div>
+      <OwnListNotice/>
       <CaseList/>
       <Dock/>
     </main>
     <OpenPanel/>
+    <dialog.ConfirmDialog/>
     <toasts.ToastList/>
   </div>
 }

@@ -1,14 +1,31 @@
-// The clerk's desk: the day that's showing, and what follows from it.
+// The clerk's desk: what's saved, the day that's showing, and every way to change them.
+import locale
+import storage
+import time
 import widgets/toasts
 import ./rules/cases { Change }
 import ./rules/court_list { Tap }
-import ./rules/hours { last_minute }
+import ./rules/hours { last_minute, minute_of }
+import ./rules/notebook { LocalTime, Notebook }
 import ./rules/practice { practice_day }
 import ./rules/running_order { RunningOrder }
 import ./wording { explain }
 
-pub var day = practice_day()
+var blank_notebook = Notebook(local_time())
 
+// A phone often kills its browser, and this area doesn't lose the latest taps when it does.
+live saved = storage.slot("notebook", @blank_notebook, area: :unsent)
+
+var phone_time = local_time()
+
+// The passing of real time isn't saved until the next tap, so an idle tab never writes.
+live notebook = at_time(@saved.value, @phone_time)
+
+pub live is_practicing = @notebook.is_practicing
+pub live own_date = @notebook.own_date
+pub live is_from_another_day = not @is_practicing and @own_date != @phone_time.date
+
+pub live day = @notebook.open_day()
 pub live now = @day.now
 pub live list = @day.list()
 pub live hours = @list.hours
@@ -16,9 +33,38 @@ pub live minutes_owed = @list.minutes_owed(@now)
 pub live minutes_left = @hours.sitting_left(@now)
 pub live order = RunningOrder(@list, @now)
 
+fn local_time() -> LocalTime {
+  utc = Clock.now()
+  local = utc + (locale.utc_offset(utc) else 0s)
+  LocalTime { date: time.date(local), minute: minute_of(time.time_of_day(local)) }
+}
+
+fn at_time(take notebook: Notebook, now: LocalTime) -> Notebook {
+  notebook.follow_clock(now)
+  notebook
+}
+
+task watch_the_clock {
+  loop {
+    await sleep(1s)
+    time_now = local_time()
+    if time_now != @phone_time { @phone_time = time_now }
+  }
+}
+
+// This reads the clock afresh, since a phone that has just woken may not have ticked yet.
+fn write<E>(make_change: pure fn(edit Notebook, LocalTime) fails E) fails E {
+  time_now = local_time()
+  @phone_time = time_now
+  @saved.change(it => {
+    it.follow_clock(time_now)
+    make_change(edit it, time_now)
+  })
+}
+
 // Returns false, and tells the clerk why, if the tap is refused.
 pub fn tap(tap: Tap) -> ignorable Bool {
-  @day.tap(tap) catch refusal {
+  write((it, _) => it.open_day().tap(tap)) catch refusal {
     toasts.show(explain(refusal), kind: :warning)
     return false
   }
@@ -28,6 +74,16 @@ pub fn tap(tap: Tap) -> ignorable Bool {
 
 pub fn change_case(number: Int, change: Change) -> ignorable Bool { tap(:on_case(number, change)) }
 
-pub fn undo() { @day.undo() }
+pub fn undo() { write((it, _) => it.open_day().undo()) }
 
-pub fn skip_ahead(minutes: Size) { @day.advance_to(min(@now + minutes, last_minute)) }
+pub fn skip_ahead(minutes: Size) {
+  write((it, _) => it.practice.set_clock(min(it.practice.now + minutes, last_minute)))
+}
+
+pub fn switch_lists() { write((it, _) => it.is_practicing = not it.is_practicing) }
+
+pub fn restart_practice() { write((it, _) => it.practice = practice_day()) }
+
+pub fn start_own_day(carries_over: Bool) {
+  write((it, time_now) => it.start_own_day(time_now, carries_over))
+}

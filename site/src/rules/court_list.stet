@@ -83,3 +83,20 @@ fn CourtList.move(edit self, number: Int, before: Int?) {
 fn CourtList.index_of(self, number: Int) -> Size {
   @cases.find_where(case => case.number == number) else fail Refusal.out_of_date
 }
+
+// A new day's list, of the cases that weren't dealt with and the strokes that they hadn't spent.
+pub fn CourtList.carried_over(self, now: Minute) -> CourtList {
+  var cases = List<Case>()
+  for case in @cases {
+    if case.is_dealt_with() { continue }
+    cases.push(Case {
+      number: cases.size + 1,
+      name: case.name,
+      matter: case.matter,
+      strokes: case.tally(@hours, now).unspent,
+      stage: if case.is_ready() { :waiting } else { :not_ready },
+    })
+  }
+
+  CourtList { hours: @hours, cases }
+}

@@ -43,17 +43,16 @@ pub fn Day.undo(edit self) {
   _ = @record.pop()
 }
 
-// The clock only goes forward.
-pub fn Day.advance_to(edit self, time: Minute) {
-  claim identical(self, Day { ..old self, now: max(old @now, time) })
+pub fn Day.set_clock(edit self, time: Minute) {
+  claim identical(self, Day { ..old self, now: time })
 
-  @now = max(@now, time)
+  @now = time
 }
 
 // The day after a tap, a wait and an Undo, or none if the tap was refused.
 fn after_tap_and_undo(take day: Day, tap: Tap, later: Minute) -> Day? {
   day.tap(tap) catch _ { return none }
-  day.advance_to(later)
+  day.set_clock(later)
   day.undo()
   day
 }

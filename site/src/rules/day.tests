@@ -4,9 +4,9 @@ import ./samples { list_of }
 test "undoing the end of a hearing counts the time since as heard" {
   var day = Day(list_of([6]), at(10, 0))
   day.tap(:on_case(1, :call_on))
-  day.advance_to(at(10, 5))
+  day.set_clock(at(10, 5))
   day.tap(:on_case(1, :finish))
-  day.advance_to(at(10, 20))
+  day.set_clock(at(10, 20))
   expect day.list().minutes_owed(day.now) == 0
   day.undo()
   expect day.now == at(10, 20)
@@ -16,7 +16,7 @@ test "undoing the end of a hearing counts the time since as heard" {
 test "undoing a call gives back the strokes, though the time has gone" {
   var day = Day(list_of([6]), at(10, 0))
   day.tap(:on_case(1, :call_on))
-  day.advance_to(at(10, 20))
+  day.set_clock(at(10, 20))
   day.undo()
   expect (day.now, day.list().minutes_owed(day.now)) == (at(10, 20), 30)
 }
@@ -32,7 +32,7 @@ test "a refused tap leaves nothing to undo" {
 test "a day reads back as it was saved" (entries: List<Entry>) {
   var day = Day(list_of([1, 2, 3]), 0)
   for entry in entries {
-    day.advance_to(entry.time)
+    day.set_clock(entry.time)
     day.tap(entry.tap) catch _ { continue }
   }
 

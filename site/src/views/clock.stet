@@ -1,6 +1,7 @@
 import icons { Icon }
 import ../desk
 import ../wording { clock_time }
+import ./panels
 
 const practice_minute = 1s
 
@@ -27,6 +28,13 @@ pub view PracticeClock() {
   </button>
   <button class="control" on.click={desk.skip_ahead(5)}>
     <Icon name={icons.skip_forward}/>"Skip 5"
+  </button>
+}
+
+pub view RealClock() {
+  <ClockFace label={if desk.is_from_another_day { "Stopped at" } else { "Time now" }}/>
+  <button class="control" on.click={panels.open(:add_case)}>
+    <Icon name={icons.plus}/>"Add case"
   </button>
 }
 

@@ -4,12 +4,15 @@ import ../desk
 import ../rules/cases { Case }
 import ../rules/forecast { Slot }
 import ../wording { clock_time, describe }
-import ./clock { PracticeClock }
+import ./clock { PracticeClock, RealClock }
 import ./main_menu { MainMenu }
 
 pub view Dock() {
   <footer class="dock">
-    <div class="clock-controls"><PracticeClock/><MainMenu/></div>
+    <div class="clock-controls">
+      if desk.is_practicing { <PracticeClock/> } else { <RealClock/> }
+      <MainMenu/>
+    </div>
     <div class="main-controls"><UndoButton/><CourtButton/></div>
   </footer>
 }

@@ -1,7 +1,28 @@
 import icons { Icon }
+import widgets/dialog
 import widgets/floating
 import widgets/menus { Menu, MenuItem }
+import ../desk
 import ./panels
+
+action ask_to_start_again() {
+  skip if running
+
+  // This is read before asking, since another tab could switch lists while the question is up.
+  is_practice = desk.is_practicing
+  question = if is_practice { "Start the practice day again?" } else { "Clear your own list?" }
+  detail = "Every tap on it will be lost, and Undo can’t bring them back."
+  if not await dialog.confirm(
+    question,
+    detail: detail,
+    accept: "Start again",
+    is_destructive: true,
+  ) {
+    return
+  }
+
+  if is_practice { desk.restart_practice() } else { desk.start_own_day(carries_over: false) }
+}
 
 pub view MainMenu() {
   <Menu
@@ -13,5 +34,9 @@ pub view MainMenu() {
     <MenuItem on.click={panels.open(:add_case)}>"Add a case"</MenuItem>
     <MenuItem on.click={panels.open(:order)}>"Change the order"</MenuItem>
     <MenuItem on.click={panels.open(:hours)}>"Sitting hours"</MenuItem>
+    <MenuItem on.click={ask_to_start_again()}>"Start again"</MenuItem>
+    <MenuItem on.click={desk.switch_lists()}>
+      if desk.is_practicing { "Go to my own list" } else { "Go to the practice list" }
+    </MenuItem>
   </Menu>
 }

@@ -1,0 +1,107 @@
+// A test's clock starts just after 09:00 UTC on March 1.
+import test_tabs { BrowserTab, css, open_blank_tab, open_tab, role, wait }
+import ./reading {
+  choose, clock, court_button, last_tap, open_case, press_court_button, rows, score, skip, standing,
+  strokes,
+}
+
+with test_tabs
+
+fn own_list(estimates: [Int]) -> BrowserTab {
+  tab = open_tab("/")
+  choose(tab, "Go to my own list")
+  tab.click("Add a case")
+  for i, count in estimates {
+    tab.type("Name", "Case {i + 1}")
+    for _ in 0..count { tab.click("Stroke +5 min") }
+
+    tab.click("Add to the list")
+  }
+
+  tab.click("Close")
+  tab
+}
+
+test "the clerk's own list follows the real clock" {
+  tab = own_list([4, 2])
+  expect (clock(tab), score(tab)) == ("09:00", "30 owed, 330 left, To spare 300")
+  expect court_button(tab) == "Call No. 1: Not before 10:00"
+  wait(1h + 1s)
+  press_court_button(tab, "Call No. 1")
+  tab.close()
+  wait(12m)
+  reopened = open_tab("/")
+  expect (clock(reopened), score(reopened)) == ("10:12", "20 owed, 318 left, To spare 298")
+}
+
+test "the clock is in the phone's own time zone" {
+  tab = open_blank_tab()
+  tab.set_time_zone("Asia/Kolkata")
+  tab.visit("/")
+  choose(tab, "Go to my own list")
+  expect (clock(tab), score(tab)) == ("14:30", "0 owed, 120 left, To spare 120")
+}
+
+test "a reload keeps the taps, the clock and Undo" {
+  tab = open_tab("/")
+  tab.click("Stroke +5 min, No. 3")
+  skip(tab, 5)
+  tab.reload()
+  expect (clock(tab), strokes(tab, 3)) == ("11:45", "7 unspent")
+  tab.click("Undo")
+  expect (clock(tab), strokes(tab, 3)) == ("11:45", "6 unspent")
+}
+
+test "two tabs add to the same record" {
+  (first, second) = (open_tab("/"), open_tab("/"))
+  first.click("Run")
+  for tab in [first, second, first, second] {
+    tab.click("Stroke +5 min, No. 3")
+    wait(1.1s)
+  }
+
+  first.click("Undo")
+  for tab in [first, second] {
+    expect (clock(tab), strokes(tab, 3)) == ("11:44", "9 unspent")
+  }
+}
+
+test "starting one list again asks first, and leaves the other alone" {
+  tab = own_list([2])
+  choose(tab, "Start again")
+  tab.click("Cancel")
+  choose(tab, "Go to the practice list")
+  tab.click("Stroke +5 min, No. 3")
+  skip(tab, 5)
+  choose(tab, "Start again")
+  tab.click(role(:button, "Start again"))
+  expect (clock(tab), last_tap(tab)) == ("11:40", "Nothing to take back")
+  choose(tab, "Go to my own list")
+  expect strokes(tab, 1) == "2 unspent"
+  choose(tab, "Start again")
+  tab.click(role(:button, "Start again"))
+  expect tab.is_visible("Nothing is listed yet")
+}
+
+test "the next morning, unheard cases carry over without yesterday's times" {
+  yesterday = own_list([1, 3])
+  for (number, label) in [(1, "Put off to another day"), (2, "15:00")] {
+    open_case(yesterday, number)
+    yesterday.click(label)
+  }
+
+  yesterday.close()
+  wait(24h)
+  tab = open_tab("/")
+  expect tab.is_visible("This is the list for Mar 1") and standing(tab, 2) == "Not reached"
+  tab.click("Carry over 1 case")
+  expect rows(tab, ".case-list") == ["1 Due 10:00"] and tab.texts(css(".title b")) == ["Case 2"]
+  expect score(tab) == "15 owed, 330 left, To spare 315" and tab.is_visible("Mar 2")
+}
+
+test "an empty list moves to the new day by itself" {
+  own_list([]).close()
+  wait(24h)
+  tab = open_tab("/")
+  expect tab.is_visible("Nothing is listed yet") and tab.is_visible("Mar 2")
+}

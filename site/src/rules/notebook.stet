@@ -1,0 +1,42 @@
+// Everything that's saved on the phone. The practice day and the clerk's own are kept side by side,
+// so trying something out never touches a real list.
+import json { Json }
+import time { Date }
+import ./court_list { CourtList }
+import ./day { Day }
+import ./hours { Minute, last_minute, usual_hours }
+import ./practice { practice_day }
+
+// What the phone's clock says, in its own time zone.
+pub data LocalTime { date: Date, minute: Minute }
+
+pub data Notebook { is_practicing: Bool, practice: Day, own: Day, own_date: Date }
+
+pub Notebook is Json
+
+pub fn Notebook.new(now: LocalTime) -> Notebook {
+  own = Day(CourtList(usual_hours), now.minute)
+  Notebook { is_practicing: true, practice: practice_day(), own, own_date: now.date }
+}
+
+pub fn Notebook.open_day(self) -> edit Day {
+  if @is_practicing { @practice } else { @own }
+}
+
+// A list from another day stays at that day's end, since its times would mislead if read as
+// today's.
+pub fn Notebook.follow_clock(edit self, now: LocalTime) {
+  if now.date == @own_date {
+    @own.set_clock(now.minute)
+  } else if @own.list().cases.is_empty() {
+    @start_own_day(now, carries_over: false)
+  } else {
+    @own.set_clock(last_minute)
+  }
+}
+
+pub fn Notebook.start_own_day(edit self, now: LocalTime, carries_over: Bool) {
+  list = @own.list()
+  opening = if carries_over { list.carried_over(@own.now) } else { CourtList(list.hours) }
+  (@own, @own_date) = (Day(opening, now.minute), now.date)
+}
