@@ -52,7 +52,7 @@ h1, h2 { margin: 0; font: 700 1.3rem/1.2 var(--font-heading); letter-spacing: 0.
 .masthead h1 { font-size: clamp(1rem, 5.2vw, 1.4rem) }
 .masthead p { margin: 0; padding: 0.15rem 0.4rem; border: var(--line); font: var(--label); text-transform: uppercase }
 
-.pinned { position: sticky; top: 0; z-index: 2; background: var(--paper) }
+.pinned { position: sticky; top: 0; z-index: 2; border-bottom: var(--line); background: var(--paper) }
 
 .section-title { padding-bottom: 0.2rem; border-bottom: var(--line); font-size: 1.05rem }
 

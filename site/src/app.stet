@@ -8,6 +8,7 @@ import ./views/case_form { AddCasePanel, RenamePanel }
 import ./views/case_list { CaseList }
 import ./views/case_panel { CasePanel }
 import ./views/dock { Dock }
+import ./views/gauge { Gauge }
 import ./views/hours_panel { HoursPanel }
 import ./views/order_panel { OrderPanel }
 import ./views/own_list_notice { OwnListNotice }
@@ -25,7 +26,7 @@ view Page() {
           if desk.is_practicing { "Practice" } else { {locale.date(desk.own_date, :month_and_day)} }
         </p>
       </header>
-      <div class="pinned"><Score/></div>
+      <div class="pinned"><Score/><Gauge/></div>
       <OwnListNotice/>
       <CaseList/>
       <Dock/>
