@@ -29,7 +29,7 @@ body { background: var(--shade); color: var(--ink); font-variant-numeric: tabula
 
 h1, h2 { margin: 0; font: 700 1.3rem/1.2 var(--font-heading); letter-spacing: 0.02em; text-transform: uppercase }
 
-.spread { display: flex; justify-content: center }
+.spread { display: flex; justify-content: center; gap: 1.5rem }
 
 .tally-sheet {
   display: flex;
@@ -156,3 +156,27 @@ label { gap: 0.2rem; font: 700 1rem/1.2 var(--font-heading); letter-spacing: 0.0
 }
 
 .main-menu [role^="menuitem"]:focus { background: var(--yellow) }
+
+/* A wide screen has room for the manual on one side of the tally, and then the record on the other. */
+.facing-page {
+  position: sticky;
+  top: 1.5rem;
+  display: none;
+  flex: 0 1 22rem;
+  align-self: start;
+  max-height: calc(100dvh - 3rem);
+  overflow-y: auto;
+  border: var(--line);
+  background: var(--paper);
+}
+
+.facing-page > h2 { padding: 0.45rem 1rem; background: var(--ink); color: var(--paper); font-size: 1.1rem }
+.facing-page > div { padding: 1rem }
+
+@media (width >= 58rem) {
+  .facing-page.before { display: block; order: -1 }
+}
+
+@media (width >= 78rem) {
+  .facing-page.after { display: block; flex-basis: 17rem }
+}

@@ -10,9 +10,11 @@ import ./views/case_panel { CasePanel }
 import ./views/dock { Dock }
 import ./views/gauge { Gauge }
 import ./views/hours_panel { HoursPanel }
+import ./views/manual { Manual }
 import ./views/order_panel { OrderPanel }
 import ./views/own_list_notice { OwnListNotice }
-import ./views/panels
+import ./views/panels { Panel }
+import ./views/record { Record }
 import ./views/score { Score }
 
 const config = site.Config { base: "./" }
@@ -31,6 +33,8 @@ view Page() {
       <CaseList/>
       <Dock/>
     </main>
+    <aside class="facing-page before"><h2>"Instructions"</h2><div><Manual/></div></aside>
+    <aside class="facing-page after"><h2>"Record of taps"</h2><div><Record/></div></aside>
     <OpenPanel/>
     <dialog.ConfirmDialog/>
     <toasts.ToastList/>
@@ -46,5 +50,7 @@ view OpenPanel() {
     :add_case => <AddCasePanel/>
     :order => <OrderPanel/>
     :hours => <HoursPanel/>
+    :record => <Panel title="Record of taps"><Record/></Panel>
+    :manual => <Panel title="Instructions"><Manual/></Panel>
   }
 }

@@ -1,5 +1,5 @@
 import test_tabs { css, open_tab }
-import ./reading { last_tap, notes, rows, score, standing, strokes }
+import ./reading { choose, last_tap, notes, rows, score, skip, standing, strokes }
 
 with test_tabs
 
@@ -65,4 +65,18 @@ test "Undo names the last tap, and takes the taps back one at a time" {
   expect (last_tap(tab), strokes(tab, 3)) == ("No. 3 stroke added", "7 unspent")
   tab.click("Undo")
   expect tab.is_disabled("Undo") and tab.screen() == untouched
+}
+
+test "on a phone, the menu opens the record and the instructions" {
+  tab = open_tab("/")
+  tab.resize(390, 800)
+  tab.click("Send away till 12:15, No. 4")
+  skip(tab, 5)
+  tab.click("Mark ready, No. 6")
+  choose(tab, "Record of taps")
+  expect tab.texts(css(".record li")) == ["11:45 No. 6 ready", "11:40 No. 4 told 12:15"]
+  tab.click("Close")
+  expect not tab.is_visible("Procedure")
+  choose(tab, "Instructions")
+  expect tab.is_visible("Procedure")
 }

@@ -1,7 +1,14 @@
 // The panels that slide up from the bottom of the screen, one at a time.
 import widgets/dialog
 
-pub type Which = case(number: Int) | rename(number: Int) | add_case | order | hours
+pub type Which =
+  | case(number: Int)
+  | rename(number: Int)
+  | add_case
+  | order
+  | hours
+  | record
+  | manual
 
 pub var showing: Which? = none
 
