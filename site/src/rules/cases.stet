@@ -37,6 +37,10 @@ pub fn Case.minutes_to_go(self, hours: Hours, now: Minute) -> Int {
   max(0, @strokes * stroke_minutes - @minutes_heard(hours, now))
 }
 
+pub fn Case.minutes_overrun(self, hours: Hours, now: Minute) -> Int {
+  max(0, @minutes_heard(hours, now) - @strokes * stroke_minutes)
+}
+
 // What has become of a case's strokes. `overrun` counts those that it has used and was never given.
 pub data Tally { spent: Int = 0, unspent: Int = 0, struck: Int = 0, overrun: Int = 0 }
 

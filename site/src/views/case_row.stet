@@ -57,7 +57,7 @@ view Standing(case: Case, reached: Slot?) {
 
 view Minutes(case: Case) {
   heard = case.minutes_heard(desk.hours, desk.now)
-  overrun = heard - case.strokes * stroke_minutes
+  overrun = case.minutes_overrun(desk.hours, desk.now)
 
   if case.is_dealt_with() {
     <span>

@@ -5,10 +5,12 @@ import ../rules/cases { Case }
 import ../rules/forecast { Slot }
 import ../wording { clock_time, describe }
 import ./clock { PracticeClock, RealClock }
+import ./drill_card { DrillCard }
 import ./main_menu { MainMenu }
 
 pub view Dock() {
   <footer class="dock">
+    if desk.is_practicing { <DrillCard/> }
     <div class="clock-controls">
       if desk.is_practicing { <PracticeClock/> } else { <RealClock/> }
       <MainMenu/>

@@ -1,0 +1,38 @@
+import test_tabs { BrowserTab, css, open_tab }
+import ../reading { choose, open_case, press_court_button, skip, standing }
+
+with test_tabs
+
+fn instruction(tab: BrowserTab) -> Text { tab.texts(css(".drill b")).join(" ") }
+
+test "doing what the drill says gets to its end" {
+  tab = open_tab("/")
+  expect instruction(tab) == "1/7 Tap Stroke beside it twice."
+  tab.double_click("Stroke +5 min, No. 3")
+  expect instruction(tab) == "2/7 Tap Send away beside it."
+  tab.click("Send away till 12:30, No. 4")
+  skip(tab, 15)
+  expect instruction(tab) == "3/7 Run or skip the clock until it overruns."
+  skip(tab, 5)
+  expect instruction(tab) == "4/7 Give it another stroke."
+  tab.click("Stroke +5 min, No. 2")
+  expect instruction(tab) == "5/7 End it, and then call No. 3."
+  press_court_button(tab, "End No. 2")
+  press_court_button(tab, "Call No. 3")
+  expect instruction(tab) == "6/7 End it, and watch when No. 4 is due."
+  press_court_button(tab, "End No. 3")
+  expect (standing(tab, 5), standing(tab, 4)) == ("Due 12:00", "Due 12:40")
+  expect instruction(tab) == "7/7 Tap a case’s name, and put it off."
+  open_case(tab, 9)
+  tab.click("Put off to another day")
+  expect instruction(tab) == "Over Your own list is in the menu."
+  choose(tab, "Go to my own list")
+  expect instruction(tab) == ""
+}
+
+test "the drill doesn't ask for a button that has gone" {
+  tab = open_tab("/")
+  for label in ["End No. 2", "Call No. 3", "End No. 3"] { press_court_button(tab, label) }
+
+  expect instruction(tab).starts_with("7/7")
+}
