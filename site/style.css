@@ -21,15 +21,23 @@
   --radius: 0px;
   --font-sans: "Helvetica Neue", Helvetica, Arial, sans-serif;
   --font-heading: "Avenir Next Condensed", "Roboto Condensed", "Arial Narrow",
-    "Liberation Sans Narrow", sans-serif-condensed, sans-serif;
+    "Liberation Sans Narrow", "Bahnschrift SemiCondensed", sans-serif-condensed, sans-serif;
   --label: 700 0.8rem/1.15 var(--font-heading);
 }
 
-body { background: var(--shade); color: var(--ink); font-variant-numeric: tabular-nums }
+/* Quick taps are how strokes are added, so they mustn't zoom the page. */
+html { touch-action: manipulation }
 
-h1, h2 { margin: 0; font: 700 1.3rem/1.2 var(--font-heading); letter-spacing: 0.02em; text-transform: uppercase }
+h1, h2 { font: 700 1.3rem/1.2 var(--font-heading); letter-spacing: 0.02em; text-transform: uppercase }
 
-.spread { display: flex; justify-content: center; gap: 1.5rem }
+.spread {
+  display: flex;
+  justify-content: center;
+  gap: 1.5rem;
+  background: conic-gradient(from 90deg at 1px 1px, var(--shade) 25%, #ddd7c4 0) 0 0 / 1.5rem 1.5rem;
+  color: var(--ink);
+  font-variant-numeric: tabular-nums;
+}
 
 .tally-sheet {
   display: flex;
@@ -53,6 +61,11 @@ h1, h2 { margin: 0; font: 700 1.3rem/1.2 var(--font-heading); letter-spacing: 0.
 .masthead p { margin: 0; padding: 0.15rem 0.4rem; border: var(--line); font: var(--label); text-transform: uppercase }
 
 .pinned { position: sticky; top: 0; z-index: 2; border-bottom: var(--line); background: var(--paper) }
+
+/* A phone on its side has no room to pin the score. */
+@media (height < 30rem) {
+  .pinned { position: static }
+}
 
 .section-title { padding-bottom: 0.2rem; border-bottom: var(--line); font-size: 1.05rem }
 
@@ -91,7 +104,7 @@ h1, h2 { margin: 0; font: 700 1.3rem/1.2 var(--font-heading); letter-spacing: 0.
   user-select: none;
 }
 
-.control b { font-size: 1.4rem; font-weight: 700; line-height: 1.05 }
+.control b { font-size: clamp(1.1rem, 5.7vw, 1.4rem); font-weight: 700; line-height: 1.05 }
 .control small { color: inherit; font-size: 0.8rem; font-weight: 700 }
 .control svg { display: inline; width: 0.85em; height: 0.85em; stroke-width: 3; vertical-align: -0.06em }
 .control.yellow { background: var(--yellow) }
@@ -117,23 +130,34 @@ button.control:disabled {
   translate: none;
 }
 
-/* Quick taps are how strokes are added, so they mustn't zoom the page. The padding keeps a control
-   that gets the focus clear of the score and the dock. */
-html { scroll-padding-block: 10rem 9rem; touch-action: manipulation }
+/* A toast goes at the top, where it can't cover a control. */
+.toasts { --toasts-inset: 0.5rem 0.5rem auto auto }
+.toast, dialog.confirm { border: 3px solid var(--ink); background: var(--paper) }
 
-.toasts { --toasts-inset: auto 1rem 9rem auto }
+.confirm-buttons button {
+  flex: 1;
+  min-height: 3.1rem;
+  border: var(--line);
+  border-radius: 4px;
+  box-shadow: 0 3px 0 var(--ink);
+  font: 700 1.25rem var(--font-heading);
+  text-transform: uppercase;
+}
 
-.part { display: grid; gap: 0.55rem }
+.part { display: grid; grid-template-columns: minmax(0, 1fr); gap: 0.55rem }
+.part > .control { width: 100% }
 .part h3 { margin: 0; font: 700 1rem/1.2 var(--font-heading); letter-spacing: 0.04em; text-transform: uppercase }
 
 .controls { display: flex; flex-flow: row nowrap; align-items: stretch; gap: 0.5rem }
 .controls > * { flex: 1; min-width: 0 }
+.controls > .control { white-space: normal }
 
 input {
   min-height: 3.1rem;
   border: var(--line);
   background: #fff;
   color: var(--ink);
+  caret-color: var(--ink);
   font: 700 1.25rem var(--font-heading);
 }
 
@@ -155,6 +179,7 @@ label { gap: 0.2rem; font: 700 1rem/1.2 var(--font-heading); letter-spacing: 0.0
   text-transform: uppercase;
 }
 
+.main-menu [role^="menuitem"]:last-child { border-bottom: 0 }
 .main-menu [role^="menuitem"]:focus { background: var(--yellow) }
 
 /* A wide screen has room for the manual on one side of the tally, and then the record on the other. */

@@ -79,4 +79,5 @@ test "the score stands still over lunch, and the clock stops when the court rise
   expect (clock(tab), score(tab)) == ("16:30", "265 owed, 0 left, Over by 265")
   press_court_button(tab, "End No. 2")
   expect rows(tab, ".reached").is_empty() and court_button(tab) == "Call on: The court has risen"
+  expect not tab.is_visible("Stay close")
 }

@@ -27,6 +27,7 @@ b { font-weight: 700 }
 .away { background: var(--blue); color: #fff }
 .late { background: var(--red); color: #fff }
 .lunch { overflow: hidden; background: var(--hatch) }
+.lunch b { padding-inline: 0.2rem; background: var(--paper) }
 
 .hour, .rule b { position: absolute; top: 100%; translate: -50% }
 

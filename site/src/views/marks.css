@@ -1,4 +1,4 @@
-.marks { display: flex; flex-wrap: wrap; gap: 2px 4px }
+.marks { display: flex; flex-wrap: wrap; gap: 2px 4px; min-height: 29px }
 
 svg { width: 36px; height: 29px; overflow: visible }
 

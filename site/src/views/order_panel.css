@@ -1,3 +1,5 @@
+.order :global(li) { border: var(--line) }
+
 .entry {
   display: flex;
   align-items: center;

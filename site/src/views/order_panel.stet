@@ -16,6 +16,7 @@ pub view OrderPanel() {
       </p>
     }
     <Sortable
+      class="order"
       items={@to_be_heard}
       id={case => case.number}
       name={case => case.name}

@@ -1,5 +1,5 @@
-.place { display: grid; flex: none; width: 5.6rem }
-.add { flex: none; width: 4.6rem }
+.place { display: grid; flex: none; min-width: 5.8rem }
+.add { flex: none; min-width: 4.6rem }
 
 p.control { margin: 0; background: none; box-shadow: none }
 p.remark { border-color: transparent; color: var(--soft-ink) }

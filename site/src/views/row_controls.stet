@@ -24,7 +24,7 @@ pub view RowControls(case: Case, slot: Slot?) {
       >
         "Send away " <b><small>"till "</small>{clock_time(time)}</b>
       </button>
-    } else {
+    } else if case.is_being_heard() or desk.minutes_left > 0 {
       <p class="control remark">
         if case.is_being_heard() { "In court" } else { "Stay close" }
       </p>

@@ -1,0 +1,42 @@
+import test_tabs { BrowserTab, css, open_tab }
+import ./reading { choose, open_case }
+
+with test_tabs
+
+fn open_phone(width: Int = 390) -> BrowserTab {
+  tab = open_tab("/")
+  tab.resize(width, 780)
+  tab
+}
+
+test "a long name fits a small phone, and every control is big enough for a thumb" {
+  tab = open_phone(width: 320)
+  open_case(tab, 3)
+  tab.click("Rename")
+  tab.type("Name", "W".repeat(60))
+  tab.click("Save")
+  expect not tab.overflows_horizontally(css("html"))
+  for box in tab.bounding_boxes(css("button")) { expect box.width >= 44.0 and box.height >= 44.0 }
+
+  open_case(tab, 3)
+  expect not tab.overflows_horizontally(css(".panel-body"))
+}
+
+test "Stroke stays under the thumb while its tally grows past lunch and the end of the day" {
+  set_time_limit(120s)
+  tab = open_phone()
+  button = "Stroke +5 min, No. 3"
+  place = tab.bounding_box(button)
+  for _ in 0..40 { tab.click(button) }
+
+  expect tab.count(css("#case-3 .stroke.short")) == 3
+  expect tab.bounding_box(button) == place
+}
+
+test "using the menu doesn't scroll the list" {
+  tab = open_phone()
+  place = tab.bounding_box(css("#case-3"))
+  choose(tab, "Sitting hours")
+  tab.click("Close")
+  expect tab.bounding_box(css("#case-3")) == place
+}
