@@ -152,6 +152,9 @@ button.control:disabled {
 .controls > * { flex: 1; min-width: 0 }
 .controls > .control { white-space: normal }
 
+.left-handed :is(.workings, .main-controls, .clock-controls) { flex-direction: row-reverse }
+.left-handed .clock { text-align: end }
+
 input {
   min-height: 3.1rem;
   border: var(--line);

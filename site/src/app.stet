@@ -20,7 +20,7 @@ import ./views/score { Score }
 const config = site.Config { base: "./" }
 
 view Page() {
-  <div class="light spread">
+  <div class="light spread" class.left-handed={desk.is_left_handed}>
     <main class="tally-sheet">
       <header class="masthead">
         <h1>"Courtroom Minutes Tally"</h1>

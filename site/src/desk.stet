@@ -22,6 +22,7 @@ var phone_time = local_time()
 live notebook = at_time(@saved.value, @phone_time)
 
 pub live is_practicing = @notebook.is_practicing
+pub live is_left_handed = @notebook.is_left_handed
 pub live own_date = @notebook.own_date
 pub live is_from_another_day = not @is_practicing and @own_date != @phone_time.date
 
@@ -81,6 +82,8 @@ pub fn skip_ahead(minutes: Size) {
 }
 
 pub fn switch_lists() { write((it, _) => it.is_practicing = not it.is_practicing) }
+
+pub fn switch_hands() { write((it, _) => it.is_left_handed = not it.is_left_handed) }
 
 pub fn restart_practice() { write((it, _) => it.practice = practice_day()) }
 

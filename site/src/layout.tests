@@ -40,3 +40,13 @@ test "using the menu doesn't scroll the list" {
   tab.click("Close")
   expect tab.bounding_box(css("#case-3")) == place
 }
+
+test "the controls move to the left for a left hand, and stay there" {
+  tab = open_phone()
+  controls = ["Stroke +5 min, No. 3", css("button.court")]
+  for control in controls { expect tab.bounding_box(control).x > 190.0 }
+
+  choose(tab, "Use my left hand")
+  tab.reload()
+  for control in controls { expect tab.bounding_box(control).x < 20.0 }
+}

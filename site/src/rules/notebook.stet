@@ -10,7 +10,13 @@ import ./practice { practice_day }
 // What the phone's clock says, in its own time zone.
 pub data LocalTime { date: Date, minute: Minute }
 
-pub data Notebook { is_practicing: Bool, practice: Day, own: Day, own_date: Date }
+pub data Notebook {
+  is_practicing: Bool,
+  practice: Day,
+  own: Day,
+  own_date: Date,
+  is_left_handed: Bool = false,
+}
 
 pub Notebook is Json
 

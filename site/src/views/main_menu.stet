@@ -36,6 +36,9 @@ pub view MainMenu() {
     <MenuItem on.click={panels.open(:hours)}>"Sitting hours"</MenuItem>
     <MenuItem on.click={panels.open(:record)}>"Record of taps"</MenuItem>
     <MenuItem on.click={panels.open(:manual)}>"Instructions"</MenuItem>
+    <MenuItem on.click={desk.switch_hands()}>
+      if desk.is_left_handed { "Use my right hand" } else { "Use my left hand" }
+    </MenuItem>
     <MenuItem on.click={ask_to_start_again()}>"Start again"</MenuItem>
     <MenuItem on.click={desk.switch_lists()}>
       if desk.is_practicing { "Go to my own list" } else { "Go to the practice list" }
