@@ -36,6 +36,13 @@ test "ending early strikes off the remainder, and the next case can be called" {
   expect rows(tab, ".reached")[..2] == ["3 On since 11:40", "4 Due 12:10"]
 }
 
+test "a double tap on Call doesn't end the case too" {
+  tab = open_tab("/")
+  press_court_button(tab, "End No. 2")
+  tab.double_click(css("button.court"))
+  expect court_button(tab) == "End No. 3: Strike off 6 strokes"
+}
+
 test "when the court races ahead, it passes over a party that was sent away" {
   tab = open_tab("/")
   tab.click("Send away till 12:15, No. 4")

@@ -37,6 +37,7 @@ view UndoButton() {
 }
 
 // Does whatever the court needs next, which is to end the hearing or to call the next case on.
+// A double tap counts once, or it would call a case and then strike off all of its strokes.
 view CourtButton() {
   next = desk.order.reached.first()?.slot
   can_act = next is some(slot) and (slot.case.is_being_heard() or slot.due == desk.now)
@@ -44,7 +45,7 @@ view CourtButton() {
   <button
     class="control black court"
     disabled={not can_act}
-    on.click={move_on(next?.case else return)}
+    on.click={if event.click_count <= 1 { move_on(next?.case else return) }}
   >
     if next is some(slot) {
       <NextStep slot={slot}/>
