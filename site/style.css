@@ -28,7 +28,12 @@
 /* Quick taps are how strokes are added, so they mustn't zoom the page. */
 html { touch-action: manipulation }
 
-h1, h2 { font: 700 1.3rem/1.2 var(--font-heading); letter-spacing: 0.02em; text-transform: uppercase }
+h1, h2 {
+  margin: 0;
+  font: 700 1.3rem/1.2 var(--font-heading);
+  letter-spacing: 0.02em;
+  text-transform: uppercase;
+}
 
 .spread {
   display: flex;
@@ -58,9 +63,22 @@ h1, h2 { font: 700 1.3rem/1.2 var(--font-heading); letter-spacing: 0.02em; text-
 }
 
 .masthead h1 { font-size: clamp(1rem, 5.2vw, 1.4rem) }
-.masthead p { margin: 0; padding: 0.15rem 0.4rem; border: var(--line); font: var(--label); text-transform: uppercase }
 
-.pinned { position: sticky; top: 0; z-index: 2; border-bottom: var(--line); background: var(--paper) }
+.masthead p {
+  margin: 0;
+  padding: 0.15rem 0.4rem;
+  border: var(--line);
+  font: var(--label);
+  text-transform: uppercase;
+}
+
+.pinned {
+  position: sticky;
+  top: 0;
+  z-index: 2;
+  border-bottom: var(--line);
+  background: var(--paper);
+}
 
 /* A phone on its side has no room to pin the score. */
 @media (height < 30rem) {
@@ -106,7 +124,15 @@ h1, h2 { font: 700 1.3rem/1.2 var(--font-heading); letter-spacing: 0.02em; text-
 
 .control b { font-size: clamp(1.1rem, 5.7vw, 1.4rem); font-weight: 700; line-height: 1.05 }
 .control small { color: inherit; font-size: 0.8rem; font-weight: 700 }
-.control svg { display: inline; width: 0.85em; height: 0.85em; stroke-width: 3; vertical-align: -0.06em }
+
+.control svg {
+  display: inline;
+  width: 0.85em;
+  height: 0.85em;
+  stroke-width: 3;
+  vertical-align: -0.06em;
+}
+
 .control.yellow { background: var(--yellow) }
 .control.black { background: var(--ink); box-shadow: 0 3px 0 var(--soft-ink); color: var(--paper) }
 
@@ -133,6 +159,7 @@ button.control:disabled {
 /* A toast goes at the top, where it can't cover a control. */
 .toasts { --toasts-inset: 0.5rem 0.5rem auto auto }
 .toast, dialog.confirm { border: 3px solid var(--ink); background: var(--paper) }
+dialog.confirm h2 { margin-bottom: 1.2rem }
 
 .confirm-buttons button {
   flex: 1;
@@ -146,10 +173,16 @@ button.control:disabled {
 
 .part { display: grid; grid-template-columns: minmax(0, 1fr); gap: 0.55rem }
 .part > .control { width: 100% }
-.part h3 { margin: 0; font: 700 1rem/1.2 var(--font-heading); letter-spacing: 0.04em; text-transform: uppercase }
+
+.part h3 {
+  margin: 0;
+  font: 700 1rem/1.2 var(--font-heading);
+  letter-spacing: 0.04em;
+  text-transform: uppercase;
+}
 
 .controls { display: flex; flex-flow: row nowrap; align-items: stretch; gap: 0.5rem }
-.controls > * { flex: 1; min-width: 0 }
+.controls > * { flex: 1; align-self: stretch; min-width: 0 }
 .controls > .control { white-space: normal }
 
 .left-handed :is(.workings, .main-controls, .clock-controls) { flex-direction: row-reverse }
@@ -166,7 +199,12 @@ input {
 
 :focus-visible { outline: 3px solid var(--blue); outline-offset: 2px }
 
-label { gap: 0.2rem; font: 700 1rem/1.2 var(--font-heading); letter-spacing: 0.04em; text-transform: uppercase }
+label {
+  gap: 0.2rem;
+  font: 700 1rem/1.2 var(--font-heading);
+  letter-spacing: 0.04em;
+  text-transform: uppercase;
+}
 
 .hint { margin: 0; font-size: 0.9rem; line-height: 1.35; overflow-wrap: anywhere }
 
@@ -198,7 +236,13 @@ label { gap: 0.2rem; font: 700 1rem/1.2 var(--font-heading); letter-spacing: 0.0
   background: var(--paper);
 }
 
-.facing-page > h2 { padding: 0.45rem 1rem; background: var(--ink); color: var(--paper); font-size: 1.1rem }
+.facing-page > h2 {
+  padding: 0.45rem 1rem;
+  background: var(--ink);
+  color: var(--paper);
+  font-size: 1.1rem;
+}
+
 .facing-page > div { padding: 1rem }
 
 @media (width >= 58rem) {

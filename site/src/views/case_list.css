@@ -7,7 +7,13 @@ ol { margin: 0; padding: 0; list-style: none }
 
 .not-reached { background: var(--shade) }
 
-.gap { padding: 0.35rem; border-bottom: var(--hairline); background: var(--hatch); text-align: center }
+.gap {
+  padding: 0.35rem;
+  border-bottom: var(--hairline);
+  background: var(--hatch);
+  text-align: center;
+}
+
 .gap .idle { color: var(--red) }
 
 .gap span {

@@ -56,16 +56,12 @@ view SendAway(case: Case) {
     >
       <input type="time" aria-label="Another time" value={edit @other_time}/>
       <button class="control" disabled={@other_time is none}>"Give this " <b>"time"</b></button>
-      if case.is_away(desk.now) {
-        <button
-          type="button"
-          class="control"
-          on.click={change_and_close(case, :send_away(desk.now))}
-        >
-          "Ask them " <b>"back now"</b>
-        </button>
-      }
     </form>
+    if case.is_away(desk.now) {
+      <button class="control" on.click={change_and_close(case, :send_away(desk.now))}>
+        <b>"Ask them back now"</b>
+      </button>
+    }
   </section>
 }
 

@@ -18,7 +18,13 @@
 .title b { display: block; font: 700 1.2rem/1.1 var(--font-heading) }
 .title small { display: block; color: var(--soft-ink); font-size: 0.8rem; line-height: 1.25 }
 
-.standing { font: var(--label); letter-spacing: 0.04em; text-transform: uppercase; white-space: nowrap }
+.standing {
+  font: var(--label);
+  letter-spacing: 0.04em;
+  text-transform: uppercase;
+  white-space: nowrap;
+}
+
 .standing b { font-size: 1.6rem; font-weight: 700; letter-spacing: 0 }
 
 .workings { display: flex; align-items: start; gap: 0.5rem }

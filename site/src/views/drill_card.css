@@ -1,8 +1,21 @@
-.drill { display: flex; align-items: center; gap: 0.6rem; padding-bottom: 0.45rem; border-bottom: var(--hairline) }
+.drill {
+  display: flex;
+  align-items: center;
+  gap: 0.6rem;
+  padding-bottom: 0.45rem;
+  border-bottom: var(--hairline);
+}
 
 b { font-weight: 700 }
 
-.step { display: grid; flex: none; min-width: 2.3rem; font: var(--label); text-transform: uppercase }
+.step {
+  display: grid;
+  flex: none;
+  min-width: 2.3rem;
+  font: var(--label);
+  text-transform: uppercase;
+}
+
 .step b { font-size: 1.2rem; line-height: 1 }
 
 p {

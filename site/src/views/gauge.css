@@ -37,7 +37,14 @@ b { font-weight: 700 }
   color: var(--soft-ink);
 }
 
-.rule { position: absolute; inset-block: -0.3rem; width: 5px; background: var(--ink); translate: -50% }
+.rule {
+  position: absolute;
+  inset-block: -0.3rem;
+  width: 5px;
+  background: var(--ink);
+  translate: -50%;
+}
+
 .rule b { left: 50% }
 
 @media (height < 36rem) {

@@ -7,7 +7,15 @@ b { font-weight: 700 }
 
 figure { border: var(--line); background: #fff }
 figure svg { display: block; width: 100%; max-height: 8rem; padding: 0.5rem }
-figcaption { margin: 0; padding: 0.3rem 0.5rem; border-top: var(--hairline); color: inherit; font: var(--label) }
+
+figcaption {
+  margin: 0;
+  padding: 0.3rem 0.5rem;
+  border-top: var(--hairline);
+  color: inherit;
+  font: var(--label);
+}
+
 figcaption, text { text-transform: uppercase }
 
 path { fill: none; stroke: var(--ink) }
@@ -22,5 +30,11 @@ li::marker { color: var(--ink); font: 700 1.1rem var(--font-heading) }
 ul { grid-template-columns: 3fr 2fr; gap: 0.3rem 0.5rem }
 ul li { display: flex; align-items: center; line-height: 1.1 }
 
-.caution { margin-top: 0.8rem; padding: 0.5rem 0.6rem; border: var(--line); background: var(--pale-yellow) }
+.caution {
+  margin-top: 0.8rem;
+  padding: 0.5rem 0.6rem;
+  border: var(--line);
+  background: var(--pale-yellow);
+}
+
 .caution b { text-transform: uppercase }

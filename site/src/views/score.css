@@ -11,5 +11,12 @@
 .score > .balance { background: var(--ink); color: var(--paper) }
 .score > .over { background: var(--red) }
 
-dt { color: inherit; font: var(--label); letter-spacing: 0.03em; text-transform: uppercase; white-space: nowrap }
+dt {
+  color: inherit;
+  font: var(--label);
+  letter-spacing: 0.03em;
+  text-transform: uppercase;
+  white-space: nowrap;
+}
+
 dd { margin: 0; font: 700 2.9rem/1 var(--font-heading) }
