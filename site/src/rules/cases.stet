@@ -108,6 +108,9 @@ pub fn Case.apply(edit self, change: Change, hours: Hours, now: Minute) {
   // Nobody's case is called on while they're away.
   claim if old @is_away(now) and @is_being_heard() { old @is_being_heard() }
 
+  // Only the clock spends a case's time, and no change gives it back.
+  claim @minutes_heard(hours, now) == old @minutes_heard(hours, now)
+
   // A stroke is always worth five minutes, even on a hearing that has long overrun.
   spec owed_before = old @minutes_owed(hours, now)
   claim if succeeds and @is_ready() and change == :add_stroke {

@@ -31,6 +31,7 @@ fn replay(opening: CourtList, record: [Entry]) -> CourtList {
 pub fn Day.tap(edit self, tap: Tap) {
   claim @now == old @now
   claim if fails { identical(self, old self) }
+  claim if succeeds { @record == old @record + [Entry { time: @now, tap }] }
 
   var list = @list()
   list.apply(tap, @now)
