@@ -28,6 +28,7 @@ test "the clerk's own list follows the real clock" {
   expect court_button(tab) == "Call No. 1: Not before 10:00"
   wait(1h + 1s)
   press_court_button(tab, "Call No. 1")
+  expect standing(tab, 1) == "On since 10:00"
   tab.close()
   wait(12m)
   reopened = open_tab("/")
@@ -104,4 +105,16 @@ test "an empty list moves to the new day by itself" {
   wait(24h)
   tab = open_tab("/")
   expect tab.is_visible("Nothing is listed yet") and tab.is_visible("Mar 2")
+}
+
+test "a new day can start empty, and keeps the court's hours" {
+  yesterday = own_list([3])
+  choose(yesterday, "Sitting hours")
+  yesterday.type("Court rises", "16:00")
+  yesterday.click("Set hours")
+  yesterday.close()
+  wait(24h)
+  tab = open_tab("/")
+  tab.click("Start today empty")
+  expect score(tab) == "0 owed, 300 left, To spare 300" and tab.is_disabled("Undo")
 }

@@ -37,3 +37,13 @@ test "a case moves up or down, and keeps its number" {
   expect order_after(:move(2, 2)) == [1, 2, 3, 4]
   expect order_after(:move(2, 9)) fails :out_of_date
 }
+
+test "a new day's list keeps only the unspent strokes, and who isn't ready" {
+  var list = list_of([1, 6, 2])
+  for tap in [Tap.on_case(1, :adjourn), :on_case(2, :call_on), :on_case(3, :stand_down)] {
+    list.apply(tap, at(16, 10))
+  }
+
+  carried = list.carried_over(at(23, 59)).cases.map(case => (case.number, case.strokes, case.stage))
+  expect carried == [(1, 2, :waiting), (2, 2, :not_ready)]
+}

@@ -72,3 +72,23 @@ test "a hearing that's held stops spending its strokes" {
   skip(tab, 10)
   expect (score(tab), strokes(tab, 2)) == ("265 owed, 220 left, Over by 45", "2 spent, 3 unspent")
 }
+
+test "a case can be called out of turn, once the hearing before it has ended" {
+  tab = open_tab("/")
+  open_case(tab, 10)
+  expect tab.is_disabled("Call on court is busy")
+  tab.click("Close")
+  for (number, label) in [(2, "End and strike off"), (10, "Call on now")] {
+    open_case(tab, number)
+    tab.click(label)
+  }
+
+  expect (standing(tab, 2), standing(tab, 10)) == ("Ended 11:40", "On since 11:40")
+}
+
+test "a party that isn't ready can be given a time too" {
+  tab = open_tab("/")
+  open_case(tab, 6)
+  tab.click("14:00")
+  expect (standing(tab, 6), notes(tab, 6)) == ("Not ready", "30 min · told 14:00")
+}
