@@ -31,9 +31,10 @@ fn describe_change(change: Change) -> Text {
 }
 
 pub table explain(refusal: Refusal) -> Str {
-  :out_of_date     => "That case has moved on, so nothing was changed."
-  :no_stroke_left  => "There’s no unspent stroke to rub out."
-  :time_has_passed => "That time has already passed."
-  :party_is_away   => "They’re away until the time that you gave them."
-  :court_is_busy   => "Another case is being heard."
+  :out_of_date       => "That case has moved on, so nothing was changed."
+  :no_stroke_left    => "There’s no unspent stroke to rub out."
+  :longer_than_a_day => "An estimate can’t be longer than a whole day."
+  :time_has_passed   => "That time has already passed."
+  :party_is_away     => "They’re away until the time that you gave them."
+  :court_is_busy     => "Another case is being heard."
 }

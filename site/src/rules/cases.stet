@@ -4,6 +4,9 @@ import ./hours { Hours, Minute }
 
 pub const stroke_minutes = 5
 
+// No hearing on a day's list can be longer than the day.
+pub const max_strokes = 24 * 60 / stroke_minutes
+
 pub type Stage = not_ready | waiting | being_heard(since: Minute) | finished(at: Minute) | adjourned
 
 pub data Case {
@@ -71,11 +74,18 @@ pub type Change =
 
 pub Change is Json
 
-pub type Refusal = out_of_date | no_stroke_left | time_has_passed | party_is_away | court_is_busy
+pub type Refusal =
+  | out_of_date
+  | no_stroke_left
+  | longer_than_a_day
+  | time_has_passed
+  | party_is_away
+  | court_is_busy
 
 pub fn Case.refusal(self, change: Change, hours: Hours, now: Minute) -> Refusal? {
   if not @is_at_stage_for(change) { return :out_of_date }
   match change {
+    :add_stroke if @strokes >= max_strokes => :longer_than_a_day
     :remove_stroke if @tally(hours, now).unspent == 0 => :no_stroke_left
     :send_away(until) if until < now => :time_has_passed
     :call_on if @is_away(now) => :party_is_away

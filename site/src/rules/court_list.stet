@@ -1,6 +1,6 @@
 // The day's list, and everything that the clerk can do to it.
 import json { Json }
-import ./cases { Case, Change, Refusal }
+import ./cases { Case, Change, Refusal, max_strokes }
 import ./hours { Hours, Minute }
 
 // The cases are in the order that the court would like to take them. Each keeps its number.
@@ -55,6 +55,7 @@ pub fn CourtList.apply(edit self, tap: Tap, now: Minute) {
   match tap {
     :on_case(number, change) => @change_case(number, change, now)
     :add_case(name, matter, strokes) => {
+      if strokes > max_strokes { fail Refusal.longer_than_a_day }
       @cases.push(Case { number: @cases.size + 1, name, matter, strokes })
     }
     :move(number, before) => @move(number, before)

@@ -47,3 +47,10 @@ test "a new day's list keeps only the unspent strokes, and who isn't ready" {
   carried = list.carried_over(at(23, 59)).cases.map(case => (case.number, case.strokes, case.stage))
   expect carried == [(1, 2, :waiting), (2, 2, :not_ready)]
 }
+
+test "an estimate can't be longer than a day" {
+  var list = list_of([287])
+  list.apply(:on_case(1, :add_stroke), 0)
+  expect list.apply(:on_case(1, :add_stroke), 0) fails :longer_than_a_day
+  expect list_of([each(289, 72_057_594_037_927_936)]) fails :longer_than_a_day
+}

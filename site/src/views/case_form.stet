@@ -13,7 +13,7 @@ pub view AddCasePanel() {
   var receipt = ""
 
   fn add() {
-    desk.tap(:add_case(unicode.trim(@name), unicode.trim(@matter), @strokes))
+    if not desk.tap(:add_case(unicode.trim(@name), unicode.trim(@matter), @strokes)) { return }
     @receipt = "{unicode.trim(@name)} is No. {desk.list.cases.size} on the list."
     (@name, @matter, @strokes) = ("", "", 0)
     Window.focus("case-name")
