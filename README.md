@@ -43,7 +43,7 @@ It's also proved that the court hears at most one case at a time, that the forec
 - The time that binds is the last one that the clerk gave. If a party is back early, **Ask them back now** gives them the present time.
 - Send away offers the last quarter hour that's at least five minutes before the case is due, and half an hour before the court rises.
 - A stroke is spent once all five of its minutes have been sat. Due times go by the exact minute, so the score can be up to four minutes gloomier for each part-heard case.
-- An overrun is drawn in dotted strokes, and owes nothing. The next Stroke inks those in, and adds one to spend.
+- An overrun is drawn in broken red strokes, and owes nothing. The next Stroke inks those in, and adds one to spend.
 - An estimate of more than 24 hours is refused.
 - A case that starts before the court rises is above the rule, even if it won't finish.
 - The next day, the page offers to carry over the cases that weren't ended or put off, with their unspent strokes and without the times that were given. Undo can't reverse that, or **Start again**.

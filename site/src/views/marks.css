@@ -6,7 +6,7 @@ line { stroke: var(--ink); stroke-width: 3.4; stroke-linecap: round }
 
 .spent, .struck { stroke: var(--faint); stroke-width: 2 }
 .short { stroke: var(--red) }
-.overrun { stroke: var(--red); stroke-width: 3; stroke-dasharray: 0 2.99 }
+.overrun { stroke: var(--red); stroke-width: 2; stroke-linecap: butt; stroke-dasharray: 3.3 1 }
 .strike { stroke-width: 2 }
 
 @media (prefers-reduced-motion: no-preference) {
