@@ -34,7 +34,7 @@ It's also proved that the court hears at most one case at a time, that the forec
 
 - That the page draws those figures, and that each control makes the right tap. Page tests compare the score, rows, strokes and gauge with answers worked out by hand, and read the rules back through whole days of shuffled taps.
 - That the forecast takes the cases in the right order and as early as it can. It's compared with a model that sits through the day a minute at a time.
-- That sensible taps are accepted, when a time is offered, and where the heavy rule and idle time fall.
+- That sensible taps are accepted, how long a part-heard case has to go, when a time is offered, and where the heavy rule and idle time fall.
 - Saving, two tabs at once, the real clock, a new day, the drill and the layout.
 
 ## What the brief left open

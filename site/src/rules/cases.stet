@@ -116,7 +116,7 @@ pub fn Case.apply(edit self, change: Change, hours: Hours, now: Minute) {
   }
 
   // Nobody's case is called on while they're away.
-  claim if old @is_away(now) and @is_being_heard() { old @is_being_heard() }
+  claim if @told is some(time) and now < time and @is_being_heard() { old @is_being_heard() }
 
   // Only the clock spends a case's time, and no change gives it back.
   claim @minutes_heard(hours, now) == old @minutes_heard(hours, now)

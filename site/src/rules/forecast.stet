@@ -15,7 +15,10 @@ pub fn forecast(list: CourtList, now: Minute) -> List<Slot> {
   claim is_permutation(result.map(slot => slot.case), ready)
 
   // Nobody is due in the past, at lunch, or while the case ahead of them is still being heard.
-  claim every slot in result { slot.due >= now and not list.hours.is_lunch(slot.due) }
+  claim every slot in result {
+    slot.due >= now and not (list.hours.lunch_starts <= slot.due < list.hours.lunch_ends)
+  }
+
   claim every i in 1..result.size { result[i - 1].ends <= result[i].due }
 
   // A case that's to end today gets just the sitting time that it still needs.

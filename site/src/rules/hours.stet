@@ -58,7 +58,7 @@ pub proof fn lunch_never_counts(hours: Hours, from: Minute, to: Minute) {
 // The first time from `time` on when a hearing could start. This and `end_of_hearing` carry on past
 // the court's rising, so that the cases that don't fit still have an order.
 pub fn Hours.next_start(self, time: Int) -> Int {
-  claim result >= time and result >= @opens and not @is_lunch(result)
+  claim result >= time and result >= @opens and not (@lunch_starts <= result < @lunch_ends)
 
   start = max(time, @opens)
   if @is_lunch(start) { @lunch_ends } else { start }
