@@ -30,13 +30,33 @@ pub fn Case.is_dealt_with(self) -> Bool { @stage is :finished(_) | :adjourned }
 
 pub fn Case.is_away(self, now: Minute) -> Bool { @told is some(time) and now < time }
 
+// The claims measure a case by these three, which share no code with its tally.
+pub spec fn time_heard(case: Case, hours: Hours, now: Minute) -> Int {
+  match case.stage {
+    :being_heard(since) => case.heard_earlier + hours.sitting_between(since, now)
+    :not_ready | :waiting | :finished(_) | :adjourned => case.heard_earlier
+  }
+}
+
+pub spec fn time_to_go(case: Case, hours: Hours, now: Minute) -> Int {
+  max(0, case.strokes * 5 - time_heard(case, hours, now))
+}
+
+pub spec fn strokes_left(case: Case, hours: Hours, now: Minute) -> Int {
+  max(0, case.strokes - time_heard(case, hours, now) / 5)
+}
+
 pub fn Case.minutes_heard(self, hours: Hours, now: Minute) -> Int {
+  claim result == time_heard(self, hours, now)
+
   :being_heard(since) = @stage else return @heard_earlier
   @heard_earlier + hours.sitting_between(since, now)
 }
 
 // How much longer it should take, to the minute.
 pub fn Case.minutes_to_go(self, hours: Hours, now: Minute) -> Int {
+  claim result == time_to_go(self, hours, now)
+
   max(0, @strokes * stroke_minutes - @minutes_heard(hours, now))
 }
 
@@ -50,6 +70,18 @@ pub data Tally { spent: Int = 0, unspent: Int = 0, struck: Int = 0, overrun: Int
 pub fn Case.tally(self, hours: Hours, now: Minute) -> Tally {
   claim result.spent + result.unspent + result.struck == @strokes
   claim result.spent >= 0 and result.unspent >= 0 and result.struck >= 0 and result.overrun >= 0
+
+  // Each five minutes heard has one mark, which is an overrun only once the strokes are all spent.
+  claim result.spent + result.overrun == time_heard(self, hours, now) / 5
+  claim result.overrun == 0 or result.spent == @strokes
+
+  // What's left is struck off if the case has ended or been put off, and is otherwise unspent.
+  spec left = strokes_left(self, hours, now)
+  claim if @stage is :finished(_) | :adjourned {
+    result.struck == left
+  } else {
+    result.unspent == left
+  }
 
   used = @minutes_heard(hours, now) / stroke_minutes
   spent = min(used, @strokes)
@@ -105,10 +137,54 @@ fn Case.is_at_stage_for(self, change: Change) -> Bool {
   }
 }
 
+// The changes that have to be accepted, said without the code that refuses the others.
+pub spec fn makes_sense(case: Case, change: Change, hours: Hours, now: Minute) -> Bool {
+  is_open = case.stage is :not_ready | :waiting | :being_heard(_)
+  match change {
+    :add_stroke => is_open and case.strokes * 5 < 24 * 60
+    :remove_stroke => is_open and strokes_left(case, hours, now) > 0
+    :send_away(until) => case.stage is :not_ready | :waiting and until >= now
+    :call_on => case.stage == :waiting and (case.told else now) <= now
+    :finish => case.stage is :being_heard(_)
+    :stand_down => case.stage is :waiting | :being_heard(_)
+    :mark_ready => case.stage is :not_ready | :finished(_) | :adjourned
+    :adjourn => is_open
+    :rename(_, _) => true
+  }
+}
+
 pub fn Case.apply(edit self, change: Change, hours: Hours, now: Minute) {
   claim fails == ((old self).refusal(change, hours, now) is not none)
+  claim succeeds == makes_sense(old self, change, hours, now)
   claim if fails { identical(self, old self) }
   claim @number == old @number
+
+  // Only adding or rubbing out a stroke changes the strokes, and only renaming changes the name.
+  claim if succeeds {
+    @strokes == match change {
+      :add_stroke => max(old @strokes, time_heard(old self, hours, now) / 5) + 1
+      :remove_stroke => old @strokes - 1
+      else => old @strokes
+    }
+  }
+
+  claim if change is :rename(name, matter) {
+    @name == name and @matter == matter
+  } else {
+    @name == old @name and @matter == old @matter
+  }
+
+  // A change leads to the stage that it names. Any other leaves a hearing to run on.
+  claim if succeeds {
+    match change {
+      :call_on => @stage == :being_heard(now)
+      :finish => @stage == :finished(now)
+      :stand_down => @stage == :not_ready
+      :mark_ready => @stage == :waiting
+      :adjourn => @stage == :adjourned
+      else => @stage == old @stage
+    }
+  }
 
   // Only giving the parties a new time changes the one that they were given.
   claim if succeeds {
@@ -132,6 +208,9 @@ pub fn Case.apply(edit self, change: Change, hours: Hours, now: Minute) {
   }
 
   claim if succeeds and change == :finish { @tally(hours, now).struck * 5 == owed_before }
+
+  // Nobody loses or gains time by being sent away, or by having their name put right.
+  claim if change is :send_away(_) | :rename(_, _) { @minutes_owed(hours, now) == owed_before }
 
   if @refusal(change, hours, now) is some(reason) { fail reason }
   match change {

@@ -57,3 +57,16 @@ test "changes that make no sense are refused" {
   expect after(1, [called, called]) fails :out_of_date
   expect after(1, [(at(10, 0), :adjourn), (at(10, 0), :add_stroke)]) fails :out_of_date
 }
+
+test "renaming a part-heard case changes nothing but its name" {
+  called = (at(10, 0), Change.call_on)
+  renamed = after(6, [called, (at(10, 12), :rename("R v Birch", "Plea"))])
+  expect renamed == Case { ..after(6, [called]), name: "R v Birch", matter: "Plea" }
+  expect marks(renamed, at(10, 12)) == (2, 4, 0, 0)
+}
+
+test "a case that's put back gets the strokes that were struck off, and not those that it spent" {
+  stop = each(Change.finish, Change.adjourn)
+  case = after(6, [(at(10, 0), :call_on), (at(10, 12), stop), (at(11, 0), :mark_ready)])
+  expect marks(case, at(12, 0)) == (2, 4, 0, 0)
+}
