@@ -6,6 +6,12 @@ import ./hours { Hours, Minute }
 // The cases are in the order that the court would like to take them. Each keeps its number.
 pub type CourtList { pub readonly hours: Hours, pub readonly cases: List<Case> }
   claim @cases.count(case => case.is_being_heard()) <= 1
+  // A tap names a case by its number, so no two cases share one, and the next to be given is free.
+  // allow(slow-guard): A day's list has a few dozen cases, each typed in by hand.
+  claim every later in 0..@cases.size {
+    every earlier in 0..later { @cases[earlier].number != @cases[later].number }
+  }
+  claim every case in @cases { 1 <= case.number <= @cases.size }
 
 pub CourtList is Json
 
@@ -89,6 +95,8 @@ fn CourtList.index_of(self, number: Int) -> Size {
 pub fn CourtList.carried_over(self, now: Minute) -> CourtList {
   var cases = List<Case>()
   for case in @cases {
+    invariant every i, carried in cases { carried.number == i + 1 }
+
     if case.is_dealt_with() { continue }
     cases.push(Case {
       number: cases.size + 1,

@@ -1,0 +1,38 @@
+// The list is replayed from the saved taps, so a change to a rule can alter a day that's already on
+// someone's phone, even if it still reads. This is such a day, with a tap of every kind.
+import test_tabs { BrowserTab, css, open_tab }
+import ./reading { last_tap, rows, score, strokes }
+
+with test_tabs
+
+const saved_notebook: Str = embed "saved_notebook.json"
+
+fn open_with(notebook: Str) -> BrowserTab {
+  tab = open_tab("/")
+  tab.store(:unsent, "notebook", notebook)
+  tab.reload()
+  tab
+}
+
+test "a day that's already saved opens as it was left" {
+  tab = open_with(saved_notebook)
+  expect score(tab) == "75 owed, 255 left, To spare 180"
+  expect rows(tab, ".case-list") == [
+    "3 On since 10:50", "5 Due 11:15", "2 Due 11:35", "4 Due 12:15", "1 Ended 10:20",
+    "6 Another day",
+  ]
+  expect (strokes(tab, 2), strokes(tab, 3)) == ("2 spent, 5 unspent", "2 spent, 3 unspent")
+  expect tab.texts(css("#case-3 .title > *")) == ["R v Cedar", "Sentence"]
+  expect last_tap(tab) == "Hours set, rising at 16:00"
+}
+
+test "a saved list isn't shown if it was edited to break a rule" {
+  (good, bad) = each(
+    (`"number": 2`, `"number": 1`),
+    (`"number": 2`, `"number": 3`),
+    (`"stage": "waiting"`, `"stage": {"being_heard": 600}`),
+  )
+
+  tab = open_with(saved_notebook.replace(good, bad))
+  expect score(tab) == "280 owed, 230 left, Over by 50"
+}
