@@ -227,6 +227,12 @@ pub fn Case.apply(edit self, change: Change, hours: Hours, now: Minute) {
   }
 }
 
+// The case after a change, or none if that's refused. It's for claims, which can't call `apply`.
+pub fn Case.after(take self, change: Change, hours: Hours, now: Minute) -> Case? {
+  @apply(change, hours, now) catch _ { return none }
+  self
+}
+
 fn Case.enter(edit self, stage: Stage, hours: Hours, now: Minute) {
   @heard_earlier = @minutes_heard(hours, now)
   @stage = stage

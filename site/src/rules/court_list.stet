@@ -1,6 +1,6 @@
 // The day's list, and everything that the clerk can do to it.
 import json { Json }
-import ./cases { Case, Change, Refusal, max_strokes }
+import ./cases { Case, Change, Refusal, makes_sense, max_strokes }
 import ./hours { Hours, Minute }
 
 // The cases are in the order that the court would like to take them. Each keeps its number.
@@ -49,7 +49,51 @@ pub type Tap =
 pub Tap is Json
 
 pub fn CourtList.apply(edit self, tap: Tap, now: Minute) {
+  claim succeeds == accepts(old self, tap, now)
   claim if fails { identical(self, old self) }
+
+  // A tap on a case makes its change to that case, and leaves every other as it was.
+  claim if succeeds and tap is :on_case(number, change) {
+    @cases.size == old @cases.size and every i, earlier in old @cases {
+      if earlier.number == number {
+        earlier.after(change, @hours, now) == @cases[i]
+      } else {
+        earlier == @cases[i]
+      }
+    }
+  }
+
+  // A Send away that's accepted records its time.
+  claim if succeeds and tap is :on_case(number, :send_away(until)) {
+    any case in @cases { case.number == number and case.told == until }
+  }
+
+  // A new case waits at the end of the list, and is owed all of its strokes.
+  claim if succeeds and tap is :add_case(name, matter, strokes) {
+    @cases
+      == old @cases + [
+        Case {
+          number: @cases.size,
+          name,
+          matter,
+          strokes,
+          stage: :waiting,
+          heard_earlier: 0,
+          told: none,
+        },
+      ]
+  }
+
+  claim if succeeds and tap is :move(number, before) {
+    is_moved(old @cases, @cases, number, before)
+  }
+
+  // Setting the hours changes nothing else, and nothing else changes the hours.
+  claim if tap is :set_hours(hours) {
+    @hours == hours and @cases == old @cases
+  } else {
+    @hours == old @hours
+  }
 
   // No tap loses a case, or changes the time that a party was given unless it gives them another.
   claim every earlier in old @cases {
@@ -69,6 +113,39 @@ pub fn CourtList.apply(edit self, tap: Tap, now: Minute) {
   }
 }
 
+// The taps that have to be accepted.
+pub spec fn accepts(list: CourtList, tap: Tap, now: Minute) -> Bool {
+  match tap {
+    :on_case(number, change) => {
+      is_court_free = every case in list.cases { case.stage is not :being_heard(_) }
+      (change != :call_on or is_court_free) and any case in list.cases {
+        case.number == number and makes_sense(case, change, list.hours, now)
+      }
+    }
+    :add_case(_, _, strokes) => strokes * 5 <= 24 * 60
+    :move(number, before) => is_listed(list, number) and is_listed(list, before else number)
+    :set_hours(_) => true
+  }
+}
+
+spec fn is_listed(list: CourtList, number: Int) -> Bool {
+  any case in list.cases { case.number == number }
+}
+
+// No case is changed at all, the others keep their order, and this one is where it was put.
+spec fn is_moved(earlier: [Case], cases: [Case], number: Int, before: Int?) -> Bool {
+  if before == number { return cases == earlier }
+  is_permutation(cases, earlier)
+    and all_but(cases, number) == all_but(earlier, number)
+    and any i in 0..cases.size {
+      cases[i].number == number and cases.get(i + 1)?.number == before
+    }
+}
+
+spec fn all_but(cases: [Case], number: Int) -> [Case] {
+  cases.filter(case => case.number != number)
+}
+
 spec fn gives_time(tap: Tap, case: Case) -> Bool {
   tap is :on_case(number, :send_away(until)) and number == case.number and case.told == until
 }
@@ -81,10 +158,18 @@ fn CourtList.change_case(edit self, number: Int, change: Change, now: Minute) {
 
 // Puts a case just before another, or last.
 fn CourtList.move(edit self, number: Int, before: Int?) {
+  claim if succeeds { is_moved(old @cases, @cases, number, before) }
+
   from = @index_of(number)
   to = if before is some(other) { @index_of(other) } else { @cases.size }
+  place = if to > from { to - 1 } else { to }
   case = @cases.remove(from)
-  @cases.insert(if to > from { to - 1 } else { to }, case)
+  prove all_but(@cases, number) == all_but(old @cases, number)
+  spec rest = @cases
+  @cases.insert(place, case)
+  prove all_but(@cases, number) == all_but(rest, number)
+  prove @cases[place].number == number
+  prove if before != number { @cases.get(place + 1)?.number == before }
 }
 
 fn CourtList.index_of(self, number: Int) -> Size {

@@ -38,6 +38,16 @@ test "a case moves up or down, and keeps its number" {
   expect order_after(:move(2, 9)) fails :out_of_date
 }
 
+test "moving a part-heard case doesn't give it back the time that it has had" {
+  var list = list_of([6, 1])
+  list.apply(:on_case(1, :call_on), at(10, 0))
+  for change in [Change.stand_down, :mark_ready] { list.apply(:on_case(1, change), at(10, 12)) }
+
+  unmoved = list.cases
+  list.apply(:move(1, none), at(10, 15))
+  expect list.cases == unmoved.reversed() and list.minutes_owed(at(10, 15)) == 25
+}
+
 test "a new day's list keeps only the unspent strokes, and who isn't ready" {
   var list = list_of([1, 6, 2])
   for tap in [Tap.on_case(1, :adjourn), :on_case(2, :call_on), :on_case(3, :stand_down)] {
