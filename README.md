@@ -43,6 +43,7 @@ It's also proved that the court hears at most one case at a time, that the forec
 - The time that binds is the last one that the clerk gave. If a party is back early, **Ask them back now** gives them the present time.
 - Send away offers the last quarter hour that's at least five minutes before the case is due, and half an hour before the court rises.
 - A stroke is spent once all five of its minutes have been sat. Due times go by the exact minute, so the score can be up to four minutes gloomier for each part-heard case.
+- Setting the hours recounts the hearing that's on, from when it was called, so that a lunch that ran late isn't charged to it. That can give back strokes or spend more, and Undo reverses it. A hearing that has stopped keeps the minutes that it had by the hours of the time. On the fresh practice list, setting "Court sits" to 12:00 gives No. 2 its two spent strokes back, and leaves No. 1 alone.
 - An overrun is drawn in broken red strokes, and owes nothing. The next Stroke inks those in, and adds one to spend.
 - An estimate of more than 24 hours is refused.
 - A case that starts before the court rises is above the rule, even if it won't finish.

@@ -1,6 +1,6 @@
 // The day's list, and everything that the clerk can do to it.
 import json { Json }
-import ./cases { Case, Change, Refusal, makes_sense, max_strokes }
+import ./cases { Case, Change, Refusal, makes_sense, max_strokes, time_heard }
 import ./hours { Hours, Minute }
 
 // The cases are in the order that the court would like to take them. Each keeps its number.
@@ -93,6 +93,19 @@ pub fn CourtList.apply(edit self, tap: Tap, now: Minute) {
     @hours == hours and @cases == old @cases
   } else {
     @hours == old @hours
+  }
+
+  // No tap changes the time that a case has been heard, with one exception: new hours put the day
+  // right, so they recount the hearing that's on from when it was called.
+  claim every earlier in old @cases {
+    any case in @cases {
+      case.number == earlier.number
+        and time_heard(case, @hours, now) == match (tap, earlier.stage) {
+          (:set_hours(hours), :being_heard(since)) =>
+            earlier.heard_earlier + hours.sitting_between(since, now)
+          else => time_heard(earlier, old @hours, now)
+        }
+    }
   }
 
   // No tap loses a case, or changes the time that a party was given unless it gives them another.

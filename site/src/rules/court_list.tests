@@ -1,4 +1,4 @@
-import ./hours { at }
+import ./hours { at, usual_hours }
 import ./samples { list_of }
 
 test "only the unspent strokes on ready cases are owed" {
@@ -46,6 +46,28 @@ test "moving a part-heard case doesn't give it back the time that it has had" {
   unmoved = list.cases
   list.apply(:move(1, none), at(10, 15))
   expect list.cases == unmoved.reversed() and list.minutes_owed(at(10, 15)) == 25
+}
+
+test "a lunch that ran late isn't charged to the hearing that's on, once the hours say so" {
+  var list = list_of([12])
+  list.apply(:on_case(1, :call_on), at(12, 40))
+  now = at(14, 15)
+  expect list.minutes_owed(now) == 25
+  list.apply(:set_hours(Hours { ..usual_hours, lunch_ends: now }), now)
+  expect list.minutes_owed(now) == 40
+}
+
+test "new hours don't recount a hearing that has stopped, even if the case is on again" {
+  var list = list_of([12])
+  list.apply(:on_case(1, :call_on), at(10, 0))
+  for change in [Change.stand_down, :mark_ready, :call_on] {
+    list.apply(:on_case(1, change), at(10, 20))
+  }
+
+  now = at(10, 30)
+  expect list.minutes_owed(now) == 30
+  list.apply(:set_hours(Hours { ..usual_hours, opens: now }), now)
+  expect list.minutes_owed(now) == 40
 }
 
 test "a new day's list keeps only the unspent strokes, and who isn't ready" {

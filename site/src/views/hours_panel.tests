@@ -1,5 +1,5 @@
 import test_tabs { css, open_tab }
-import ../reading { choose, score, standing }
+import ../reading { choose, score, standing, strokes }
 
 with test_tabs
 
@@ -14,6 +14,17 @@ test "a short lunch and a late sitting make room for the whole list" {
   expect tab.texts(css(".heavy-rule > *")) == ["Day runs out at 16:50"]
   tab.click("Undo")
   expect score(tab) == "280 owed, 230 left, Over by 50"
+}
+
+test "new hours recount the hearing that's on, and not the one that has ended" {
+  tab = open_tab("/")
+  choose(tab, "Sitting hours")
+  tab.type("Court sits", "12:00")
+  tab.click("Set hours")
+  expect (strokes(tab, 1), strokes(tab, 2)) == ("18 spent, 3 struck", "5 unspent")
+  expect score(tab) == "290 owed, 210 left, Over by 80"
+  tab.click("Undo")
+  expect strokes(tab, 2) == "2 spent, 3 unspent"
 }
 
 test "hours that are missing or out of order can't be set" {
