@@ -126,6 +126,12 @@ pub fn CourtList.apply(edit self, tap: Tap, now: Minute) {
   }
 }
 
+// The list after a tap, or none if that's refused. It's for claims, which can't call `apply`.
+pub fn CourtList.after(take self, tap: Tap, now: Minute) -> CourtList? {
+  @apply(tap, now) catch _ { return none }
+  self
+}
+
 // The taps that have to be accepted.
 pub spec fn accepts(list: CourtList, tap: Tap, now: Minute) -> Bool {
   match tap {

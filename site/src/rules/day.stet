@@ -1,7 +1,8 @@
 // A day in court: the list as it began, a record of the clerk's taps, and the clock. The list as it
 // stands is worked out from the record, so Undo only has to drop the record's last line.
 import json { Json }
-import ./court_list { CourtList, Tap }
+import ./court_list { CourtList, Tap, accepts }
+import ./forecast { forecast }
 import ./hours { Minute }
 
 pub data Entry { time: Minute, tap: Tap }
@@ -16,11 +17,26 @@ pub Day is Json
 
 pub fn Day.new(take opening: CourtList, now: Minute) -> Day { Day { opening, record: [], now } }
 
-pub fn Day.list(self) -> CourtList { replay(@opening, @record) }
+pub fn Day.list(self) -> CourtList {
+  claim result == replayed(@opening, @record)
+
+  replay(@opening, @record)
+}
+
+// What the record means: each tap made in turn, at the time that's noted beside it.
+spec fn replayed(opening: CourtList, record: [Entry]) -> CourtList {
+  last = record.last() else return opening
+  list = replayed(opening, record[..record.size - 1])
+  list.after(last.tap, last.time) else list
+}
 
 fn replay(opening: CourtList, record: [Entry]) -> CourtList {
+  claim result == replayed(opening, record)
+
   var list = opening
-  for entry in record {
+  for i, entry in record {
+    invariant list == replayed(opening, record[..i])
+
     // A refused tap is never recorded, so only a record that was edited by hand has one to skip.
     list.apply(entry.tap, entry.time) catch _ { continue }
   }
@@ -29,9 +45,13 @@ fn replay(opening: CourtList, record: [Entry]) -> CourtList {
 }
 
 pub fn Day.tap(edit self, tap: Tap) {
-  claim @now == old @now
+  claim @now == old @now and @opening == old @opening
   claim if fails { identical(self, old self) }
   claim if succeeds { @record == old @record + [Entry { time: @now, tap }] }
+
+  // A tap is accepted just when the list accepts it, and then it shows in the list.
+  claim succeeds == accepts((old self).list(), tap, @now)
+  claim if succeeds and @list() returns shown { (old self).list().after(tap, @now) == shown }
 
   var list = @list()
   list.apply(tap, @now)
@@ -39,7 +59,8 @@ pub fn Day.tap(edit self, tap: Tap) {
 }
 
 pub fn Day.undo(edit self) {
-  claim @now == old @now
+  claim @now == old @now and @opening == old @opening
+  claim @record == (old @record)[..max(0, old @record.size - 1)]
 
   _ = @record.pop()
 }
@@ -63,4 +84,35 @@ pub proof fn undo_takes_back_the_tap_and_not_the_time(day: Day, tap: Tap, later:
   claim if after_tap_and_undo(day, tap, later) is some(undone) {
     undone.record == day.record and undone.list() == day.list() and undone.now == later
   }
+}
+
+// The tap on this line of the record sent a party away, and no later one gives them another time.
+spec fn is_last_time_given(day: Day, line: Size, number: Int, until: Minute) -> Bool {
+  entry = day.record.get(line) else return false
+  entry.tap == :on_case(number, :send_away(until))
+    and accepts(replayed(day.opening, day.record[..line]), entry.tap, entry.time)
+    and every later in line + 1..day.record.size {
+      not (day.record[later].tap is :on_case(other, :send_away(_)) and other == number)
+    }
+}
+
+// This follows a time from the tap that gave it to the forecast, through any taps in between.
+pub proof fn nobody_is_due_before_their_time(day: Day, line: Size, number: Int, until: Minute) {
+  require is_last_time_given(day, line, number, until)
+  claim if day.list() returns list and forecast(list, day.now) returns slots {
+    every slot in slots {
+      if slot.case.number == number { slot.due >= until }
+    }
+  }
+
+  time_given_is_kept(day, line, number, until, day.record.size)
+}
+
+proof fn time_given_is_kept(day: Day, line: Size, number: Int, until: Minute, lines: Size) {
+  require is_last_time_given(day, line, number, until) and line < lines <= day.record.size
+  claim any case in replayed(day.opening, day.record[..lines]).cases {
+    case.number == number and case.told == until
+  }
+
+  if lines > line + 1 { time_given_is_kept(day, line, number, until, lines - 1) }
 }

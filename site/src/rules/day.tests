@@ -38,3 +38,9 @@ test "a day reads back as it was saved" (entries: List<Entry>) {
 
   expect json.try_decode<Day>(json.encode(day)) == day
 }
+
+test "a tap that was written into the record by hand is skipped if it makes no sense" {
+  taps = [Tap.on_case(1, :finish), :on_case(1, :add_stroke)]
+  day = Day { opening: list_of([1]), record: taps.map(tap => Entry { time: 0, tap }), now: 0 }
+  expect day.list() == list_of([2])
+}
