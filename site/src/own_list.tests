@@ -35,6 +35,17 @@ test "the clerk's own list follows the real clock" {
   expect (clock(reopened), score(reopened)) == ("10:12", "20 owed, 318 left, To spare 298")
 }
 
+test "a tap is timed by the phone's clock, even if the page hasn't ticked yet" {
+  own_list([3]).close()
+  wait(59.5s)
+  tab = open_tab("/")
+  wait(0.7s)
+  expect clock(tab) == "09:00"
+  tab.click("Stroke +5 min, No. 1")
+  choose(tab, "Record of taps")
+  expect tab.texts(css("dialog .record li")) == ["09:01 No. 1 stroke added", "09:00 Case 1 added"]
+}
+
 test "the clock is in the phone's own time zone" {
   tab = open_blank_tab()
   tab.set_time_zone("Asia/Kolkata")
@@ -98,6 +109,24 @@ test "the next morning, unheard cases carry over without yesterday's times" {
   tab.click("Carry over 1 case")
   expect rows(tab, ".case-list") == ["1 Due 10:00"] and tab.texts(css(".title b")) == ["Case 2"]
   expect score(tab) == "15 owed, 330 left, To spare 315" and tab.is_visible("Mar 2")
+}
+
+test "the list stops if the phone's date goes back" {
+  own_list([3]).close()
+  tab = open_blank_tab()
+  tab.set_time_zone("Pacific/Honolulu")
+  tab.visit("/")
+  expect tab.is_visible("This is the list for Mar 1")
+  expect (clock(tab), score(tab)) == ("23:59", "15 owed, 0 left, Over by 15")
+}
+
+test "the list stops at midnight on a page that's left open" {
+  own_list([3]).close()
+  wait(14h + 58m)
+  tab = open_tab("/")
+  expect clock(tab) == "23:58" and not tab.is_visible("This is the list for Mar 1")
+  wait(3m)
+  expect clock(tab) == "23:59" and tab.is_visible("This is the list for Mar 1")
 }
 
 test "an empty list moves to the new day by itself" {

@@ -1,6 +1,6 @@
 // The day's list, and everything that the clerk can do to it.
 import json { Json }
-import ./cases { Case, Change, Refusal, makes_sense, max_strokes, time_heard }
+import ./cases { Case, Change, Refusal, makes_sense, max_strokes, strokes_left, time_heard }
 import ./hours { Hours, Minute }
 
 // The cases are in the order that the court would like to take them. Each keeps its number.
@@ -31,13 +31,10 @@ pub fn CourtList.minutes_owed(self, now: Minute) -> Int {
 
 // This says which strokes are owed without using the code that tallies them.
 spec fn unspent_if_ready(case: Case, hours: Hours, now: Minute) -> Int {
-  minutes_heard = match case.stage {
-    :waiting => case.heard_earlier
-    :being_heard(since) => case.heard_earlier + hours.sitting_between(since, now)
-    :not_ready | :finished(_) | :adjourned => return 0
+  match case.stage {
+    :waiting | :being_heard(_) => strokes_left(case, hours, now)
+    :not_ready | :finished(_) | :adjourned => 0
   }
-
-  max(0, case.strokes - minutes_heard / 5)
 }
 
 pub type Tap =
@@ -197,6 +194,12 @@ fn CourtList.index_of(self, number: Int) -> Size {
 
 // A new day's list, of the cases that weren't dealt with and the strokes that they hadn't spent.
 pub fn CourtList.carried_over(self, now: Minute) -> CourtList {
+  spec open = @cases.filter(case => case.stage is :not_ready | :waiting | :being_heard(_))
+  claim result.hours == @hours and result.cases.size == open.size
+  claim every i, case in result.cases {
+    case.number == i + 1 and i < open.size and is_carried_over(open[i], case, @hours, now)
+  }
+
   var cases = List<Case>()
   for case in @cases {
     invariant every i, carried in cases { carried.number == i + 1 }
@@ -212,4 +215,11 @@ pub fn CourtList.carried_over(self, now: Minute) -> CourtList {
   }
 
   CourtList { hours: @hours, cases }
+}
+
+spec fn is_carried_over(earlier: Case, case: Case, hours: Hours, now: Minute) -> Bool {
+  case.name == earlier.name and case.matter == earlier.matter
+    and case.strokes == strokes_left(earlier, hours, now)
+    and case.stage == (if earlier.stage == :not_ready { :not_ready } else { :waiting })
+    and case.heard_earlier == 0 and case.told is none
 }

@@ -32,6 +32,21 @@ pub fn Notebook.open_day(self) -> edit Day {
 // A list from another day stays at that day's end, since its times would mislead if read as
 // today's.
 pub fn Notebook.follow_clock(edit self, now: LocalTime) {
+  claim identical(self, Notebook { ..old self, own: @own, own_date: @own_date })
+
+  // The list runs on the phone's clock just when it has the phone's date, whichever way that moved.
+  claim @own.now == if @own_date == now.date { now.minute } else { last_minute }
+
+  // The clock never costs the clerk a case or a tap. Only an empty list changes day by itself.
+  spec earlier = (old @own).list()
+  claim if now.date == old @own_date or not earlier.cases.is_empty() {
+    @own_date == old @own_date
+      and @own.opening == old @own.opening
+      and @own.record == old @own.record
+  } else {
+    @own_date == now.date and @own.opening == earlier and @own.record.is_empty()
+  }
+
   if now.date == @own_date {
     @own.set_clock(now.minute)
   } else if @own.list().cases.is_empty() {
@@ -42,6 +57,16 @@ pub fn Notebook.follow_clock(edit self, now: LocalTime) {
 }
 
 pub fn Notebook.start_own_day(edit self, now: LocalTime, carries_over: Bool) {
+  claim identical(self, Notebook { ..old self, own: @own, own_date: now.date })
+  claim @own.now == now.minute and @own.record.is_empty()
+
+  spec earlier = (old @own).list()
+  claim if carries_over {
+    @own.opening == earlier.carried_over(old @own.now)
+  } else {
+    @own.opening.hours == earlier.hours and @own.opening.cases.is_empty()
+  }
+
   list = @own.list()
   opening = if carries_over { list.carried_over(@own.now) } else { CourtList(list.hours) }
   (@own, @own_date) = (Day(opening, now.minute), now.date)
