@@ -5,7 +5,7 @@ import time
 import widgets/toasts
 import ./rules/cases { Change }
 import ./rules/court_list { Tap }
-import ./rules/hours { last_minute, minute_of }
+import ./rules/hours { minute_of }
 import ./rules/notebook { LocalTime, Notebook }
 import ./rules/practice { practice_day }
 import ./rules/running_order { RunningOrder }
@@ -65,7 +65,7 @@ fn write<E>(make_change: pure fn(edit Notebook, LocalTime) fails E) fails E {
 
 // Returns false, and tells the clerk why, if the tap is refused.
 pub fn tap(tap: Tap) -> ignorable Bool {
-  write((it, _) => it.open_day().tap(tap)) catch refusal {
+  write((it, _) => it.tap(tap)) catch refusal {
     toasts.show(explain(refusal), kind: :warning)
     return false
   }
@@ -75,11 +75,9 @@ pub fn tap(tap: Tap) -> ignorable Bool {
 
 pub fn change_case(number: Int, change: Change) -> ignorable Bool { tap(:on_case(number, change)) }
 
-pub fn undo() { write((it, _) => it.open_day().undo()) }
+pub fn undo() { write((it, _) => it.undo()) }
 
-pub fn skip_ahead(minutes: Size) {
-  write((it, _) => it.practice.set_clock(min(it.practice.now + minutes, last_minute)))
-}
+pub fn skip_ahead(minutes: Size) { write((it, _) => it.skip_ahead(minutes)) }
 
 pub fn switch_lists() { write((it, _) => it.is_practicing = not it.is_practicing) }
 

@@ -2,8 +2,8 @@
 // so trying something out never touches a real list.
 import json { Json }
 import time { Date }
-import ./court_list { CourtList }
-import ./day { Day }
+import ./court_list { CourtList, Tap, accepts }
+import ./day { Day, Entry }
 import ./hours { Minute, last_minute, usual_hours }
 import ./practice { practice_day }
 
@@ -27,6 +27,42 @@ pub fn Notebook.new(now: LocalTime) -> Notebook {
 
 pub fn Notebook.open_day(self) -> edit Day {
   if @is_practicing { @practice } else { @own }
+}
+
+// The day that's showing has this record, and nothing else has changed, not even a clock.
+spec fn only_records(earlier: Notebook, later: Notebook, record: [Entry]) -> Bool {
+  (before, day) = (showing(earlier), showing(later))
+  day.record == record and day.opening == before.opening and day.now == before.now
+    and later == if earlier.is_practicing { Notebook { ..earlier, practice: day } } else { Notebook { ..earlier, own: day } }
+}
+
+spec fn showing(notebook: Notebook) -> Day {
+  if notebook.is_practicing { notebook.practice } else { notebook.own }
+}
+
+pub fn Notebook.tap(edit self, tap: Tap) {
+  spec day = showing(old self)
+  claim succeeds == accepts(day.list(), tap, day.now)
+  claim if fails { identical(self, old self) }
+  claim if succeeds { only_records(old self, self, day.record + [Entry { time: day.now, tap }]) }
+
+  @open_day().tap(tap)
+}
+
+pub fn Notebook.undo(edit self) {
+  spec record = showing(old self).record
+  claim only_records(old self, self, record[..max(0, record.size - 1)])
+
+  @open_day().undo()
+}
+
+// The practice clock stops at the day's last minute.
+pub fn Notebook.skip_ahead(edit self, minutes: Size) {
+  claim identical(self, Notebook { ..old self, practice: @practice })
+  claim @practice.opening == old @practice.opening and @practice.record == old @practice.record
+  claim @practice.now == min(old @practice.now + minutes, last_minute)
+
+  @practice.set_clock(min(@practice.now + minutes, last_minute))
 }
 
 // A list from another day stays at that day's end, since its times would mislead if read as
