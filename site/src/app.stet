@@ -19,6 +19,10 @@ import ./views/score { Score }
 
 const config = site.Config { base: "./" }
 
+// Undo can't bring a list back, so no control starts one again without asking.
+claim before desk.clear_own_list() { dialog.confirm returned true }
+claim before desk.restart_practice() { dialog.confirm returned true }
+
 view Page() {
   <div class="light spread" class.left-handed={desk.is_left_handed}>
     <main class="tally-sheet">

@@ -147,3 +147,20 @@ test "a new day can start empty, and keeps the court's hours" {
   tab.click("Start today empty")
   expect score(tab) == "0 owed, 300 left, To spare 300" and tab.is_disabled("Undo")
 }
+
+test "a tab that still shows yesterday's list can't wipe the one that's been started today" {
+  own_list([3]).close()
+  wait(24h)
+  tab = open_tab("/")
+  yesterday = tab.stored(:unsent, "notebook")
+  tab.click("Carry over 1 case")
+  open_case(tab, 1)
+  tab.click("15:00")
+  today = tab.stored(:unsent, "notebook")
+
+  // The tab now stands as if another had made those taps, and it hadn't heard.
+  tab.store(:unsent, "notebook", yesterday)
+  tab.store(:unsent, "notebook", today, is_heard: false)
+  tab.click(each("Carry over 1 case", "Start today empty"))
+  expect (rows(tab, ".case-list"), last_tap(tab)) == (["1 Due 15:00"], "No. 1 told 15:00")
+}

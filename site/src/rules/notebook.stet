@@ -92,6 +92,14 @@ pub fn Notebook.follow_clock(edit self, now: LocalTime) {
   }
 }
 
+// A tab that has missed a save may still offer this once today's list has begun, and mustn't wipe it.
+pub fn Notebook.move_to_today(edit self, now: LocalTime, carries_over: Bool) {
+  claim if old @own_date == now.date { identical(self, old self) }
+  claim @own_date == now.date
+
+  if @own_date != now.date { @start_own_day(now, carries_over) }
+}
+
 pub fn Notebook.start_own_day(edit self, now: LocalTime, carries_over: Bool) {
   claim identical(self, Notebook { ..old self, own: @own, own_date: now.date })
   claim @own.now == now.minute and @own.record.is_empty()

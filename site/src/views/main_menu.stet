@@ -21,7 +21,7 @@ action ask_to_start_again() {
     return
   }
 
-  if is_practice { desk.restart_practice() } else { desk.start_own_day(carries_over: false) }
+  if is_practice { desk.restart_practice() } else { desk.clear_own_list() }
 }
 
 pub view MainMenu() {

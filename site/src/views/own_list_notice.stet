@@ -15,11 +15,11 @@ view NewDay() {
     <h2>"This is the list for {locale.date(desk.own_date, :month_and_day)}"</h2>
     <p class="hint">"Starting today’s list replaces this one, and its record."</p>
     <div class="controls">
-      <button class="control" on.click={desk.start_own_day(carries_over: false)}>
+      <button class="control" on.click={desk.move_to_today(carries_over: false)}>
         "Start today " <b>"empty"</b>
       </button>
       if unheard > 0 {
-        <button class="control yellow" on.click={desk.start_own_day(carries_over: true)}>
+        <button class="control yellow" on.click={desk.move_to_today(carries_over: true)}>
           "Carry over " <b>{unheard.with_noun("case", "cases")}</b>
         </button>
       }
