@@ -63,9 +63,18 @@ fn write<E>(make_change: pure fn(edit Notebook, LocalTime) fails E) fails E {
   })
 }
 
+// The change is to the list that she's looking at, even if this tab has missed a switch of lists.
+fn write_on_open_day<E>(make_change: pure fn(edit Notebook) fails E) fails E {
+  shows_practice = @is_practicing
+  write((it, _) => {
+    it.is_practicing = shows_practice
+    make_change(edit it)
+  })
+}
+
 // Returns false, and tells the clerk why, if the tap is refused.
 pub fn tap(tap: Tap) -> ignorable Bool {
-  write((it, _) => it.tap(tap)) catch refusal {
+  write_on_open_day(it => it.tap(tap)) catch refusal {
     toasts.show(explain(refusal), kind: :warning)
     return false
   }
@@ -75,7 +84,7 @@ pub fn tap(tap: Tap) -> ignorable Bool {
 
 pub fn change_case(number: Int, change: Change) -> ignorable Bool { tap(:on_case(number, change)) }
 
-pub fn undo() { write((it, _) => it.undo()) }
+pub fn undo() { write_on_open_day(it => it.undo()) }
 
 pub fn skip_ahead(minutes: Size) { write((it, _) => it.skip_ahead(minutes)) }
 

@@ -148,19 +148,37 @@ test "a new day can start empty, and keeps the court's hours" {
   expect score(tab) == "0 owed, 300 left, To spare 300" and tab.is_disabled("Undo")
 }
 
+// Leaves the tab as if another had taken these steps while it was frozen, and it hadn't heard.
+fn miss(tab: BrowserTab, steps: fn()) {
+  before = tab.stored(:unsent, "notebook")
+  steps()
+  after = tab.stored(:unsent, "notebook")
+  tab.store(:unsent, "notebook", before)
+  tab.store(:unsent, "notebook", after, is_heard: false)
+}
+
 test "a tab that still shows yesterday's list can't wipe the one that's been started today" {
   own_list([3]).close()
   wait(24h)
   tab = open_tab("/")
-  yesterday = tab.stored(:unsent, "notebook")
-  tab.click("Carry over 1 case")
-  open_case(tab, 1)
-  tab.click("15:00")
-  today = tab.stored(:unsent, "notebook")
+  miss(tab, () => {
+    tab.click("Carry over 1 case")
+    open_case(tab, 1)
+    tab.click("15:00")
+  })
 
-  // The tab now stands as if another had made those taps, and it hadn't heard.
-  tab.store(:unsent, "notebook", yesterday)
-  tab.store(:unsent, "notebook", today, is_heard: false)
   tab.click(each("Carry over 1 case", "Start today empty"))
   expect (rows(tab, ".case-list"), last_tap(tab)) == (["1 Due 15:00"], "No. 1 told 15:00")
+}
+
+test "a tab that still shows the practice list doesn't tap or undo on the real one" {
+  tab = own_list([1, 1, 1])
+  choose(tab, "Go to the practice list")
+  tab.click("Stroke +5 min, No. 3")
+  miss(tab, () => choose(tab, "Go to my own list"))
+  (control, expected) = each(("Stroke +5 min, No. 3", "8 unspent"), ("Undo", "6 unspent"))
+  tab.click(control)
+  expect strokes(tab, 3) == expected
+  choose(tab, "Go to my own list")
+  expect last_tap(tab) == "Case 3 added"
 }
