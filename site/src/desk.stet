@@ -94,7 +94,9 @@ pub fn switch_hands() { write((it, _) => it.is_left_handed = not it.is_left_hand
 
 pub fn restart_practice() { write((it, _) => it.practice = practice_day()) }
 
-pub fn clear_own_list() { write((it, time_now) => it.start_own_day(time_now, carries_over: false)) }
+pub fn clear_own_list() {
+  write((it, time_now) => it.start_own_day(time_now, carries_over: false))
+}
 
 pub fn move_to_today(carries_over: Bool) {
   write((it, time_now) => it.move_to_today(time_now, carries_over))

@@ -218,8 +218,10 @@ pub fn CourtList.carried_over(self, now: Minute) -> CourtList {
 }
 
 spec fn is_carried_over(earlier: Case, case: Case, hours: Hours, now: Minute) -> Bool {
-  case.name == earlier.name and case.matter == earlier.matter
+  case.name == earlier.name
+    and case.matter == earlier.matter
     and case.strokes == strokes_left(earlier, hours, now)
     and case.stage == (if earlier.stage == :not_ready { :not_ready } else { :waiting })
-    and case.heard_earlier == 0 and case.told is none
+    and case.heard_earlier == 0
+    and case.told is none
 }

@@ -32,8 +32,15 @@ pub fn Notebook.open_day(self) -> edit Day {
 // The day that's showing has this record, and nothing else has changed, not even a clock.
 spec fn only_records(earlier: Notebook, later: Notebook, record: [Entry]) -> Bool {
   (before, day) = (showing(earlier), showing(later))
-  day.record == record and day.opening == before.opening and day.now == before.now
-    and later == if earlier.is_practicing { Notebook { ..earlier, practice: day } } else { Notebook { ..earlier, own: day } }
+  day.record == record
+    and day.opening == before.opening
+    and day.now == before.now
+    and later
+      == if earlier.is_practicing {
+        Notebook { ..earlier, practice: day }
+      } else {
+        Notebook { ..earlier, own: day }
+      }
 }
 
 spec fn showing(notebook: Notebook) -> Day {
@@ -44,7 +51,9 @@ pub fn Notebook.tap(edit self, tap: Tap) {
   spec day = showing(old self)
   claim succeeds == accepts(day.list(), tap, day.now)
   claim if fails { identical(self, old self) }
-  claim if succeeds { only_records(old self, self, day.record + [Entry { time: day.now, tap }]) }
+  claim if succeeds {
+    only_records(old self, self, day.record + [Entry { time: day.now, tap }])
+  }
 
   @open_day().tap(tap)
 }
@@ -92,7 +101,8 @@ pub fn Notebook.follow_clock(edit self, now: LocalTime) {
   }
 }
 
-// A tab that has missed a save may still offer this once today's list has begun, and mustn't wipe it.
+// A tab that has missed a save may still offer this once today's list has begun, and mustn't wipe
+// it.
 pub fn Notebook.move_to_today(edit self, now: LocalTime, carries_over: Bool) {
   claim if old @own_date == now.date { identical(self, old self) }
   claim @own_date == now.date
