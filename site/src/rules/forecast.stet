@@ -11,7 +11,7 @@ pub type Slot { pub readonly case: Case, pub readonly due: Int, pub readonly end
 
 pub fn forecast(list: CourtList, now: Minute) -> List<Slot> {
   // Every ready case gets one slot, and no other case gets any.
-  spec ready = list.cases.filter(case => case.is_ready())
+  spec ready = list.cases.filter(case => case.stage is :waiting | :being_heard(_))
   claim is_permutation(result.map(slot => slot.case), ready)
 
   // Nobody is due in the past, at lunch, or while the case ahead of them is still being heard.
@@ -28,12 +28,29 @@ pub fn forecast(list: CourtList, now: Minute) -> List<Slot> {
     }
   }
 
+  // Nobody waits for nothing: each is due as soon as the court is free and they're back.
+  claim every i, slot in result {
+    slot.due == could_start(slot.case, list.hours, free_before(result, i, now))
+  }
+
+  // The hearing that's on comes first. After that, nobody is put behind a party that would be
+  // later.
+  claim every i in 1..result.size { result[i].case.stage is not :being_heard(_) }
+  claim every later in 0..result.size {
+    every i in 0..later { may_precede(result, i, result[later].case, list.hours, now) }
+  }
+
   var queue = list.cases.filter(case => case.is_ready())
   var slots = List<Slot>()
   while not queue.is_empty() {
     invariant is_permutation(slots.map(slot => slot.case) + queue, ready)
     invariant every slot in slots {
       now <= slot.due <= slot.ends and not list.hours.is_lunch(slot.due)
+    }
+
+    invariant queue.count(case => case.is_being_heard()) <= if slots.is_empty() { 1 } else { 0 }
+    invariant every case in queue {
+      every i in 0..slots.size { may_precede(slots, i, case, list.hours, now) }
     }
 
     free_from = slots.last()?.ends else now
@@ -44,6 +61,23 @@ pub fn forecast(list: CourtList, now: Minute) -> List<Slot> {
   }
 
   slots
+}
+
+spec fn free_before(slots: [Slot], i: Int, now: Minute) -> Int {
+  require 0 <= i < slots.size
+
+  if i == 0 { now } else { slots[i - 1].ends }
+}
+
+spec fn may_precede(slots: [Slot], i: Int, other: Case, hours: Hours, now: Minute) -> Bool {
+  require 0 <= i < slots.size
+
+  slots[i].case.stage is :being_heard(_)
+    or slots[i].due <= could_start(other, hours, free_before(slots, i, now))
+}
+
+spec fn could_start(case: Case, hours: Hours, free_from: Int) -> Int {
+  hours.next_start(if case.told is some(time) and time > free_from { time } else { free_from })
 }
 
 fn earliest_start(case: Case, hours: Hours, free_from: Int) -> Int {
@@ -83,10 +117,21 @@ pub fn Slot.come_back_time(self, hours: Hours, now: Minute) -> Minute? {
   // They get a real break, and are back before their turn and before the court rises.
   claim if result is some(time) { now + 10 <= time and time < @due and time < hours.rises }
 
+  // A party that's waiting here is offered the last time that will do, if there is one.
+  spec is_here = @case.stage is not :being_heard(_) and (@case.told else now) <= now
+  claim if result is some(time) { is_here and will_do(time, @due, hours, now) }
+  claim every time: Minute {
+    if is_here and will_do(time, @due, hours, now) { result is some(offered) and time <= offered }
+  }
+
   if @case.is_being_heard() or @case.is_away(now) { return none }
   latest = min(@due - minutes_to_settle, hours.rises - last_call_before_rising)
   time = latest.floor_div(quarter_hour) * quarter_hour
   if time >= now + shortest_break { time } else { none }
+}
+
+spec fn will_do(time: Minute, due: Int, hours: Hours, now: Minute) -> Bool {
+  time % 15 == 0 and now + 10 <= time and time + 5 <= due and time + 30 <= hours.rises
 }
 
 // The quarter hours still to come at which the court will be sitting.

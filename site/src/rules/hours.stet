@@ -59,6 +59,7 @@ pub proof fn lunch_never_counts(hours: Hours, from: Minute, to: Minute) {
 // the court's rising, so that the cases that don't fit still have an order.
 pub fn Hours.next_start(self, time: Int) -> Int {
   claim result >= time and result >= @opens and not (@lunch_starts <= result < @lunch_ends)
+  claim every minute in time..result { minute < @opens or @lunch_starts <= minute < @lunch_ends }
 
   start = max(time, @opens)
   if @is_lunch(start) { @lunch_ends } else { start }
@@ -69,6 +70,7 @@ pub fn Hours.end_of_hearing(self, from: Int, minutes: Int) -> Int {
   require minutes >= 0
   claim result >= from
   claim if result <= @rises { @sitting_between(from, result) == minutes }
+  claim @sitting_between(from, result) <= minutes
 
   start = @next_start(from)
   breaks_for_lunch = start < @lunch_starts < start + minutes
