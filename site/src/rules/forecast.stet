@@ -1,6 +1,6 @@
 // Works out when each ready case is due. The court takes the list in order, but passes over a party
 // that's away, and only sits idle if there's nobody else to hear.
-import ./cases { Case, stroke_minutes }
+import ./cases { Case, stroke_minutes, strokes_left, time_to_go }
 import ./court_list { CourtList }
 import ./hours { Hours, Minute }
 
@@ -26,6 +26,11 @@ pub fn forecast(list: CourtList, now: Minute) -> List<Slot> {
     if slot.ends <= list.hours.rises {
       list.hours.sitting_between(slot.due, slot.ends) == slot.case.minutes_to_go(list.hours, now)
     }
+  }
+
+  // One that isn't gets all that's left.
+  claim every slot in result {
+    slot.due <= slot.ends and gets_what_fits(slot, list.hours, now)
   }
 
   // Nobody waits for nothing: each is due as soon as the court is free and they're back.
@@ -61,6 +66,11 @@ pub fn forecast(list: CourtList, now: Minute) -> List<Slot> {
   }
 
   slots
+}
+
+spec fn gets_what_fits(slot: Slot, hours: Hours, now: Minute) -> Bool {
+  room = hours.sitting_between(slot.due, hours.rises)
+  hours.sitting_between(slot.due, slot.ends) == min(time_to_go(slot.case, hours, now), room)
 }
 
 spec fn free_before(slots: [Slot], i: Int, now: Minute) -> Int {
@@ -103,6 +113,18 @@ pub fn Slot.minutes_short(self, hours: Hours, now: Minute) -> Int {
 
 pub fn Slot.strokes_short(self, hours: Hours, now: Minute) -> Int {
   @minutes_short(hours, now).ceil_div(stroke_minutes)
+}
+
+// What won't fit is what the case needs, less the sitting time that's left when it's due. So the
+// page never has more strokes to turn red than are unspent.
+pub proof fn shortfall_is_what_wont_fit(list: CourtList, now: Minute) {
+  claim if forecast(list, now) returns slots {
+    every slot in slots {
+      room = list.hours.sitting_between(slot.due, list.hours.rises)
+      slot.minutes_short(list.hours, now) == max(0, time_to_go(slot.case, list.hours, now) - room)
+        and 0 <= slot.strokes_short(list.hours, now) <= strokes_left(slot.case, list.hours, now)
+    }
+  }
 }
 
 pub const quarter_hour = 15

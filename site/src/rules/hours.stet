@@ -70,7 +70,7 @@ pub fn Hours.end_of_hearing(self, from: Int, minutes: Int) -> Int {
   require minutes >= 0
   claim result >= from
   claim if result <= @rises { @sitting_between(from, result) == minutes }
-  claim @sitting_between(from, result) <= minutes
+  claim @sitting_between(from, result) == min(minutes, @sitting_between(from, @rises))
 
   start = @next_start(from)
   breaks_for_lunch = start < @lunch_starts < start + minutes

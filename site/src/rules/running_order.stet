@@ -9,9 +9,20 @@ pub data Turn { gaps_before: List<Gap>, slot: Slot }
 pub data RunningOrder { reached: List<Turn>, not_reached: List<Slot> }
 
 pub fn RunningOrder.new(list: CourtList, now: Minute) -> RunningOrder {
+  // The page gets the forecast's own slots, all of them and in order.
+  claim result.reached.map(turn => turn.slot) + result.not_reached == forecast.forecast(list, now)
+
+  // The heavy rule falls after the last case that's on, or is due before the court rises.
+  claim every turn in result.reached { starts_today(turn.slot, list.hours) }
+  claim every slot in result.not_reached { not starts_today(slot, list.hours) }
+
   var order = RunningOrder { reached: [], not_reached: [] }
   var free_from: Int = now
-  for slot in forecast.forecast(list, now) {
+  slots = forecast.forecast(list, now)
+  for i, slot in slots {
+    invariant order.reached.map(turn => turn.slot) + order.not_reached == slots[..i]
+    invariant order.not_reached.is_empty() or (i > 0 and slots[i - 1].ends >= list.hours.rises)
+
     if slot.is_reached(list.hours) {
       order.reached.push(Turn { gaps_before: gaps_between(list.hours, free_from, slot.due), slot })
     } else {
@@ -24,7 +35,15 @@ pub fn RunningOrder.new(list: CourtList, now: Minute) -> RunningOrder {
   order
 }
 
+spec fn starts_today(slot: Slot, hours: Hours) -> Bool {
+  slot.case.stage is :being_heard(_) or slot.due < hours.rises
+}
+
 fn gaps_between(hours: Hours, from: Int, to: Int) -> List<Gap> {
+  // Lunch is never counted as idle time.
+  claim result.sum(gap => if gap is :idle(minutes) { minutes } else { 0 })
+    == hours.sitting_between(from, to)
+
   spans_lunch = max(from, hours.lunch_starts) < min(to, hours.lunch_ends)
   if not spans_lunch { return idle_between(hours, from, to) }
   morning = idle_between(hours, from, hours.lunch_starts)
