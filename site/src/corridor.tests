@@ -1,7 +1,7 @@
 // A hectic day: taps in any order, with the brief's rules read back from the page after each.
 import random
 import test_tabs { BrowserTab, css, open_tab }
-import ./reading { clock, skip }
+import ./reading { clock, last_tap, rows, skip }
 
 with test_tabs
 
@@ -19,7 +19,10 @@ fn shuffled_day(seed: u64) -> List<Move> {
   moves
 }
 
-fn make(tab: BrowserTab, move: Move) {
+// The test keeps its own note of each tap, so that the page can't pass by forgetting one.
+data Note { wording: Text, time_given: (Int, Text)? }
+
+fn make(tab: BrowserTab, move: Move, edit notes: List<Note>) {
   target = match move {
     :stroke(number) => css("#case-{number} .add")
     :send_away(number) => css("#case-{number} .place button")
@@ -28,7 +31,20 @@ fn make(tab: BrowserTab, move: Move) {
     :wait_a_while => return skip(tab, 25)
   }
 
-  if tab.is_visible(target) and tab.is_enabled(target) { tab.click(target) }
+  if not (tab.is_visible(target) and tab.is_enabled(target)) { return }
+  time_given = time_on_offer(tab, move, target)
+  tab.click(target)
+  if move == :undo {
+    _ = notes.pop()
+    expect last_tap(tab) == (notes.last()?.wording else "Nothing to take back")
+  } else {
+    notes.push(Note { wording: last_tap(tab), time_given })
+  }
+}
+
+fn time_on_offer(tab: BrowserTab, move: Move, button: Str) -> (Int, Text)? {
+  :send_away(number) = move else return none
+  (number, try tab.texts(button)[0].strip_prefix("Send away till "))
 }
 
 fn expect_owed_to_match_the_strokes(tab: BrowserTab) {
@@ -42,15 +58,37 @@ fn expect_nobody_due_while_away(tab: BrowserTab) {
   for i, time in given { expect due[i] >= time }
 }
 
+fn expect_nobody_due_before_their_time(tab: BrowserTab, notes: [Note]) {
+  var given = Map<Int, Text>()
+  for (number, time) in notes.filter_map(note => note.time_given) { given[number] = time }
+
+  for row in rows(tab, ".case-list") {
+    for number, time in given {
+      if row.strip_prefix("{number} Due ") is some(due) { expect due >= time }
+    }
+  }
+}
+
+fn expect_sitting_left_to_leave_out_lunch(tab: BrowserTab) {
+  time = clock(tab)
+  (some(hour), some(minute)) = (time[..2].to_int(), time[3..].to_int()) else panic("no clock")
+  now = hour * 60 + minute
+  (morning, afternoon) = (max(0, 13 * 60 - now), (16 * 60 + 30 - now).clamp(0, 150))
+  expect tab.texts(css(".score dd"))[1] == "{morning + afternoon}"
+}
+
 test "the page keeps its rules whatever is tapped" {
   set_time_limit(120s)
   tab = open_tab("/")
+  var notes = List<Note>()
   for move in shuffled_day(u64(each(0..8))) {
     time_before = clock(tab)
-    make(tab, move)
+    make(tab, move, edit notes)
     expect (clock(tab) == time_before) == (move != :wait_a_while)
     expect_owed_to_match_the_strokes(tab)
+    expect_sitting_left_to_leave_out_lunch(tab)
     expect_nobody_due_while_away(tab)
+    expect_nobody_due_before_their_time(tab, notes)
   }
 }
 
