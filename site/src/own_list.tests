@@ -35,6 +35,26 @@ test "the clerk's own list follows the real clock" {
   expect (clock(reopened), score(reopened)) == ("10:12", "20 owed, 318 left, To spare 298")
 }
 
+test "Undo doesn't rewind the real clock" {
+  own_list([6]).close()
+  wait(1h)
+  tab = open_tab("/")
+  for label in ["Call No. 1", "End No. 1"] { press_court_button(tab, label) }
+
+  wait(5m + 1s)
+  tab.click("Undo")
+  expect (clock(tab), strokes(tab, 1)) == ("10:05", "1 spent, 5 unspent")
+}
+
+test "Call waits for the court to sit, in the morning and after lunch" {
+  own_list([6]).close()
+  wait(each(59m, 4h + 59m))
+  tab = open_tab("/")
+  expect tab.is_disabled(css("button.court"))
+  wait(61s)
+  expect tab.is_enabled(css("button.court"))
+}
+
 test "a tap is timed by the phone's clock, even if the page hasn't ticked yet" {
   own_list([3]).close()
   wait(59.5s)
@@ -181,4 +201,17 @@ test "a tab that still shows the practice list doesn't tap or undo on the real o
   expect strokes(tab, 3) == expected
   choose(tab, "Go to my own list")
   expect last_tap(tab) == "Case 3 added"
+}
+
+test "a tab that has missed a Send away can't call that party, and says why" {
+  tab = open_tab("/")
+  press_court_button(tab, "End No. 2")
+  miss(tab, () => {
+    open_case(tab, 3)
+    tab.click("16:15")
+  })
+
+  press_court_button(tab, "Call No. 3")
+  expect tab.is_visible("They’re away until the time that you gave them.")
+  expect standing(tab, 3) == "Due 16:15"
 }

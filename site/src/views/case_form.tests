@@ -1,5 +1,5 @@
 import test_tabs { css, open_tab }
-import ../reading { choose, notes, open_case, rows, score }
+import ../reading { choose, notes, open_case, rows, score, strokes }
 
 with test_tabs
 
@@ -36,4 +36,25 @@ test "a case can be renamed" {
   tab.type("Name", "R v Marchetta")
   tab.click("Save")
   expect tab.texts(css("#case-3 .title > *")) == ["R v Marchetta", "Sentence"]
+}
+
+test "renaming the hearing that's on leaves its strokes and the score alone" {
+  tab = open_tab("/")
+  open_case(tab, 2)
+  tab.click("Rename")
+  tab.type("Matter", "Bail variation")
+  tab.click("Save")
+  expect tab.texts(css("#case-2 .title > *")) == ["R v Okonedo", "Bail variation"]
+  expect (strokes(tab, 2), score(tab)) == ("2 spent, 3 unspent", "280 owed, 230 left, Over by 50")
+}
+
+test "a stroke can be rubbed out before the case is added" {
+  tab = open_tab("/")
+  choose(tab, "Add a case")
+  tab.type("Name", "R v Ash")
+  for label in ["Stroke +5 min", "Stroke +5 min", "Rub out −5 min", "Add to the list", "Close"] {
+    tab.click(label)
+  }
+
+  expect strokes(tab, 12) == "1 unspent"
 }

@@ -12,6 +12,17 @@ test "strokes can be rubbed out, down to none" {
   expect (notes(tab, 10), score(tab)) == ("No estimate", "270 owed, 230 left, Over by 40")
 }
 
+test "only the unspent strokes of a hearing can be rubbed out" {
+  tab = open_tab("/")
+  open_case(tab, 2)
+  expect tab.is_visible("Estimate: 15 min")
+  for _ in 0..3 { tab.click("Rub out −5 min") }
+
+  expect tab.is_disabled("Rub out −5 min")
+  tab.click("Close")
+  expect (strokes(tab, 2), score(tab)) == ("2 spent", "265 owed, 230 left, Over by 35")
+}
+
 test "a party can be sent away until any quarter hour when the court is sitting" {
   tab = open_tab("/")
   open_case(tab, 3)

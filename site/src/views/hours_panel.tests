@@ -27,6 +27,21 @@ test "new hours recount the hearing that's on, and not the one that has ended" {
   expect strokes(tab, 2) == "2 spent, 3 unspent"
 }
 
+test "lunch can be moved, and stays there when another of the times is changed" {
+  tab = open_tab("/")
+  for (field, entry) in [
+    ("Lunch starts", "12:40"), ("Court rises", "16:00"), ("Lunch ends", "13:40"),
+    ("Court sits", "09:30"),
+  ] {
+    choose(tab, "Sitting hours")
+    tab.type(field, entry)
+    tab.click("Set hours")
+  }
+
+  expect (score(tab), standing(tab, 5)) == ("280 owed, 200 left, Over by 80", "Due 13:40")
+  expect tab.texts(css("#case-4 + .gap")) == ["Lunch, 12:40 to 13:40"]
+}
+
 test "hours that are missing or out of order can't be set" {
   tab = open_tab("/")
   for (field, entry) in [("Court rises", "10:00"), ("Lunch ends", "12:59"), ("Court sits", "")] {
