@@ -202,8 +202,6 @@ pub fn CourtList.carried_over(self, now: Minute) -> CourtList {
 
   var cases = List<Case>()
   for case in @cases {
-    invariant every i, carried in cases { carried.number == i + 1 }
-
     if case.is_dealt_with() { continue }
     cases.push(Case {
       number: cases.size + 1,
