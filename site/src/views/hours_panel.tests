@@ -40,6 +40,8 @@ test "lunch can be moved, and stays there when another of the times is changed" 
 
   expect (score(tab), standing(tab, 5)) == ("280 owed, 200 left, Over by 80", "Due 13:40")
   expect tab.texts(css("#case-4 + .gap")) == ["Lunch, 12:40 to 13:40"]
+  choose(tab, "Sitting hours")
+  expect tab.value("Court sits") == "09:30"
 }
 
 test "hours that are missing or out of order can't be set" {
