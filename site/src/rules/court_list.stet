@@ -67,20 +67,10 @@ pub fn CourtList.apply(edit self, tap: Tap, now: Minute) {
 
   // A new case waits at the end of the list, and is owed all of its strokes.
   claim if succeeds and tap is :add_case(name, matter, strokes) {
-    @cases
-      == old @cases + [
-        Case {
-          number: @cases.size,
-          name,
-          matter,
-          strokes,
-          stage: :waiting,
-          heard_earlier: 0,
-          told: none,
-        },
-      ]
+    @cases == old @cases + [newly_listed(@cases.size, name, matter, strokes)]
   }
 
+  // Moving a case changes the order, and nothing else.
   claim if succeeds and tap is :move(number, before) {
     is_moved(old @cases, @cases, number, before)
   }
@@ -146,6 +136,10 @@ pub spec fn accepts(list: CourtList, tap: Tap, now: Minute) -> Bool {
 
 spec fn is_listed(list: CourtList, number: Int) -> Bool {
   any case in list.cases { case.number == number }
+}
+
+spec fn newly_listed(number: Size, name: Text, matter: Text, strokes: Size) -> Case {
+  Case { number, name, matter, strokes, stage: :waiting, heard_earlier: 0, told: none }
 }
 
 // No case is changed at all, the others keep their order, and this one is where it was put.

@@ -28,7 +28,7 @@ pub fn forecast(list: CourtList, now: Minute) -> List<Slot> {
     }
   }
 
-  // One that isn't gets all that's left.
+  // A case that won't end today gets all the sitting time that's left.
   claim every slot in result {
     slot.due <= slot.ends and gets_what_fits(slot, list.hours, now)
   }
@@ -38,8 +38,7 @@ pub fn forecast(list: CourtList, now: Minute) -> List<Slot> {
     slot.due == could_start(slot.case, list.hours, free_before(result, i, now))
   }
 
-  // The hearing that's on comes first. After that, nobody is put behind a party that would be
-  // later.
+  // The hearing that's on comes first. After that, it's always a party that can start soonest.
   claim every i in 1..result.size { result[i].case.stage is not :being_heard(_) }
   claim every later in 0..result.size {
     every i in 0..later { may_precede(result, i, result[later].case, list.hours, now) }
