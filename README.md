@@ -23,19 +23,28 @@ These are proved of the code in site/src/rules, for every call that returns.
 
 | Rule | What's proved | Where |
 |-|-|-|
-| Minutes owed equal the unspent strokes on ready cases | The total is five minutes for each unspent stroke on a case that's waiting or being heard. Adding or rubbing out a stroke changes a ready case's share by exactly five, and End strikes off exactly what it was owed. | court_list, cases |
-| Lunch never counts as sitting time | Sitting time equals a count, minute by minute, of when the court is open and not at lunch. Strokes are spent by that same measure, and nobody is due during lunch. | hours, forecast |
-| A party is never due before the time they were given | No forecast can hold an earlier time, and their case can't be called before it. Apart from Undo, the only tap on a list that changes that time is one that gives them another. | forecast, cases, court_list |
-| Undo takes back the last tap, and not the clock | After any accepted tap, any wait and an Undo, the list and the record are as they were, and the clock shows the later time. | day |
+| Minutes owed equal the unspent strokes on ready cases | The total is five minutes for each unspent stroke on a case that's waiting or being heard. Adding or rubbing out a stroke changes a ready case's share by exactly five, and no other tap adds or removes a stroke on a listed case. End strikes off exactly what it was owed. No tap changes the time that a case has been heard, except that setting the hours recounts the hearing that's on. | court_list, cases |
+| Lunch never counts as sitting time | Sitting time equals a count, minute by minute, of when the court is open and not at lunch. Strokes are spent by that same measure, and nobody is due during lunch. A hearing that has stopped was measured by the hours as they stood then. | hours, cases, forecast |
+| A party is never due before the time they were given | A Send away that's accepted records its time. Until it's undone or they're given another, the day's forecast never has them due earlier and their case can't be called earlier, whatever else is tapped and whatever the clock says. | day, court_list, cases, forecast |
+| Undo takes back the last tap, and not the clock | The list is the result of making each recorded tap in turn, so an accepted tap shows in it. Undo drops just the last one. After any accepted tap, any wait that day and an Undo, the list and the record are as they were, and the clock shows the later time. | day, notebook |
 
-It's also proved that the court hears at most one case at a time, that the forecast has each ready case once with no overlaps, and that a case that's to end today is allowed just the time that it has to go. Any time that Send away offers is at least ten minutes off, and before both the party's turn and the court's rising.
+These are proved too:
 
-**Only tested:**
+- **Taps.** Each is accepted exactly when it makes sense, as `accepts` and `makes_sense` spell out, and one that's refused changes nothing. A tap on a case leaves the others alone, renaming changes neither its strokes nor its time, and moving it changes only the order. The court hears at most one case at a time, and no two cases share a number.
+- **The forecast.** It has each ready case once, with no overlaps. The hearing that's on comes first, and then always a party that can start soonest, as soon as they can. Each gets the time that it has to go, or else all that's left, and the rest is what won't fit. The heavy rule falls after the last case that's on, or is due before the court rises.
+- **Send away** offers a party that's waiting the last quarter hour that's at least ten minutes off, five before their turn and thirty before the court rises, whenever there is one.
+- **The two lists.** A tap or an Undo on one leaves the other alone, and the practice clock leaves the clerk's own alone. Her list follows the phone's clock just when it has the phone's date, and otherwise stands at 23:59. The clock never takes a case or a tap from a list that has cases. Carrying over keeps just the cases and strokes that are described below, and does nothing to a list that's already today's.
+- **Start again** only happens after she has confirmed it. This claim is in app.stet, covers every control on the page, and relies on Stet's experimental model of pages.
 
-- That the page draws those figures, and that each control makes the right tap. Page tests compare the score, rows, strokes and gauge with answers worked out by hand, and read the rules back through whole days of shuffled taps.
-- That the forecast takes the cases in the right order and as early as it can. It's compared with a model that sits through the day a minute at a time.
-- That sensible taps are accepted, how long a part-heard case has to go, when a time is offered, and where the heavy rule and idle time fall.
-- Saving, two tabs at once, the real clock, a new day, the drill and the layout.
+**Only tested.** Apart from that last claim, the proofs stop at the rules, and don't cover desk.stet or the views.
+
+- That the page draws those figures, and that each control makes the right tap on the right list. Page tests compare the score, rows, strokes and gauge with answers worked out by hand, and read all four rules back through whole days of shuffled taps.
+- That parties who could start at the same time are taken in the list's order. The forecast is compared with a model that sits through the day a minute at a time.
+- Where the rows for lunch and idle time fall, the minutes of an overrun, the times in a case's panel, and the reason that's given for a refusal.
+- Saving, opening a day that's already saved, two tabs at once, and a tab that has missed another's save.
+- Reading the phone's clock and time zone, the drill and the layout.
+
+**Checked at run time.** A saved notebook is checked as it's read, for times within the day, hours in order, at most one hearing, and cases numbered from 1 with no repeats. If it fails, the page opens as if it were new. Arithmetic that isn't proved safe has a guard, which stops that tap or view if it fails.
 
 ## What the brief left open
 
@@ -47,7 +56,9 @@ It's also proved that the court hears at most one case at a time, that the forec
 - An overrun is drawn in broken red strokes, and owes nothing. The next Stroke inks those in, and adds one to spend.
 - An estimate of more than 24 hours is refused.
 - A case that starts before the court rises is above the rule, even if it won't finish.
-- The next day, the page offers to carry over the cases that weren't ended or put off, with their unspent strokes and without the times that were given. Undo can't reverse that, or **Start again**.
+- Tabs share both lists. A tap or an Undo goes to the list that its tab was showing, and is judged by what was last saved.
+- On any other date, even an earlier one, the clerk's own list stops at 23:59, and goes on if its date comes back. An empty list moves to the new date by itself, and keeps only its hours.
+- On another date, the page offers to carry over the cases that weren't ended or put off, with their unspent strokes and without the times that were given. Undo can't reverse that, or **Start again**.
 
 ## The code
 
