@@ -25,7 +25,7 @@ These are proved of the code in site/src/rules, for every call that returns.
 |-|-|-|
 | Minutes owed equal the unspent strokes on ready cases | The total is five minutes for each unspent stroke on a case that's waiting or being heard. Adding or rubbing out a stroke changes a ready case's share by exactly five, and no other tap adds or removes a stroke on a listed case. End strikes off exactly what it was owed. No tap changes the time that a case has been heard, except that setting the hours recounts the hearing that's on. | court_list, cases |
 | Lunch never counts as sitting time | Sitting time equals a count, minute by minute, of when the court is open and not at lunch. Strokes are spent by that same measure, and nobody is due during lunch. A hearing that has stopped was measured by the hours as they stood then. | hours, cases, forecast |
-| A party is never due before the time they were given | A Send away that's accepted records its time. Until it's undone or they're given another, the day's forecast never has them due earlier and their case can't be called earlier, whatever else is tapped and whatever the clock says. | day, court_list, cases, forecast |
+| A party is never due before the time they were given | A Send away that's accepted records its time. Until it's undone or they're given another, the day's forecast never has them due earlier and their case can't be called earlier, whatever other taps are recorded and whatever the clock says. Starting again or carrying over begins a new day, without those times. | day, court_list, cases, forecast |
 | Undo takes back the last tap, and not the clock | The list is the result of making each recorded tap in turn, so an accepted tap shows in it. Undo drops just the last one. After any accepted tap, any wait that day and an Undo, the list and the record are as they were, and the clock shows the later time. | day, notebook |
 
 These are proved too:

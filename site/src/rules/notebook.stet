@@ -105,23 +105,29 @@ pub fn Notebook.follow_clock(edit self, now: LocalTime) {
 // it.
 pub fn Notebook.move_to_today(edit self, now: LocalTime, carries_over: Bool) {
   claim if old @own_date == now.date { identical(self, old self) }
-  claim @own_date == now.date
+  claim if old @own_date != now.date { is_new_day(old self, self, now, carries_over) }
 
   if @own_date != now.date { @start_own_day(now, carries_over) }
 }
 
 pub fn Notebook.start_own_day(edit self, now: LocalTime, carries_over: Bool) {
-  claim identical(self, Notebook { ..old self, own: @own, own_date: now.date })
-  claim @own.now == now.minute and @own.record.is_empty()
-
-  spec earlier = (old @own).list()
-  claim if carries_over {
-    @own.opening == earlier.carried_over(old @own.now)
-  } else {
-    @own.opening.hours == earlier.hours and @own.opening.cases.is_empty()
-  }
+  claim is_new_day(old self, self, now, carries_over)
 
   list = @own.list()
   opening = if carries_over { list.carried_over(@own.now) } else { CourtList(list.hours) }
   (@own, @own_date) = (Day(opening, now.minute), now.date)
+}
+
+// Her own day starts afresh on today's date, with the same hours, and nothing else has changed.
+spec fn is_new_day(earlier: Notebook, later: Notebook, now: LocalTime, carries_over: Bool) -> Bool {
+  (list, day) = (earlier.own.list(), later.own)
+  identical(later, Notebook { ..earlier, own: day, own_date: now.date })
+    and day.now == now.minute
+    and day.record.is_empty()
+    and day.opening.hours == list.hours
+    and if carries_over {
+      day.opening == list.carried_over(earlier.own.now)
+    } else {
+      day.opening.cases.is_empty()
+    }
 }
