@@ -168,6 +168,19 @@ test "a new day can start empty, and keeps the court's hours" {
   expect score(tab) == "0 owed, 300 left, To spare 300" and tab.is_disabled("Undo")
 }
 
+test "moving to another date asks first, so a slip doesn't lose the times that were given" {
+  first = own_list([3])
+  open_case(first, 1)
+  first.click("15:00")
+  first.close()
+  tab = open_blank_tab()
+  tab.set_time_zone("Pacific/Honolulu")
+  tab.visit("/")
+  tab.click(each("Start today empty", "Carry over 1 case"))
+  tab.press("escape")
+  expect tab.is_visible("This is the list for Mar 1") and last_tap(tab) == "No. 1 told 15:00"
+}
+
 // Leaves the tab as if another had taken these steps while it was frozen, and it hadn't heard.
 fn miss(tab: BrowserTab, steps: fn()) {
   before = tab.stored(:unsent, "notebook")
