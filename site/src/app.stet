@@ -4,6 +4,7 @@ import site
 import widgets/dialog
 import widgets/toasts
 import ./desk
+import ./rules/notebook { Notebook }
 import ./views/case_form { AddCasePanel, RenamePanel }
 import ./views/case_list { CaseList }
 import ./views/case_panel { CasePanel }
@@ -19,9 +20,10 @@ import ./views/score { Score }
 
 const config = site.Config { base: "./" }
 
-// Undo can't bring a list back, so no control starts one again without asking.
-claim before desk.clear_own_list() { dialog.confirm returned true }
-claim before desk.restart_practice() { dialog.confirm returned true }
+// Undo can't bring a list back, so no control replaces one without asking.
+claim before Notebook.clear_own_list { dialog.confirm returned true }
+claim before Notebook.move_to_today { dialog.confirm returned true }
+claim before Notebook.restart_practice { dialog.confirm returned true }
 
 view Page() {
   <div class="light spread" class.left-handed={desk.is_left_handed}>

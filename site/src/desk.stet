@@ -7,7 +7,6 @@ import ./rules/cases { Change }
 import ./rules/court_list { Tap }
 import ./rules/hours { minute_of }
 import ./rules/notebook { LocalTime, Notebook }
-import ./rules/practice { practice_day }
 import ./rules/running_order { RunningOrder }
 import ./wording { explain }
 
@@ -92,11 +91,9 @@ pub fn switch_lists() { write((it, _) => it.is_practicing = not it.is_practicing
 
 pub fn switch_hands() { write((it, _) => it.is_left_handed = not it.is_left_handed) }
 
-pub fn restart_practice() { write((it, _) => it.practice = practice_day()) }
+pub fn restart_practice() { write((it, _) => it.restart_practice()) }
 
-pub fn clear_own_list() {
-  write((it, time_now) => it.start_own_day(time_now, carries_over: false))
-}
+pub fn clear_own_list() { write((it, time_now) => it.clear_own_list(time_now)) }
 
 pub fn move_to_today(carries_over: Bool) {
   write((it, time_now) => it.move_to_today(time_now, carries_over))

@@ -10,12 +10,13 @@ import ./practice { practice_day }
 // What the phone's clock says, in its own time zone.
 pub data LocalTime { date: Date, minute: Minute }
 
-pub data Notebook {
-  is_practicing: Bool,
-  practice: Day,
-  own: Day,
-  own_date: Date,
-  is_left_handed: Bool = false,
+// The days can only be changed by the methods here, each of which claims what it keeps.
+pub type Notebook {
+  pub is_practicing: Bool,
+  pub readonly practice: Day,
+  pub readonly own: Day,
+  pub readonly own_date: Date,
+  pub is_left_handed: Bool = false,
 }
 
 pub Notebook is Json
@@ -25,7 +26,9 @@ pub fn Notebook.new(now: LocalTime) -> Notebook {
   Notebook { is_practicing: true, practice: practice_day(), own, own_date: now.date }
 }
 
-pub fn Notebook.open_day(self) -> edit Day {
+pub fn Notebook.open_day(self) -> Day { @day_to_change() }
+
+fn Notebook.day_to_change(self) -> edit Day {
   if @is_practicing { @practice } else { @own }
 }
 
@@ -55,14 +58,14 @@ pub fn Notebook.tap(edit self, tap: Tap) {
     only_records(old self, self, day.record + [Entry { time: day.now, tap }])
   }
 
-  @open_day().tap(tap)
+  @day_to_change().tap(tap)
 }
 
 pub fn Notebook.undo(edit self) {
   spec record = showing(old self).record
   claim only_records(old self, self, record[..max(0, record.size - 1)])
 
-  @open_day().undo()
+  @day_to_change().undo()
 }
 
 // The practice clock stops at the day's last minute.
@@ -72,6 +75,12 @@ pub fn Notebook.skip_ahead(edit self, minutes: Size) {
   claim @practice.now == min(old @practice.now + minutes, last_minute)
 
   @practice.set_clock(min(@practice.now + minutes, last_minute))
+}
+
+pub fn Notebook.restart_practice(edit self) {
+  claim identical(self, Notebook { ..old self, practice: @practice })
+
+  @practice = practice_day()
 }
 
 // A list from another day stays at that day's end, since its times would mislead if read as
@@ -110,7 +119,13 @@ pub fn Notebook.move_to_today(edit self, now: LocalTime, carries_over: Bool) {
   if @own_date != now.date { @start_own_day(now, carries_over) }
 }
 
-pub fn Notebook.start_own_day(edit self, now: LocalTime, carries_over: Bool) {
+pub fn Notebook.clear_own_list(edit self, now: LocalTime) {
+  claim is_new_day(old self, self, now, false)
+
+  @start_own_day(now, carries_over: false)
+}
+
+fn Notebook.start_own_day(edit self, now: LocalTime, carries_over: Bool) {
   claim is_new_day(old self, self, now, carries_over)
 
   list = @own.list()
