@@ -34,9 +34,9 @@ These are proved too:
 - **The forecast.** It has each ready case once, with no overlaps. The hearing that's on comes first, and then always a party that can start soonest, as soon as they can. Each gets the time that it has to go, or else all that's left, and the rest is what won't fit. The heavy rule falls after the last case that's on, or is due before the court rises.
 - **Send away** offers a party that's waiting the last quarter hour that's at least ten minutes off, five before their turn and thirty before the court rises, whenever there is one.
 - **The two lists.** A tap or an Undo on one leaves the other alone, and the practice clock leaves the clerk's own alone. Her list follows the phone's clock just when it has the phone's date, and otherwise stands at 23:59. The clock never takes a case or a tap from a list that has cases. Carrying over keeps just the cases and strokes that are described below, and does nothing to a list that's already today's.
-- **Start again** only happens after she has confirmed it. This claim is in app.stet, covers every control on the page, and relies on Stet's experimental model of pages.
+- **Start again, Start today empty and Carry over** only happen after she has confirmed them. These claims are in app.stet, cover every control on the page, and rely on Stet's experimental model of pages.
 
-**Only tested.** Apart from that last claim, the proofs stop at the rules, and don't cover desk.stet or the views.
+**Only tested.** Apart from those last claims, the proofs stop at the rules, and don't cover desk.stet or the views.
 
 - That the page draws those figures, and that each control makes the right tap on the right list. Page tests compare the score, rows, strokes and gauge with answers worked out by hand, and read all four rules back through whole days of shuffled taps.
 - That parties who could start at the same time are taken in the list's order. The forecast is compared with a model that sits through the day a minute at a time.

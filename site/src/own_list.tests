@@ -1,8 +1,8 @@
 // A test's clock starts just after 09:00 UTC on March 1.
 import test_tabs { BrowserTab, css, open_blank_tab, open_tab, role, wait }
 import ./reading {
-  choose, clock, court_button, last_tap, open_case, press_court_button, rows, score, skip, standing,
-  strokes,
+  choose, clock, confirm, court_button, last_tap, open_case, press_court_button, rows, score, skip,
+  standing, strokes,
 }
 
 with test_tabs
@@ -127,6 +127,7 @@ test "the next morning, unheard cases carry over without yesterday's times" {
   tab = open_tab("/")
   expect tab.is_visible("This is the list for Mar 1") and standing(tab, 2) == "Not reached"
   tab.click("Carry over 1 case")
+  confirm(tab, "Carry over")
   expect rows(tab, ".case-list") == ["1 Due 10:00"] and tab.texts(css(".title b")) == ["Case 2"]
   expect score(tab) == "15 owed, 330 left, To spare 315" and tab.is_visible("Mar 2")
 }
@@ -165,6 +166,7 @@ test "a new day can start empty, and keeps the court's hours" {
   wait(24h)
   tab = open_tab("/")
   tab.click("Start today empty")
+  confirm(tab, "Start empty")
   expect score(tab) == "0 owed, 300 left, To spare 300" and tab.is_disabled("Undo")
 }
 
@@ -196,11 +198,15 @@ test "a tab that still shows yesterday's list can't wipe the one that's been sta
   tab = open_tab("/")
   miss(tab, () => {
     tab.click("Carry over 1 case")
+    confirm(tab, "Carry over")
     open_case(tab, 1)
     tab.click("15:00")
   })
 
-  tab.click(each("Carry over 1 case", "Start today empty"))
+  (control, answer) =
+    each(("Carry over 1 case", "Carry over"), ("Start today empty", "Start empty"))
+  tab.click(control)
+  confirm(tab, answer)
   expect (rows(tab, ".case-list"), last_tap(tab)) == (["1 Due 15:00"], "No. 1 told 15:00")
 }
 

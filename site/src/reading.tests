@@ -51,3 +51,5 @@ pub fn choose(tab: BrowserTab, item: Str) {
   tab.click("Menu")
   tab.click(role(:menuitem, item))
 }
+
+pub fn confirm(tab: BrowserTab, answer: Str) { tab.click(css("dialog button", text: answer)) }

@@ -1,11 +1,31 @@
 // What to do next, when the clerk's own list is empty or is left over from another day.
 import locale
+import widgets/dialog
 import ../desk
 import ../wording { clock_time }
 import ./panels
 
 pub view OwnListNotice() {
   if desk.is_from_another_day { <NewDay/> } else if desk.list.cases.is_empty() { <EmptyList/> }
+}
+
+action ask_to_move_to_today(carries_over: Bool) {
+  skip if running
+
+  lost = if carries_over {
+    "The times that you gave, and the cases that were ended or put off,"
+  } else {
+    "All of its cases, and the times that you gave,"
+  }
+
+  is_sure = await dialog.confirm(
+    "Replace the list for {locale.date(desk.own_date, :month_and_day)}?",
+    detail: "{lost} will be lost. Undo can’t bring them back.",
+    accept: if carries_over { "Carry over" } else { "Start empty" },
+    is_destructive: true,
+  )
+
+  if is_sure { desk.move_to_today(carries_over) }
 }
 
 view NewDay() {
@@ -15,11 +35,11 @@ view NewDay() {
     <h2>"This is the list for {locale.date(desk.own_date, :month_and_day)}"</h2>
     <p class="hint">"Starting today’s list replaces this one, and its record."</p>
     <div class="controls">
-      <button class="control" on.click={desk.move_to_today(carries_over: false)}>
+      <button class="control" on.click={ask_to_move_to_today(carries_over: false)}>
         "Start today " <b>"empty"</b>
       </button>
       if unheard > 0 {
-        <button class="control yellow" on.click={desk.move_to_today(carries_over: true)}>
+        <button class="control yellow" on.click={ask_to_move_to_today(carries_over: true)}>
           "Carry over " <b>{unheard.with_noun("case", "cases")}</b>
         </button>
       }
