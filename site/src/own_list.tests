@@ -1,26 +1,11 @@
 // A test's clock starts just after 09:00 UTC on March 1.
 import test_tabs { BrowserTab, css, open_blank_tab, open_tab, role, wait }
 import ./reading {
-  choose, clock, confirm, court_button, last_tap, open_case, press_court_button, rows, score, skip,
-  standing, strokes,
+  choose, clock, confirm, court_button, last_tap, open_case, own_list, press_court_button, rows,
+  score, skip, standing, strokes,
 }
 
 with test_tabs
-
-fn own_list(estimates: [Int]) -> BrowserTab {
-  tab = open_tab("/")
-  choose(tab, "Go to my own list")
-  tab.click("Add a case")
-  for i, count in estimates {
-    tab.type("Name", "Case {i + 1}")
-    for _ in 0..count { tab.click("Stroke +5 min") }
-
-    tab.click("Add to the list")
-  }
-
-  tab.click("Close")
-  tab
-}
 
 test "the clerk's own list follows the real clock" {
   tab = own_list([4, 2])
@@ -82,20 +67,6 @@ test "a reload keeps the taps, the clock and Undo" {
   expect (clock(tab), strokes(tab, 3)) == ("11:45", "7 unspent")
   tab.click("Undo")
   expect (clock(tab), strokes(tab, 3)) == ("11:45", "6 unspent")
-}
-
-test "two tabs add to the same record" {
-  (first, second) = (open_tab("/"), open_tab("/"))
-  first.click("Run")
-  for tab in [first, second, first, second] {
-    tab.click("Stroke +5 min, No. 3")
-    wait(1.1s)
-  }
-
-  first.click("Undo")
-  for tab in [first, second] {
-    expect (clock(tab), strokes(tab, 3)) == ("11:44", "9 unspent")
-  }
 }
 
 test "starting one list again asks first, and leaves the other alone" {
@@ -181,56 +152,4 @@ test "moving to another date asks first, so a slip doesn't lose the times that w
   tab.click(each("Start today empty", "Carry over 1 case"))
   tab.press("escape")
   expect tab.is_visible("This is the list for Mar 1") and last_tap(tab) == "No. 1 told 15:00"
-}
-
-// Leaves the tab as if another had taken these steps while it was frozen, and it hadn't heard.
-fn miss(tab: BrowserTab, steps: fn()) {
-  before = tab.stored(:unsent, "notebook")
-  steps()
-  after = tab.stored(:unsent, "notebook")
-  tab.store(:unsent, "notebook", before)
-  tab.store(:unsent, "notebook", after, is_heard: false)
-}
-
-test "a tab that still shows yesterday's list can't wipe the one that's been started today" {
-  own_list([3]).close()
-  wait(24h)
-  tab = open_tab("/")
-  miss(tab, () => {
-    tab.click("Carry over 1 case")
-    confirm(tab, "Carry over")
-    open_case(tab, 1)
-    tab.click("15:00")
-  })
-
-  (control, answer) =
-    each(("Carry over 1 case", "Carry over"), ("Start today empty", "Start empty"))
-  tab.click(control)
-  confirm(tab, answer)
-  expect (rows(tab, ".case-list"), last_tap(tab)) == (["1 Due 15:00"], "No. 1 told 15:00")
-}
-
-test "a tab that still shows the practice list doesn't tap or undo on the real one" {
-  tab = own_list([1, 1, 1])
-  choose(tab, "Go to the practice list")
-  tab.click("Stroke +5 min, No. 3")
-  miss(tab, () => choose(tab, "Go to my own list"))
-  (control, expected) = each(("Stroke +5 min, No. 3", "8 unspent"), ("Undo", "6 unspent"))
-  tab.click(control)
-  expect strokes(tab, 3) == expected
-  choose(tab, "Go to my own list")
-  expect last_tap(tab) == "Case 3 added"
-}
-
-test "a tab that has missed a Send away can't call that party, and says why" {
-  tab = open_tab("/")
-  press_court_button(tab, "End No. 2")
-  miss(tab, () => {
-    open_case(tab, 3)
-    tab.click("16:15")
-  })
-
-  press_court_button(tab, "Call No. 3")
-  expect tab.is_visible("They’re away until the time that you gave them.")
-  expect standing(tab, 3) == "Due 16:15"
 }

@@ -1,5 +1,5 @@
 // Helpers that work the page and read it back, for its tests.
-import test_tabs { BrowserTab, css, role }
+import test_tabs { BrowserTab, css, open_tab, role }
 
 // Such as "280 owed, 230 left, Over by 50".
 pub fn score(tab: BrowserTab) -> Text {
@@ -53,3 +53,20 @@ pub fn choose(tab: BrowserTab, item: Str) {
 }
 
 pub fn confirm(tab: BrowserTab, answer: Str) { tab.click(css("dialog button", text: answer)) }
+
+// Opens the clerk's own list, with a case for each of these estimates.
+pub fn own_list(estimates: [Int]) -> BrowserTab {
+  tab = open_tab("/")
+  choose(tab, "Go to my own list")
+  tab.click("Add a case")
+  for i, count in estimates {
+    tab.type("Name", "Case {i + 1}")
+    for _ in 0..count { tab.click("Stroke +5 min") }
+
+    tab.click("Add to the list")
+  }
+
+  tab.click("Close")
+  tab
+}
+
