@@ -72,3 +72,66 @@ test "a tab that has missed a Send away can't call that party, and says why" {
   expect tab.is_visible("They’re away until the time that you gave them.")
   expect standing(tab, 3) == "Due 16:15"
 }
+
+const list_has_changed = "The list has changed in another tab, so nothing was done. Look again."
+
+test "Undo doesn't take back a tap that its tab has missed" {
+  tab = own_list([1, 1])
+  miss(tab, () => {
+    open_case(tab, 1)
+    tab.click("15:00")
+  })
+
+  expect last_tap(tab) == "Case 2 added"
+  tab.click("Undo")
+  expect rows(tab, ".case-list") == ["2 Due 10:00", "1 Due 15:00"]
+  expect tab.is_visible(list_has_changed)
+}
+
+test "a tap on yesterday's No. 2 doesn't land on the case that has that number today" {
+  yesterday = own_list([1, 2, 3])
+  open_case(yesterday, 1)
+  yesterday.click("Put off to another day")
+  yesterday.close()
+  wait(24h)
+  tab = open_tab("/")
+  miss(tab, () => {
+    tab.click("Carry over 2 cases")
+    confirm(tab, "Carry over")
+  })
+
+  tab.click("Stroke +5 min, No. 2")
+  expect (strokes(tab, 1), strokes(tab, 2)) == ("2 unspent", "3 unspent")
+  expect tab.is_visible(list_has_changed)
+}
+
+test "Start again doesn't clear taps that its tab has missed" {
+  tab = own_list([1])
+  miss(tab, () => tab.click("Stroke +5 min, No. 1"))
+  choose(tab, "Start again")
+  confirm(tab, "Start again")
+  expect last_tap(tab) == "No. 1 stroke added" and tab.is_visible(list_has_changed)
+}
+
+test "a form that was opened on the practice list can't rename a real case" {
+  tab = own_list([1, 1, 1])
+  choose(tab, "Go to the practice list")
+  open_case(tab, 3)
+  tab.click("Rename")
+  expect tab.is_visible("Save")
+  choose(open_tab("/"), "Go to my own list")
+  expect not tab.is_visible("Save")
+}
+
+test "the menu does what it says in a tab that has missed the same choice" {
+  tab = open_tab("/")
+  (item, opposite) = each(
+    ("Go to my own list", "Go to the practice list"),
+    ("Use my left hand", "Use my right hand"),
+  )
+
+  miss(tab, () => choose(tab, item))
+  choose(tab, item)
+  tab.click("Menu")
+  expect tab.is_visible(opposite)
+}
