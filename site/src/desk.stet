@@ -3,8 +3,9 @@ import locale
 import storage
 import time
 import widgets/toasts
-import ./rules/cases { Change }
+import ./rules/cases { Change, Refusal }
 import ./rules/court_list { Tap }
+import ./rules/day { Day }
 import ./rules/hours { minute_of }
 import ./rules/notebook { LocalTime, Notebook }
 import ./rules/running_order { RunningOrder }
@@ -52,28 +53,15 @@ task watch_the_clock {
   }
 }
 
-// This reads the clock afresh, since a phone that has just woken may not have ticked yet.
-fn write<E>(make_change: pure fn(edit Notebook, LocalTime) fails E) fails E {
+// This reads the clock afresh, since a phone that has just woken may not have ticked yet. It
+// returns false, and tells the clerk why, if the change is refused.
+fn write(make_change: pure fn(edit Notebook, LocalTime) fails Refusal) -> ignorable Bool {
   time_now = local_time()
   @phone_time = time_now
   @saved.change(it => {
     it.follow_clock(time_now)
     make_change(edit it, time_now)
-  })
-}
-
-// The change is to the list that she's looking at, even if this tab has missed a switch of lists.
-fn write_on_open_day<E>(make_change: pure fn(edit Notebook) fails E) fails E {
-  shows_practice = @is_practicing
-  write((it, _) => {
-    it.is_practicing = shows_practice
-    make_change(edit it)
-  })
-}
-
-// Returns false, and tells the clerk why, if the tap is refused.
-pub fn tap(tap: Tap) -> ignorable Bool {
-  write_on_open_day(it => it.tap(tap)) catch refusal {
+  }) catch refusal {
     toasts.show(explain(refusal), kind: :warning)
     return false
   }
@@ -81,9 +69,22 @@ pub fn tap(tap: Tap) -> ignorable Bool {
   true
 }
 
+// The change is to the list that she's looking at, even if this tab has missed a switch of lists.
+// It's also given that day as this tab has it.
+fn write_on_open_day(make_change: pure fn(edit Notebook, Day) fails Refusal) -> ignorable Bool {
+  shown = @notebook
+  write((it, time_now) => {
+    it.is_practicing = shown.is_practicing
+    make_change(edit it, at_time(shown, time_now).open_day())
+  })
+}
+
+// Returns false if the tap is refused.
+pub fn tap(tap: Tap) -> ignorable Bool { write_on_open_day((it, seen) => it.tap(tap, seen)) }
+
 pub fn change_case(number: Int, change: Change) -> ignorable Bool { tap(:on_case(number, change)) }
 
-pub fn undo() { write_on_open_day(it => it.undo()) }
+pub fn undo() { write_on_open_day((it, seen) => it.undo(seen)) }
 
 pub fn skip_ahead(minutes: Size) { write((it, _) => it.skip_ahead(minutes)) }
 
@@ -93,7 +94,7 @@ pub fn switch_hands() { write((it, _) => it.is_left_handed = not it.is_left_hand
 
 pub fn restart_practice() { write((it, _) => it.restart_practice()) }
 
-pub fn clear_own_list() { write((it, time_now) => it.clear_own_list(time_now)) }
+pub fn clear_own_list(seen: Day) { write((it, time_now) => it.clear_own_list(time_now, seen)) }
 
 pub fn move_to_today(carries_over: Bool) {
   write((it, time_now) => it.move_to_today(time_now, carries_over))

@@ -69,4 +69,3 @@ pub fn own_list(estimates: [Int]) -> BrowserTab {
   tab.click("Close")
   tab
 }
-

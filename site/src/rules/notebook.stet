@@ -2,6 +2,7 @@
 // so trying something out never touches a real list.
 import json { Json }
 import time { Date }
+import ./cases { Refusal }
 import ./court_list { CourtList, Tap, accepts }
 import ./day { Day, Entry }
 import ./hours { Minute, last_minute, usual_hours }
@@ -50,9 +51,19 @@ spec fn showing(notebook: Notebook) -> Day {
   if notebook.is_practicing { notebook.practice } else { notebook.own }
 }
 
-pub fn Notebook.tap(edit self, tap: Tap) {
+// The day began as the one that she saw did, and still has each tap that she saw.
+spec fn has_all_she_saw(day: Day, seen: Day) -> Bool {
+  day.opening == seen.opening and every line, entry in seen.record { day.record.get(line) == entry }
+}
+
+spec fn is_as_she_saw(day: Day, seen: Day) -> Bool {
+  day.opening == seen.opening and day.record == seen.record
+}
+
+// `seen` is the day that was on her screen, which another tab may have changed since.
+pub fn Notebook.tap(edit self, tap: Tap, seen: Day) {
   spec day = showing(old self)
-  claim succeeds == accepts(day.list(), tap, day.now)
+  claim succeeds == (has_all_she_saw(day, seen) and accepts(day.list(), tap, day.now))
   claim if fails { identical(self, old self) }
   claim if succeeds {
     only_records(old self, self, day.record + [Entry { time: day.now, tap }])
@@ -61,9 +72,14 @@ pub fn Notebook.tap(edit self, tap: Tap) {
   @day_to_change().tap(tap)
 }
 
-pub fn Notebook.undo(edit self) {
-  spec record = showing(old self).record
-  claim only_records(old self, self, record[..max(0, record.size - 1)])
+pub fn Notebook.undo(edit self, seen: Day) fails Refusal {
+  claim succeeds == is_as_she_saw(showing(old self), seen)
+  claim if fails { identical(self, old self) }
+
+  // The tap that's taken back is the last one that she saw, and no other is lost.
+  claim if succeeds {
+    only_records(old self, self, seen.record[..max(0, seen.record.size - 1)])
+  }
 
   @day_to_change().undo()
 }
@@ -119,8 +135,9 @@ pub fn Notebook.move_to_today(edit self, now: LocalTime, carries_over: Bool) {
   if @own_date != now.date { @start_own_day(now, carries_over) }
 }
 
-pub fn Notebook.clear_own_list(edit self, now: LocalTime) {
-  claim is_new_day(old self, self, now, false)
+pub fn Notebook.clear_own_list(edit self, now: LocalTime, seen: Day) fails Refusal {
+  claim succeeds == is_as_she_saw(old @own, seen)
+  claim if fails { identical(self, old self) } else { is_new_day(old self, self, now, false) }
 
   @start_own_day(now, carries_over: false)
 }

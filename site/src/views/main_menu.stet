@@ -8,8 +8,8 @@ import ./panels
 action ask_to_start_again() {
   skip if running
 
-  // This is read before asking, since another tab could switch lists while the question is up.
-  is_practice = desk.is_practicing
+  // These are read before asking, since another tab could change them while the question is up.
+  (is_practice, seen) = (desk.is_practicing, desk.day)
   question = if is_practice { "Start the practice day again?" } else { "Clear your own list?" }
   detail = "Every tap on it will be lost, and Undo can’t bring them back."
   if not await dialog.confirm(
@@ -21,7 +21,7 @@ action ask_to_start_again() {
     return
   }
 
-  if is_practice { desk.restart_practice() } else { desk.clear_own_list() }
+  if is_practice { desk.restart_practice() } else { desk.clear_own_list(seen) }
 }
 
 pub view MainMenu() {
