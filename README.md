@@ -34,6 +34,7 @@ These are proved too:
 - **The forecast.** It has each ready case once, with no overlaps. The hearing that's on comes first, and then always a party that can start soonest, as soon as they can. Each gets the time that it has to go, or else all that's left, and the rest is what won't fit. The heavy rule falls after the last case that's on, or is due before the court rises.
 - **Send away** offers a party that's waiting the last quarter hour that's at least ten minutes off, five before their turn and thirty before the court rises, whenever there is one.
 - **The two lists.** A tap or an Undo on one leaves the other alone, and the practice clock leaves the clerk's own alone. Her list follows the phone's clock just when it has the phone's date, and otherwise stands at 23:59. The clock never takes a case or a tap from a list that has cases. Carrying over keeps just the cases and strokes that are described below, and does nothing to a list that's already today's.
+- **A tab that's behind.** Given the day that was on her screen, a tap is accepted only if the saved day began the same way and has every tap that she saw. Undo, and Start again on her own list, go through just when it has those taps and no more. So Undo takes back the last tap that she saw.
 - **Start again, Start today empty and Carry over** only happen after she has confirmed them. These claims are in app.stet, cover every control on the page, and rely on Stet's experimental model of pages.
 
 **Only tested.** Apart from those last claims, the proofs stop at the rules, and don't cover desk.stet or the views.
@@ -56,7 +57,7 @@ These are proved too:
 - An overrun is drawn in broken red strokes, and owes nothing. The next Stroke inks those in, and adds one to spend.
 - An estimate of more than 24 hours is refused.
 - A case that starts before the court rises is above the rule, even if it won't finish.
-- Tabs share both lists. A tap or an Undo goes to the list that its tab was showing, and is judged by what was last saved.
+- Tabs share both lists. A tap or an Undo goes to the list that its tab was showing, and is judged by what was last saved. It's refused, and the tab catches up, if it could change a case or take back a tap that she hasn't seen. A panel closes if another tab switches or replaces its list, or undoes a tap from before it opened.
 - On any other date, even an earlier one, the clerk's own list stops at 23:59, and goes on if its date comes back. An empty list moves to the new date by itself, and keeps only its hours.
 - On another date, the page offers to carry over the cases that weren't ended or put off, with their unspent strokes and without the times that were given. Undo can't reverse that, or **Start again**.
 

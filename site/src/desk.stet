@@ -88,9 +88,16 @@ pub fn undo() { write_on_open_day((it, seen) => it.undo(seen)) }
 
 pub fn skip_ahead(minutes: Size) { write((it, _) => it.skip_ahead(minutes)) }
 
-pub fn switch_lists() { write((it, _) => it.is_practicing = not it.is_practicing) }
+// These two switch from what this tab shows, so that the menu does what it says.
+pub fn switch_lists() {
+  wants_practice = not @is_practicing
+  write((it, _) => it.is_practicing = wants_practice)
+}
 
-pub fn switch_hands() { write((it, _) => it.is_left_handed = not it.is_left_handed) }
+pub fn switch_hands() {
+  wants_left = not @is_left_handed
+  write((it, _) => it.is_left_handed = wants_left)
+}
 
 pub fn restart_practice() { write((it, _) => it.restart_practice()) }
 

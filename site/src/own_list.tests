@@ -128,6 +128,21 @@ test "an empty list moves to the new day by itself" {
   expect tab.is_visible("Nothing is listed yet") and tab.is_visible("Mar 2")
 }
 
+test "a case can be added just as an empty list moves to the new day" {
+  yesterday = own_list([])
+  for label in ["Change hours", "Set hours"] { yesterday.click(label) }
+
+  yesterday.close()
+  wait(14h + 59m + 59.5s)
+  tab = open_tab("/")
+  tab.click("Add a case")
+  tab.type("Name", "R v Ash")
+  wait(0.7s)
+  expect clock(tab) == "23:59"
+  tab.click("Add to the list")
+  expect (clock(tab), last_tap(tab)) == ("00:00", "R v Ash added")
+}
+
 test "a new day can start empty, and keeps the court's hours" {
   yesterday = own_list([3])
   choose(yesterday, "Sitting hours")

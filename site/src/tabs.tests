@@ -135,3 +135,21 @@ test "the menu does what it says in a tab that has missed the same choice" {
   tab.click("Menu")
   expect tab.is_visible(opposite)
 }
+
+test "a tap is added to those that its tab has missed" {
+  tab = own_list([1, 1])
+  miss(tab, () => tab.click("Stroke +5 min, No. 1"))
+  tab.click("Stroke +5 min, No. 2")
+  expect (strokes(tab, 1), strokes(tab, 2)) == ("2 unspent", "2 unspent")
+}
+
+test "a form stays open while another tab adds taps and moves the clock" {
+  (tab, other) = (open_tab("/"), open_tab("/"))
+  open_case(tab, 3)
+  tab.click("Rename")
+  tab.type("Name", "R v Ash")
+  for label in ["Stroke +5 min, No. 3", "Skip 5"] { other.click(label) }
+
+  tab.click("Save")
+  expect (tab.texts(css("#case-3 .title b")), strokes(tab, 3)) == (["R v Ash"], "7 unspent")
+}

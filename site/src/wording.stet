@@ -37,4 +37,5 @@ pub table explain(refusal: Refusal) -> Str {
   :time_has_passed   => "That time has already passed."
   :party_is_away     => "They’re away until the time that you gave them."
   :court_is_busy     => "Another case is being heard."
+  :list_has_changed  => "The list has changed in another tab, so nothing was done. Look again."
 }

@@ -113,6 +113,7 @@ pub type Refusal =
   | time_has_passed
   | party_is_away
   | court_is_busy
+  | list_has_changed
 
 pub fn Case.refusal(self, change: Change, hours: Hours, now: Minute) -> Refusal? {
   if not @is_at_stage_for(change) { return :out_of_date }

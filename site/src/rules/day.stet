@@ -42,6 +42,15 @@ fn replay(opening: CourtList, record: [Entry]) -> CourtList {
   list
 }
 
+// Whether this is that day, with perhaps more taps. If so, its numbers still mean the same cases.
+pub fn Day.goes_on_from(self, earlier: Day) -> Bool {
+  @opening == earlier.opening and @record.starts_with(earlier.record)
+}
+
+pub fn Day.has_same_taps_as(self, other: Day) -> Bool {
+  @goes_on_from(other) and @record.size == other.record.size
+}
+
 pub fn Day.tap(edit self, tap: Tap) {
   claim @now == old @now and @opening == old @opening
   claim if fails { identical(self, old self) }

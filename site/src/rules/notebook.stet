@@ -69,10 +69,11 @@ pub fn Notebook.tap(edit self, tap: Tap, seen: Day) {
     only_records(old self, self, day.record + [Entry { time: day.now, tap }])
   }
 
+  if not @open_day().goes_on_from(seen) { fail Refusal.list_has_changed }
   @day_to_change().tap(tap)
 }
 
-pub fn Notebook.undo(edit self, seen: Day) fails Refusal {
+pub fn Notebook.undo(edit self, seen: Day) {
   claim succeeds == is_as_she_saw(showing(old self), seen)
   claim if fails { identical(self, old self) }
 
@@ -81,6 +82,7 @@ pub fn Notebook.undo(edit self, seen: Day) fails Refusal {
     only_records(old self, self, seen.record[..max(0, seen.record.size - 1)])
   }
 
+  if not @open_day().has_same_taps_as(seen) { fail Refusal.list_has_changed }
   @day_to_change().undo()
 }
 
@@ -135,10 +137,11 @@ pub fn Notebook.move_to_today(edit self, now: LocalTime, carries_over: Bool) {
   if @own_date != now.date { @start_own_day(now, carries_over) }
 }
 
-pub fn Notebook.clear_own_list(edit self, now: LocalTime, seen: Day) fails Refusal {
+pub fn Notebook.clear_own_list(edit self, now: LocalTime, seen: Day) {
   claim succeeds == is_as_she_saw(old @own, seen)
   claim if fails { identical(self, old self) } else { is_new_day(old self, self, now, false) }
 
+  if not @own.has_same_taps_as(seen) { fail Refusal.list_has_changed }
   @start_own_day(now, carries_over: false)
 }
 

@@ -1,5 +1,6 @@
 // The panels that slide up from the bottom of the screen, one at a time.
 import widgets/dialog
+import ../desk
 
 pub type Which =
   | case(number: Int)
@@ -18,6 +19,15 @@ pub fn close() { @showing = none }
 
 // Close is at the bottom, where a thumb can reach it.
 pub view Panel(title: Str, children: view(), beside_close: view()) {
+  var opened_on = desk.day
+
+  // What a panel holds is for one list, and another tab can put a different one behind it.
+  task close_if_the_list_is_replaced {
+    run while not desk.day.goes_on_from(@opened_on)
+
+    close()
+  }
+
   <dialog.Sheet side={:bottom} class="panel" aria-label={title} on.close={close()}>
     <h2 tabindex="-1">{title}</h2>
     <div class="panel-body">children()</div>
