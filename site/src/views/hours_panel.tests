@@ -53,3 +53,11 @@ test "hours that are missing or out of order can't be set" {
     tab.click("Close")
   }
 }
+
+test "nobody is asked back for a lunch that the court doesn't return from" {
+  tab = open_tab("/")
+  choose(tab, "Sitting hours")
+  tab.type("Court rises", "14:00")
+  tab.click("Set hours")
+  expect tab.texts(css("#case-9 .place")) == ["Send away till 12:30"]
+}
