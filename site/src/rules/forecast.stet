@@ -138,6 +138,9 @@ pub fn Slot.come_back_time(self, hours: Hours, now: Minute) -> Minute? {
   // They get a real break, and are back before their turn and before the court rises.
   claim if result is some(time) { now + 10 <= time and time < @due and time < hours.rises }
 
+  // The court still has half an hour to sit when they're back, wherever lunch falls.
+  claim if result is some(time) { hours.sitting_left(time) >= 30 }
+
   // A party that's waiting here is offered the last time that will do, if there is one.
   spec is_here = @case.stage is not :being_heard(_) and (@case.told else now) <= now
   claim if result is some(time) { is_here and will_do(time, @due, hours, now) }
