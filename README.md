@@ -32,7 +32,7 @@ These are proved too:
 
 - **Taps.** Each is accepted exactly when it makes sense, as `accepts` and `makes_sense` spell out, and one that's refused changes nothing. A tap on a case leaves the others alone, renaming changes neither its strokes nor its time, and moving it changes only the order. The court hears at most one case at a time, and no two cases share a number.
 - **The forecast.** It has each ready case once, with no overlaps. The hearing that's on comes first, and then always a party that can start soonest, as soon as they can. Each gets the time that it has to go, or else all that's left, and the rest is what won't fit. The heavy rule falls after the last case that's on, or is due before the court rises.
-- **Send away** offers a party that's waiting the last quarter hour that's at least ten minutes off, five before their turn and thirty before the court rises, whenever there is one.
+- **Send away** offers a party that's waiting the last quarter hour that's at least ten minutes off, is five before their turn and leaves thirty of sitting time, whenever there is one.
 - **The two lists.** A tap or an Undo on one leaves the other alone, and the practice clock leaves the clerk's own alone. Her list follows the phone's clock just when it has the phone's date, and otherwise stands at 23:59. The clock never takes a case or a tap from a list that has cases. Carrying over keeps just the cases and strokes that are described below, and does nothing to a list that's already today's.
 - **A tab that's behind.** Given the day that was on her screen, a tap is accepted only if the saved day began the same way and has every tap that she saw. Undo, and Start again on her own list, go through just when it has those taps and no more. So Undo takes back the last tap that she saw.
 - **Start again, Start today empty and Carry over** only happen after she has confirmed them. These claims are in app.stet, cover every control on the page, and rely on Stet's experimental model of pages.

@@ -149,13 +149,22 @@ pub fn Slot.come_back_time(self, hours: Hours, now: Minute) -> Minute? {
   }
 
   if @case.is_being_heard() or @case.is_away(now) { return none }
-  latest = min(@due - minutes_to_settle, hours.rises - last_call_before_rising)
+  latest = min(@due - minutes_to_settle, try last_call(hours))
   time = latest.floor_div(quarter_hour) * quarter_hour
   if time >= now + shortest_break { time } else { none }
 }
 
+// When the last half hour of sitting begins, or none if the court doesn't sit for that long.
+fn last_call(hours: Hours) -> Int? {
+  for time in reverse 0..hours.rises {
+    if hours.sitting_left(time) >= last_call_before_rising { return time }
+  }
+
+  none
+}
+
 spec fn will_do(time: Minute, due: Int, hours: Hours, now: Minute) -> Bool {
-  time % 15 == 0 and now + 10 <= time and time + 5 <= due and time + 30 <= hours.rises
+  time % 15 == 0 and now + 10 <= time and time + 5 <= due and hours.sitting_left(time) >= 30
 }
 
 // The quarter hours still to come at which the court will be sitting.
