@@ -43,6 +43,15 @@ test "a double tap on Call doesn't end the case too" {
   expect court_button(tab) == "End No. 3: Strike off 6 strokes"
 }
 
+test "a finger's double tap on Call doesn't end the case either" {
+  tab = open_tab("/")
+  press_court_button(tab, "End No. 2")
+  tab.tap(css("button.court"))
+  wait(150ms)
+  tab.tap(css("button.court"))
+  expect court_button(tab) == "End No. 3: Strike off 6 strokes"
+}
+
 test "when the court races ahead, it passes over a party that was sent away" {
   tab = open_tab("/")
   tab.click("Send away till 12:15, No. 4")
