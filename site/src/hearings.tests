@@ -52,6 +52,17 @@ test "a finger's double tap on Call doesn't end the case either" {
   expect court_button(tab) == "End No. 3: Strike off 6 strokes"
 }
 
+test "a second touch on End or Call counts just when it comes half a second or more later" {
+  tab = open_tab("/")
+  if each(false, true) { press_court_button(tab, "End No. 2") }
+  taps_before = tab.count(css(".record li"))
+  (pause, taps) = each((0ms, 1), (80ms, 1), (499ms, 1), (500ms, 2), (3s, 2))
+  tab.tap(css("button.court"))
+  wait(pause)
+  tab.tap(css("button.court"))
+  expect tab.count(css(".record li")) == taps_before + taps
+}
+
 test "when the court races ahead, it passes over a party that was sent away" {
   tab = open_tab("/")
   tab.click("Send away till 12:15, No. 4")
