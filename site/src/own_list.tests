@@ -51,6 +51,26 @@ test "a tap is timed by the phone's clock, even if the page hasn't ticked yet" {
   expect tab.texts(css("dialog .record li")) == ["09:01 No. 1 stroke added", "09:00 Case 1 added"]
 }
 
+// No. 1's panel is open, and its party is away. It's 09:01, but the page still says 09:00.
+fn panel_as_the_minute_turns() -> BrowserTab {
+  first = own_list([3])
+  open_case(first, 1)
+  first.click("15:00")
+  first.close()
+  wait(59.5s)
+  tab = open_tab("/")
+  open_case(tab, 1)
+  wait(0.7s)
+  expect clock(tab) == "09:00"
+  tab
+}
+
+test "a party can be asked back now, even if the page hasn't ticked yet" {
+  tab = panel_as_the_minute_turns()
+  tab.click("Ask them back now")
+  expect (last_tap(tab), standing(tab, 1)) == ("No. 1 told 09:01", "Due 10:00")
+}
+
 test "the clock is in the phone's own time zone" {
   tab = open_blank_tab()
   tab.set_time_zone("Asia/Kolkata")
