@@ -71,6 +71,22 @@ test "a party can be asked back now, even if the page hasn't ticked yet" {
   expect (last_tap(tab), standing(tab, 1)) == ("No. 1 told 09:01", "Due 10:00")
 }
 
+test "nothing that a case's panel offers is refused because the minute has turned" {
+  tab = panel_as_the_minute_turns()
+  tab.click(
+    each(
+      "Stroke +5 min",
+      "Rub out −5 min",
+      "10:00",
+      "Ask them back now",
+      "Hold as not ready",
+      "Put off to another day",
+    )
+  )
+
+  expect tab.texts(css(".record b")) == ["09:01", "09:00", "09:00"]
+}
+
 test "the clock is in the phone's own time zone" {
   tab = open_blank_tab()
   tab.set_time_zone("Asia/Kolkata")
