@@ -84,6 +84,11 @@ pub fn tap(tap: Tap) -> ignorable Bool { write_on_open_day((it, seen) => it.tap(
 
 pub fn change_case(number: Int, change: Change) -> ignorable Bool { tap(:on_case(number, change)) }
 
+// The time on the screen may have just passed, so this gives the time of the tap itself.
+pub fn ask_back(number: Int) -> Bool {
+  write_on_open_day((it, seen) => it.tap(:on_case(number, :send_away(it.open_day().now)), seen))
+}
+
 pub fn undo() { write_on_open_day((it, seen) => it.undo(seen)) }
 
 pub fn skip_ahead(minutes: Size) { write((it, _) => it.skip_ahead(minutes)) }

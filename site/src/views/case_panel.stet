@@ -58,7 +58,7 @@ view SendAway(case: Case) {
       <button class="control" disabled={@other_time is none}>"Give this " <b>"time"</b></button>
     </form>
     if case.is_away(desk.now) {
-      <button class="control" on.click={change_and_close(case, :send_away(desk.now))}>
+      <button class="control" on.click={if desk.ask_back(case.number) { panels.close() }}>
         <b>"Ask them back now"</b>
       </button>
     }
