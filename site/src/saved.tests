@@ -36,3 +36,13 @@ test "a saved list isn't shown if it was edited to break a rule" {
   tab = open_with(saved_notebook.replace(good, bad))
   expect score(tab) == "280 owed, 230 left, Over by 50"
 }
+
+const warning = "What was saved here can’t be read"
+
+test "the clerk is told if her save can't be read, and its text is kept" {
+  damaged = saved_notebook[..200]
+  tab = open_with(damaged)
+  expect tab.is_visible(warning)
+  tab.click("Stroke +5 min, No. 3")
+  expect not tab.is_visible(warning) and tab.stored(:unsent, "notebook.unread") == damaged
+}
