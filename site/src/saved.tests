@@ -1,7 +1,7 @@
 // The list is replayed from the saved taps, so a change to a rule can alter a day that's already on
 // someone's phone, even if it still reads. This is such a day, with a tap of every kind.
 import test_tabs { BrowserTab, css, open_tab }
-import ./reading { last_tap, rows, score, strokes }
+import ./reading { clock, last_tap, rows, score, strokes }
 
 with test_tabs
 
@@ -45,4 +45,12 @@ test "the clerk is told if her save can't be read, and its text is kept" {
   expect tab.is_visible(warning)
   tab.click("Stroke +5 min, No. 3")
   expect not tab.is_visible(warning) and tab.stored(:unsent, "notebook.unread") == damaged
+}
+
+test "whichever line of a save is lost, the page shows that day or says that it can't" {
+  var lines = saved_notebook.lines()
+  _ = lines.remove(each(0..lines.size))
+  tab = open_with(lines.join("\n"))
+  shows_saved_day = clock(tab) == "11:00"
+  expect tab.is_visible(warning) != shows_saved_day
 }
