@@ -45,7 +45,7 @@ These are proved too:
 - Saving, opening a day that's already saved, two tabs at once, and a tab that has missed another's save.
 - Reading the phone's clock and time zone, the drill and the layout.
 
-**Checked at run time.** A saved notebook is checked as it's read, for times within the day, hours in order, at most one hearing, and cases numbered from 1 with no repeats. If it fails, the page opens as if it were new. Arithmetic that isn't proved safe has a guard, which stops that tap or view if it fails.
+**Checked at run time.** A saved notebook is checked as it's read, for times within the day, hours in order, at most one hearing, and cases numbered from 1 with no repeats. If it fails, the page says so and opens with new lists, and the next save keeps the old text in the browser as `notebook.unread`. Arithmetic that isn't proved safe has a guard, which stops that tap or view if it fails.
 
 ## What the brief left open
 

@@ -21,6 +21,7 @@ var phone_time = local_time()
 // The passing of real time isn't saved until the next tap, so an idle tab never writes.
 live notebook = at_time(@saved.value, @phone_time)
 
+pub live is_save_unreadable = @saved.is_unreadable
 pub live is_practicing = @notebook.is_practicing
 pub live is_left_handed = @notebook.is_left_handed
 pub live own_date = @notebook.own_date

@@ -1,4 +1,4 @@
-// What to do next, when the clerk's own list is empty or is left over from another day.
+// What to do next, when the clerk's own list is empty, is from another day or can't be read.
 import locale
 import widgets/dialog
 import ../desk
@@ -6,7 +6,17 @@ import ../wording { clock_time }
 import ./panels
 
 pub view OwnListNotice() {
+  if desk.is_save_unreadable { <UnreadableSave/> }
   if desk.is_from_another_day { <NewDay/> } else if desk.list.cases.is_empty() { <EmptyList/> }
+}
+
+view UnreadableSave() {
+  <section class="part notice" role="alert">
+    <h2>"What was saved here can’t be read"</h2>
+    <p class="hint">
+      "Your cases and the times that you gave are missing. If you carry on, both lists start afresh."
+    </p>
+  </section>
 }
 
 action ask_to_move_to_today(carries_over: Bool) {
