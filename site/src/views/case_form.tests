@@ -1,4 +1,4 @@
-import test_tabs { css, open_tab }
+import test_tabs { BrowserTab, css, open_tab }
 import ../reading { choose, notes, open_case, rows, score, strokes }
 
 with test_tabs
@@ -27,6 +27,21 @@ test "a form with no name, or one that's abandoned, adds nothing" {
   tab.type("Name", "R v Ash")
   tab.press("escape")
   expect tab.is_disabled("Undo") and tab.count(css(".case")) == 11
+}
+
+test "a stray tap outside the form doesn't lose the case that's being entered" {
+  tab = open_tab("/")
+  choose(tab, "Add a case")
+  tab.type("Name", "R v Ash")
+  tap_outside(tab)
+  choose(tab, "Add a case")
+  expect tab.value("Name") == "R v Ash"
+}
+
+fn tap_outside(tab: BrowserTab) {
+  tab.point_at(css("dialog"), 20.0, -20.0)
+  tab.pointer_down()
+  tab.pointer_up()
 }
 
 test "a case can be renamed" {
