@@ -38,6 +38,24 @@ test "a stray tap outside the form doesn't lose the case that's being entered" {
   expect tab.value("Name") == "R v Ash"
 }
 
+test "however the form is closed, all of the new case is there when it's opened again" {
+  tab = open_tab("/")
+  choose(tab, "Add a case")
+  tab.type("Name", "R v Ash")
+  tab.type("Matter", "Warrant")
+  tab.click("Stroke +5 min")
+  match each("outside", "escape", "button", "another tab") {
+    "outside" => tap_outside(tab)
+    "escape" => tab.press("escape")
+    "button" => tab.click("Close")
+    else => choose(open_tab("/"), "Go to my own list")
+  }
+
+  choose(tab, "Add a case")
+  expect (tab.value("Name"), tab.value("Matter")) == ("R v Ash", "Warrant")
+  expect tab.is_visible("Estimate: 5 min")
+}
+
 fn tap_outside(tab: BrowserTab) {
   tab.point_at(css("dialog"), 20.0, -20.0)
   tab.pointer_down()
