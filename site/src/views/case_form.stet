@@ -5,30 +5,33 @@ import ../rules/cases { Tally }
 import ./estimate { Estimate }
 import ./panels { Panel }
 
+data Draft { name: Text = "", matter: Text = "", strokes: Size = 0 }
+
+// This outlasts its panel, which a stray tap can close.
+var new_case = Draft {}
+
 // This stays open after each case, since a list is usually entered all at once.
 pub view AddCasePanel() {
-  var name = ""
-  var matter = ""
-  var strokes: Size = 0
   var receipt = ""
 
   fn add() {
-    if not desk.tap(:add_case(unicode.trim(@name), unicode.trim(@matter), @strokes)) { return }
-    @receipt = "{unicode.trim(@name)} is No. {desk.list.cases.size} on the list."
-    (@name, @matter, @strokes) = ("", "", 0)
+    (name, matter) = (unicode.trim(@new_case.name), unicode.trim(@new_case.matter))
+    if not desk.tap(:add_case(name, matter, @new_case.strokes)) { return }
+    @receipt = "{name} is No. {desk.list.cases.size} on the list."
+    @new_case = Draft {}
     Window.focus("case-name")
   }
 
   <Panel title="Add a case">
     <form class="part" on.submit={add()}>
       <p class="hint" role="status">{@receipt}</p>
-      <NameFields name={edit @name} matter={edit @matter}/>
+      <NameFields name={edit @new_case.name} matter={edit @new_case.matter}/>
       <Estimate
-        tally={Tally { unspent: @strokes }}
-        on.add={@strokes += 1}
-        on.remove={@strokes -= 1}
+        tally={Tally { unspent: @new_case.strokes }}
+        on.add={@new_case.strokes += 1}
+        on.remove={@new_case.strokes -= 1}
       />
-      <button class="control black" disabled={unicode.trim(@name).is_empty()}>
+      <button class="control black" disabled={unicode.trim(@new_case.name).is_empty()}>
         <b>"Add to the list"</b>
       </button>
     </form>
