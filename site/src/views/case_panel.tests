@@ -1,5 +1,8 @@
 import test_tabs { css, open_tab }
-import ../reading { notes, open_case, press_court_button, rows, score, skip, standing, strokes }
+import ../reading {
+  court_button, notes, open_case, own_list, press_court_button, rows, score, skip, standing,
+  strokes,
+}
 
 with test_tabs
 
@@ -44,6 +47,16 @@ test "another time can be typed, but not one that has passed" {
   expect standing(tab, 3) == "Due 12:10" and tab.texts(css(".stamp")) == ["Away till 12:10"]
   skip(tab, 30)
   expect notes(tab, 3) == "30 min · told 12:10" and tab.count(css(".stamp")) == 0
+}
+
+test "a party is shown as due at the very minute that they were given" {
+  tab = own_list([3])
+  time = each("10:01", "11:34", "12:59", "14:07", "16:29")
+  open_case(tab, 1)
+  tab.type("Another time", time)
+  tab.click("Give this time")
+  expect (standing(tab, 1), tab.texts(css(".stamp"))) == ("Due {time}", ["Away till {time}"])
+  expect court_button(tab) == "Call No. 1: Not before {time}"
 }
 
 test "the time that a party was given outlasts being held, put off and put back" {
