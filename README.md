@@ -40,6 +40,7 @@ These are proved too:
 **Only tested.** Apart from those last claims, the proofs stop at the rules, and don't cover desk.stet or the views.
 
 - That the page draws those figures, and that each control makes the right tap on the right list. Page tests compare the score, rows, strokes and gauge with answers worked out by hand, and read all four rules back through whole days of shuffled taps.
+- That no other control loses her list. No claim stops desk.stet from saving a whole new notebook over it.
 - That parties who could start at the same time are taken in the list's order. The forecast is compared with a model that sits through the day a minute at a time.
 - Where the rows for lunch and idle time fall, the minutes of an overrun, the times in a case's panel, and the reason that's given for a refusal.
 - Saving, opening a day that's already saved, two tabs at once, and a tab that has missed another's save.

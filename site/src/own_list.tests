@@ -122,6 +122,24 @@ test "starting one list again asks first, and leaves the other alone" {
   expect tab.is_visible("Nothing is listed yet")
 }
 
+test "changing hands, practicing and looking through the menu leave her own list as it was" {
+  tab = own_list([2, 4])
+  tab.click("Send away till 09:45, No. 1")
+  untouched = tab.screen()
+  for item in ["Use my left hand", "Go to the practice list"] { choose(tab, item) }
+  for label in ["Stroke +5 min, No. 3", "Skip 5", "Undo"] { tab.click(label) }
+  for item in ["Go to my own list", "Use my right hand"] { choose(tab, item) }
+  for item in [
+    "Add a case", "Change the order", "Sitting hours", "Record of taps", "Instructions",
+  ] {
+    choose(tab, item)
+    tab.click("Close")
+  }
+
+  tab.reload()
+  expect tab.screen() == untouched
+}
+
 test "the next morning, unheard cases carry over without yesterday's times" {
   yesterday = own_list([1, 3])
   for (number, label) in [(1, "Put off to another day"), (2, "15:00")] {
