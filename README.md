@@ -7,6 +7,17 @@ A one-handed tally of hearing time promised against sitting time left, for a cou
     stet test           # some of the tests need Chromium
     stet release        # writes the site to site/dist
 
+## Questions for the owner
+
+The claims permit each of these, and each could mislead the clerk.
+
+1. **Should new hours recount a hearing that has stopped?** Call a case at 12:40, hold it at 14:15, and then say that lunch ran to 14:15. It stays charged for those 15 minutes of lunch, so it's owed 15 too few once it's ready again. Recounting would mend that, but using the lunch fields for a second break would then rewrite the morning.
+2. **Should a hearing spend strokes after the court was due to rise?** An hour's case that's called at 16:10 is still owed 40 minutes at 17:00, and carries them over, unless she sets a later rising. The page could count that time, or ask her to.
+3. **Should the score subtract idle time?** With everyone sent away until 16:00, it can say "To spare 260" while a case isn't reached. It now compares just the two figures in the brief.
+4. **Should a stroke on an overrun give five minutes from the tap?** Four minutes into an overrun, it adds five to the minutes owed and only one to the due times. A full five would need a part stroke.
+5. **Should an earlier time need a second tap?** Ask them back now, or any earlier time, replaces the one that a party left with, whether or not they've heard.
+6. **What should a new day keep?** It drops the cases that were put off "to another day", and keeps yesterday's hours, even a lunch that ran late. It could carry those cases as not ready, and go back to standing hours.
+
 ## Using it
 
 The page opens on a made-up list with a practice clock, and a seven-step drill that shows how it works. **Run** plays a minute each second.
@@ -30,7 +41,7 @@ These are proved of the code in site/src/rules, for every call that returns.
 
 These are proved too:
 
-- **Taps.** Each is accepted exactly when it makes sense, as `accepts` and `makes_sense` spell out, and one that's refused changes nothing. A tap on a case leaves the others alone, renaming changes neither its strokes nor its time, and moving it changes only the order. The court hears at most one case at a time, and no two cases share a number.
+- **Taps.** In a tab that's up to date, each is accepted exactly when it makes sense, as `accepts` and `makes_sense` spell out, and one that's refused changes nothing. A tap on a case leaves the others alone, renaming changes neither its strokes nor its time, and moving it changes only the order. The court hears at most one case at a time, and no two cases share a number.
 - **The forecast.** It has each ready case once, with no overlaps. The hearing that's on comes first, and then always a party that can start soonest, as soon as they can. Each gets the time that it has to go, or else all that's left, and the rest is what won't fit. The heavy rule falls after the last case that's on, or is due before the court rises.
 - **Send away** offers a party that's waiting the last quarter hour that's at least ten minutes off, is five before their turn and leaves thirty of sitting time, whenever there is one.
 - **The two lists.** A tap or an Undo on one leaves the other alone, and the practice clock leaves the clerk's own alone. Her list follows the phone's clock just when it has the phone's date, and otherwise stands at 23:59. The clock never takes a case or a tap from a list that has cases. Carrying over keeps just the cases and strokes that are described below, and does nothing to a list that's already today's.
@@ -52,15 +63,17 @@ These are proved too:
 
 - A party that's sent away is still ready, so their minutes are still owed. The court passes over them until they're back, and the rows follow that order. If there's nobody else to hear, the list shows the idle time. The score doesn't subtract it, so a case can be below the rule with minutes to spare.
 - The time that binds is the last one that the clerk gave. If a party is back early, **Ask them back now** gives them the present time.
-- Send away offers the last quarter hour that's at least five minutes before the case is due, and half an hour before the court rises.
+- Send away offers the last quarter hour that's at least five minutes before the case is due, and leaves half an hour of sitting time.
 - A stroke is spent once all five of its minutes have been sat. Due times go by the exact minute, so the score can be up to four minutes gloomier for each part-heard case.
 - Setting the hours recounts the hearing that's on, from when it was called, so that a lunch that ran late isn't charged to it. That can give back strokes or spend more, and Undo reverses it. A hearing that has stopped keeps the minutes that it had by the hours of the time. On the fresh practice list, setting "Court sits" to 12:00 gives No. 2 its two spent strokes back, and leaves No. 1 alone.
 - An overrun is drawn in broken red strokes, and owes nothing. The next Stroke inks those in, and adds one to spend.
 - An estimate of more than 24 hours is refused.
+- A double click on Call or End counts once, and so do touches that are less than half a second apart.
+- A half-entered case is kept if its form closes, until the page is reloaded. Closing Rename or Sitting hours cancels it.
 - A case that starts before the court rises is above the rule, even if it won't finish.
 - Tabs share both lists. A tap or an Undo goes to the list that its tab was showing, and is judged by what was last saved. It's refused, and the tab catches up, if it could change a case or take back a tap that she hasn't seen. A panel closes if another tab switches or replaces its list, or undoes a tap from before it opened.
 - On any other date, even an earlier one, the clerk's own list stops at 23:59, and goes on if its date comes back. An empty list moves to the new date by itself, and keeps only its hours.
-- On another date, the page offers to carry over the cases that weren't ended or put off, with their unspent strokes and without the times that were given. Undo can't reverse that, or **Start again**.
+- On another date, the page offers to carry over the cases that weren't ended or put off, with their unspent strokes and without the times that were given. Undo can't reverse that, starting empty or **Start again**, so each asks first.
 
 ## The code
 

@@ -198,7 +198,7 @@ pub fn Case.apply(edit self, change: Change, hours: Hours, now: Minute) {
   // Only the clock spends a case's time, and no change gives it back.
   claim @minutes_heard(hours, now) == old @minutes_heard(hours, now)
 
-  // A stroke is always worth five minutes, even on a hearing that has long overrun.
+  // A stroke always adds five to the minutes owed, even on a hearing that has long overrun.
   spec owed_before = old @minutes_owed(hours, now)
   claim if succeeds and @is_ready() and change == :add_stroke {
     @minutes_owed(hours, now) == owed_before + 5
