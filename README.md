@@ -7,26 +7,18 @@ A one-handed tally of hearing time promised against sitting time left, for a cou
     stet test           # some of the tests need Chromium
     stet release        # writes the site to site/dist
 
-## Questions for the owner
-
-The claims permit each of these, and each could mislead the clerk.
-
-1. **Should new hours recount a hearing that has stopped?** Call a case at 12:40, hold it at 14:15, and then say that lunch ran to 14:15. It stays charged for those 15 minutes of lunch, so it's owed 15 too few once it's ready again. Recounting would mend that, but using the lunch fields for a second break would then rewrite the morning.
-2. **Should a hearing spend strokes after the court was due to rise?** An hour's case that's called at 16:10 is still owed 40 minutes at 17:00, and carries them over, unless she sets a later rising. The page could count that time, or ask her to.
-3. **Should the score subtract idle time?** With everyone sent away until 16:00, it can say "To spare 260" while a case isn't reached. It now compares just the two figures in the brief.
-4. **Should a stroke on an overrun give five minutes from the tap?** Four minutes into an overrun, it adds five to the minutes owed and only one to the due times. A full five would need a part stroke.
-5. **Should an earlier time need a second tap?** Ask them back now, or any earlier time, replaces the one that a party left with, whether or not they've heard.
-6. **What should a new day keep?** It drops the cases that were put off "to another day", and keeps yesterday's hours, even a lunch that ran late. It could carry those cases as not ready, and go back to standing hours.
-
 ## Using it
 
-The page opens on a made-up list with a practice clock, and a seven-step drill that shows how it works. **Run** plays a minute each second.
+The page opens on a made-up list with a practice clock, and a seven-step drill that shows how it works. **Menu** can hide the drill and show it again, a choice that outlasts a reload and isn't a tap for Undo. **Run** plays a minute each second.
 
 - Tap **Stroke** beside a case for every five minutes that it asks for, and again when it overruns.
 - The score compares minutes owed with sitting minutes left. The heavy rule marks where the day runs out, and any strokes that it cuts off a case turn red.
+- A red line under the score, such as "65 min idle, 55 min won’t fit", shows just when both figures are above zero. Idle is the sitting minutes from now in which the forecast hears nobody while a ready case is still to come, even one that's away until after the court rises. Won't fit is the minutes to go on ready cases that the forecast can't give before the court rises.
 - **Send away** records the time that's written on it. Tap a case's name to give another time, rub out a stroke, hold it as not ready, or put it off.
 - **Call** starts the next hearing, and **End** strikes off its remainder. **Undo** names the tap that it will take back.
+- No strokes are spent outside the hours. A hearing that's on then has **Paused / Set hours** in place of "In court", which opens Sitting hours and records no tap.
 - **Menu** adds cases, changes the order and the hours, and moves the controls for a left hand. It also leads to your own list, which runs on the real clock. Both lists are kept in the browser.
+- A new day on your own list keeps the last one's hours. Until its first tap, it shows all four times above the list, with **Change hours**.
 
 ## The rules, and what's proved
 
@@ -61,7 +53,7 @@ These are proved too:
 
 ## What the brief left open
 
-- A party that's sent away is still ready, so their minutes are still owed. The court passes over them until they're back, and the rows follow that order. If there's nobody else to hear, the list shows the idle time. The score doesn't subtract it, so a case can be below the rule with minutes to spare.
+- A party that's sent away is still ready, so their minutes are still owed. The court passes over them until they're back, and the rows follow that order. If there's nobody else to hear, the list shows the idle time. The score's three figures don't subtract it, which is why it has the red line.
 - The time that binds is the last one that the clerk gave. If a party is back early, **Ask them back now** gives them the present time.
 - Send away offers the last quarter hour that's at least five minutes before the case is due, and leaves half an hour of sitting time.
 - A stroke is spent once all five of its minutes have been sat. Due times go by the exact minute, so the score can be up to four minutes gloomier for each part-heard case.
