@@ -47,9 +47,22 @@ pub fn skip(tab: BrowserTab, minutes: Int) {
 
 pub fn open_case(tab: BrowserTab, number: Int) { tab.click(css("#case-{number} .heading")) }
 
+pub fn change_case(tab: BrowserTab, number: Int, label: Str) {
+  open_case(tab, number)
+  tab.click(label)
+}
+
 pub fn choose(tab: BrowserTab, item: Str) {
   tab.click("Menu")
   tab.click(role(:menuitem, item))
+}
+
+// Types each of these times in its field of Sitting hours.
+pub fn set_hours(tab: BrowserTab, times: [(Str, Str)]) {
+  choose(tab, "Sitting hours")
+  for (field, time) in times { tab.type(field, time) }
+
+  tab.click("Set hours")
 }
 
 pub fn confirm(tab: BrowserTab, answer: Str) { tab.click(css("dialog button", text: answer)) }

@@ -1,5 +1,7 @@
 import test_tabs { css, open_tab }
-import ../reading { choose, score, standing, strokes }
+import ../reading {
+  change_case, choose, clock, notes, press_court_button, score, set_hours, skip, standing, strokes,
+}
 
 with test_tabs
 
@@ -25,6 +27,45 @@ test "new hours recount the hearing that's on, and not the one that has ended" {
   expect score(tab) == "290 owed, 210 left, Over by 80"
   tab.click("Undo")
   expect strokes(tab, 2) == "2 spent, 3 unspent"
+}
+
+test "a lunch that's corrected afterward isn't charged to a hearing that has stopped" {
+  tab = open_tab("/")
+  press_court_button(tab, "End No. 2")
+  skip(tab, 60)
+  change_case(tab, 8, "Call on now")
+  skip(tab, 95)
+  change_case(tab, 8, "Hold as not ready")
+  tab.click("Mark ready, No. 8")
+  set_hours(tab, [("Lunch ends", "14:15")])
+  expect tab.name_of(css("#case-8 .marks")) == "8 strokes unspent, 4 spent"
+  expect score(tab) == "245 owed, 135 left, Over by 110"
+  tab.click("Undo")
+  expect tab.name_of(css("#case-8 .marks")) == "5 strokes unspent, 7 spent"
+  expect (clock(tab), score(tab)) == ("14:15", "230 owed, 135 left, Over by 95")
+  set_hours(tab, [("Lunch ends", "13:30")])
+  expect (strokes(tab, 8), score(tab)) == ("12 spent, 1 overrun", "205 owed, 135 left, Over by 70")
+}
+
+test "new hours recount every spell of a case that was heard twice" {
+  tab = open_tab("/")
+  press_court_button(tab, "End No. 2")
+  skip(tab, 60)
+  change_case(tab, 8, "Call on now")
+  skip(tab, 15)
+  change_case(tab, 8, "Hold as not ready")
+  tab.click("Mark ready, No. 8")
+  skip(tab, 65)
+  change_case(tab, 8, "Call on now")
+  skip(tab, 20)
+  press_court_button(tab, "End No. 8")
+  expect notes(tab, 8) == "Took 35 min"
+  set_hours(tab, [("Lunch starts", "12:50"), ("Lunch ends", "14:10")])
+  expect (standing(tab, 8), notes(tab, 8)) == ("Ended 14:20", "Took 20 min")
+  expect strokes(tab, 8) == "4 spent, 8 struck"
+  recounted = tab.screen()
+  tab.reload()
+  expect tab.screen() == recounted
 }
 
 test "lunch can be moved, and stays there when another of the times is changed" {
