@@ -95,6 +95,17 @@ pub fn CourtList.apply(edit self, tap: Tap, now: Minute) {
     }
   }
 
+  // No tap changes the time that a case has been heard, by any hours that the day may be given. So
+  // what's counted never depends on the hours that stood when a hearing stopped.
+  claim every hours: Hours {
+    every earlier in old @cases {
+      any case in @cases {
+        case.number == earlier.number
+          and time_heard(case, hours, now) == time_heard(earlier, hours, now)
+      }
+    }
+  }
+
   // No tap loses a case, or changes the time that a party was given unless it gives them another.
   claim every earlier in old @cases {
     any case in @cases {
