@@ -16,6 +16,7 @@ The page opens on a made-up list with a practice clock, and a seven-step drill t
 - A red line under the score, such as "65 min idle, 55 min won’t fit", shows just when both figures are above zero. Idle is the sitting minutes from now in which the forecast hears nobody while a ready case is still to come, even one that's away until after the court rises. Won't fit is the minutes to go on ready cases that the forecast can't give before the court rises.
 - **Send away** records the time that's written on it. Tap a case's name to give another time, rub out a stroke, hold it as not ready, or put it off.
 - **Call** starts the next hearing, and **End** strikes off its remainder. **Undo** names the tap that it will take back.
+- **Sitting hours** are the whole day's. Setting them recounts every hearing of that day, whether it's on or has stopped. That can give strokes back or spend more, but never adds or removes one, and Undo reverses it. A day has one lunch, so those fields can't serve for a second break.
 - No strokes are spent outside the hours. A hearing that's on then has **Paused / Set hours** in place of "In court", which opens Sitting hours and records no tap.
 - **Menu** adds cases, changes the order and the hours, and moves the controls for a left hand. It also leads to your own list, which runs on the real clock. Both lists are kept in the browser.
 - A new day on your own list keeps the last one's hours. Until its first tap, it shows all four times above the list, with **Change hours**.
@@ -26,8 +27,8 @@ These are proved of the code in site/src/rules, for every call that returns.
 
 | Rule | What's proved | Where |
 |-|-|-|
-| Minutes owed equal the unspent strokes on ready cases | The total is five minutes for each unspent stroke on a case that's waiting or being heard. Adding or rubbing out a stroke changes a ready case's share by exactly five, and no other tap adds or removes a stroke on a listed case. End strikes off exactly what it was owed. No tap changes the time that a case has been heard, except that setting the hours recounts the hearing that's on. | court_list, cases |
-| Lunch never counts as sitting time | Sitting time equals a count, minute by minute, of when the court is open and not at lunch. Strokes are spent by that same measure, and nobody is due during lunch. A hearing that has stopped was measured by the hours as they stood then. | hours, cases, forecast |
+| Minutes owed equal the unspent strokes on ready cases | The total is five minutes for each unspent stroke on a case that's waiting or being heard. Adding or rubbing out a stroke changes a ready case's share by exactly five, and no other tap adds or removes a stroke on a listed case. End strikes off exactly what it was owed. | court_list, cases |
+| Lunch never counts as sitting time | Sitting time equals a count, minute by minute, of when the court is open and not at lunch. Strokes are spent by that same measure, and nobody is due during lunch. Whatever hours the day is given, a case gains just the minutes when it's on and the court is sitting by those hours, and no tap adds to them or takes from them. Setting the hours changes no case's strokes, stage or time given. | hours, cases, court_list, forecast |
 | A party is never due before the time they were given | A Send away that's accepted records its time. Until it's undone or they're given another, the day's forecast never has them due earlier and their case can't be called earlier, whatever other taps are recorded and whatever the clock says. Starting again or carrying over begins a new day, without those times. | day, court_list, cases, forecast |
 | Undo takes back the last tap, and not the clock | The list is the result of making each recorded tap in turn, so an accepted tap shows in it. Undo drops just the last one. After any accepted tap, any wait that day and an Undo, the list and the record are as they were, and the clock shows the later time. | day, notebook |
 
@@ -57,7 +58,6 @@ These are proved too:
 - The time that binds is the last one that the clerk gave. If a party is back early, **Ask them back now** gives them the present time.
 - Send away offers the last quarter hour that's at least five minutes before the case is due, and leaves half an hour of sitting time.
 - A stroke is spent once all five of its minutes have been sat. Due times go by the exact minute, so the score can be up to four minutes gloomier for each part-heard case.
-- Setting the hours recounts the hearing that's on, from when it was called, so that a lunch that ran late isn't charged to it. That can give back strokes or spend more, and Undo reverses it. A hearing that has stopped keeps the minutes that it had by the hours of the time. On the fresh practice list, setting "Court sits" to 12:00 gives No. 2 its two spent strokes back, and leaves No. 1 alone.
 - An overrun is drawn in broken red strokes, and owes nothing. The next Stroke inks those in, and adds one to spend.
 - An estimate of more than 24 hours is refused.
 - A double click on Call or End counts once, and so do touches that are less than half a second apart.

@@ -1,7 +1,7 @@
 // The list is replayed from the saved taps, so a change to a rule can alter a day that's already on
 // someone's phone, even if it still reads. This is such a day, with a tap of every kind.
 import test_tabs { BrowserTab, css, open_tab }
-import ./reading { clock, last_tap, rows, score, strokes }
+import ./reading { clock, last_tap, notes, rows, score, set_hours, strokes }
 
 with test_tabs
 
@@ -24,6 +24,19 @@ test "a day that's already saved opens as it was left" {
   expect (strokes(tab, 2), strokes(tab, 3)) == ("2 spent, 5 unspent", "2 spent, 3 unspent")
   expect tab.texts(css("#case-3 .title > *")) == ["R v Cedar", "Sentence"]
   expect last_tap(tab) == "Hours set, rising at 16:00"
+}
+
+// The page wrote this when a case kept only a total for its hearings that had stopped.
+const saved_before_spells: Str = embed "saved_before_spells.json"
+
+test "a day that was saved before cases kept their spells opens, and is recounted" {
+  tab = open_with(saved_before_spells)
+  expect (tab.count(css(".case")), tab.texts(css(".stamp"))) == (11, ["Away till 15:00"])
+  expect (strokes(tab, 8), score(tab)) == ("12 spent, 1 overrun", "205 owed, 135 left, Over by 70")
+  expect notes(tab, 1) == "Took 90 min"
+  set_hours(tab, [("Court sits", "10:20")])
+  tab.reload()
+  expect notes(tab, 1) == "Took 70 min"
 }
 
 test "a saved list isn't shown if it was edited to break a rule" {

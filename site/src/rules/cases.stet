@@ -1,6 +1,6 @@
 // One case on the list: its strokes, its stage, and the time that its parties were given.
 import json { Json }
-import ./hours { Hours, Minute }
+import ./hours { Hours, Minute, counted_one_by_one, lunch_never_counts }
 
 pub const stroke_minutes = 5
 
@@ -9,17 +9,55 @@ pub const max_strokes = 24 * 60 / stroke_minutes
 
 pub type Stage = not_ready | waiting | being_heard(since: Minute) | finished(at: Minute) | adjourned
 
+// A stretch of the day when a case was on. How much of it counts depends on the hours.
+pub data Spell { from: Minute, to: Minute }
+
+pub Spell is Json
+
 pub data Case {
   key number: Int,
   name: Text,
   matter: Text,
   strokes: Size,  // This counts the spent and the struck strokes too.
   stage: Stage = :waiting,
-  heard_earlier: Size = 0,  // The sitting minutes that it had in hearings that have stopped.
-  told: Minute? = none,     // The time that the clerk last gave its parties.
+  spells: List<Spell> = [],  // Its hearings that have stopped.
+  told: Minute? = none,      // The time that the clerk last gave its parties.
 }
 
-pub Case is Json
+pub Case is Json {
+  version = 2
+
+  fn upgrade(take old: CaseV1) -> Case {
+    var spells = List<Spell>()
+    if old.stage is :finished(to) and old.heard_earlier > 0 {
+      spells.push(Spell { from: to - old.heard_earlier, to })
+    }
+
+    Case {
+      number: old.number,
+      name: old.name,
+      matter: old.matter,
+      strokes: old.strokes,
+      stage: old.stage,
+      spells,
+      told: old.told,
+    }
+  }
+}
+
+// Cases are saved only as their day began. So the only one that was ever saved with minutes heard
+// is the practice list's No. 1, which had ended after one unbroken spell.
+data CaseV1 {
+  key number: Int,
+  name: Text,
+  matter: Text,
+  strokes: Size,
+  stage: Stage = :waiting,
+  heard_earlier: Size = 0,
+  told: Minute? = none,
+} where heard_earlier == 0 or (stage is :finished(at) and heard_earlier <= at)
+
+pub CaseV1 is Json
 
 pub fn Case.is_being_heard(self) -> Bool { @stage is :being_heard(_) }
 
@@ -32,9 +70,10 @@ pub fn Case.is_away(self, now: Minute) -> Bool { @told is some(time) and now < t
 
 // The claims measure a case by these three, which share no code with its tally.
 pub spec fn time_heard(case: Case, hours: Hours, now: Minute) -> Int {
+  earlier = case.spells.sum(spell => Int(hours.sitting_between(spell.from, spell.to)))
   match case.stage {
-    :being_heard(since) => case.heard_earlier + hours.sitting_between(since, now)
-    :not_ready | :waiting | :finished(_) | :adjourned => case.heard_earlier
+    :being_heard(since) => earlier + hours.sitting_between(since, now)
+    :not_ready | :waiting | :finished(_) | :adjourned => earlier
   }
 }
 
@@ -49,8 +88,18 @@ pub spec fn strokes_left(case: Case, hours: Hours, now: Minute) -> Int {
 pub fn Case.minutes_heard(self, hours: Hours, now: Minute) -> Int {
   claim result == time_heard(self, hours, now)
 
-  :being_heard(since) = @stage else return @heard_earlier
-  @heard_earlier + hours.sitting_between(since, now)
+  earlier = @spells.sum(spell => Int(hours.sitting_between(spell.from, spell.to)))
+  :being_heard(since) = @stage else return earlier
+  earlier + hours.sitting_between(since, now)
+}
+
+// Between taps, a case gains just the minutes when it's on and the court is sitting.
+pub proof fn is_heard_just_while_on(case: Case, hours: Hours, from: Minute, to: Minute) {
+  require from <= to and if case.stage is :being_heard(since) { since <= from }
+  spec gained = time_heard(case, hours, to) - time_heard(case, hours, from)
+  claim gained == if case.stage is :being_heard(_) { counted_one_by_one(hours, from, to) } else { 0 }
+
+  lunch_never_counts(hours, from, to)
 }
 
 // How much longer it should take, to the minute.
@@ -219,11 +268,11 @@ pub fn Case.apply(edit self, change: Change, hours: Hours, now: Minute) {
     :add_stroke => @strokes += @tally(hours, now).overrun + 1
     :remove_stroke => @strokes -= 1
     :send_away(until) => @told = until
-    :call_on => @enter(:being_heard(now), hours, now)
-    :finish => @enter(:finished(now), hours, now)
-    :stand_down => @enter(:not_ready, hours, now)
-    :mark_ready => @enter(:waiting, hours, now)
-    :adjourn => @enter(:adjourned, hours, now)
+    :call_on => @enter(:being_heard(now), now)
+    :finish => @enter(:finished(now), now)
+    :stand_down => @enter(:not_ready, now)
+    :mark_ready => @enter(:waiting, now)
+    :adjourn => @enter(:adjourned, now)
     :rename(name, matter) => (@name, @matter) = (name, matter)
   }
 }
@@ -234,7 +283,7 @@ pub fn Case.after(take self, change: Change, hours: Hours, now: Minute) -> Case?
   self
 }
 
-fn Case.enter(edit self, stage: Stage, hours: Hours, now: Minute) {
-  @heard_earlier = @minutes_heard(hours, now)
+fn Case.enter(edit self, stage: Stage, now: Minute) {
+  if @stage is :being_heard(since) { @spells.push(Spell { from: since, to: now }) }
   @stage = stage
 }

@@ -82,19 +82,6 @@ pub fn CourtList.apply(edit self, tap: Tap, now: Minute) {
     @hours == old @hours
   }
 
-  // No tap changes the time that a case has been heard, with one exception: new hours put the day
-  // right, so they recount the hearing that's on from when it was called.
-  claim every earlier in old @cases {
-    any case in @cases {
-      case.number == earlier.number
-        and time_heard(case, @hours, now) == match (tap, earlier.stage) {
-          (:set_hours(hours), :being_heard(since)) =>
-            earlier.heard_earlier + hours.sitting_between(since, now)
-          else => time_heard(earlier, old @hours, now)
-        }
-    }
-  }
-
   // No tap changes the time that a case has been heard, by any hours that the day may be given. So
   // what's counted never depends on the hours that stood when a hearing stopped.
   claim every hours: Hours {
@@ -150,7 +137,7 @@ spec fn is_listed(list: CourtList, number: Int) -> Bool {
 }
 
 spec fn newly_listed(number: Size, name: Text, matter: Text, strokes: Size) -> Case {
-  Case { number, name, matter, strokes, stage: :waiting, heard_earlier: 0, told: none }
+  Case { number, name, matter, strokes, stage: :waiting, spells: [], told: none }
 }
 
 // No case is changed at all, the others keep their order, and this one is where it was put.
@@ -225,6 +212,6 @@ spec fn is_carried_over(earlier: Case, case: Case, hours: Hours, now: Minute) ->
     and case.matter == earlier.matter
     and case.strokes == strokes_left(earlier, hours, now)
     and case.stage == (if earlier.stage == :not_ready { :not_ready } else { :waiting })
-    and case.heard_earlier == 0
+    and case.spells.is_empty()
     and case.told is none
 }

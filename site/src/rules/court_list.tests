@@ -57,7 +57,7 @@ test "a lunch that ran late isn't charged to the hearing that's on, once the hou
   expect list.minutes_owed(now) == 40
 }
 
-test "new hours don't recount a hearing that has stopped, even if the case is on again" {
+test "new hours recount a hearing that has stopped, as well as the one that's on" {
   var list = list_of([12])
   list.apply(:on_case(1, :call_on), at(10, 0))
   for change in [Change.stand_down, :mark_ready, :call_on] {
@@ -67,7 +67,7 @@ test "new hours don't recount a hearing that has stopped, even if the case is on
   now = at(10, 30)
   expect list.minutes_owed(now) == 30
   list.apply(:set_hours(Hours { ..usual_hours, opens: now }), now)
-  expect list.minutes_owed(now) == 40
+  expect list.minutes_owed(now) == 60
 }
 
 test "a new day's list keeps only the unspent strokes, and who isn't ready" {

@@ -22,6 +22,17 @@ test "undoing a call gives back the strokes, though the time has gone" {
   expect (day.now, day.list().minutes_owed(day.now)) == (at(10, 20), 30)
 }
 
+test "new hours leave the strokes that were inked in for an overrun, and give them back unspent" {
+  var day = Day(list_of([4]), at(12, 40))
+  day.tap(:on_case(1, :call_on))
+  day.set_clock(at(14, 15))
+  for change in [Change.add_stroke, :stand_down, :mark_ready] { day.tap(:on_case(1, change)) }
+
+  expect (day.list().cases[0].strokes, day.list().minutes_owed(day.now)) == (8, 5)
+  day.tap(:set_hours(Hours { ..usual_hours, lunch_ends: day.now }))
+  expect (day.list().cases[0].strokes, day.list().minutes_owed(day.now)) == (8, 20)
+}
+
 test "a refused tap leaves nothing to undo" {
   var day = Day(list_of([1]), at(10, 0))
   expect day.tap(:on_case(1, :finish)) fails :out_of_date

@@ -20,7 +20,7 @@ pub type Notebook {
   pub is_left_handed: Bool = false,
 }
 
-pub Notebook is Json
+pub Notebook is Json { is_saved = true }
 
 pub fn Notebook.new(now: LocalTime) -> Notebook {
   own = Day(CourtList(usual_hours), now.minute)

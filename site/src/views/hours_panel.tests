@@ -18,15 +18,16 @@ test "a short lunch and a late sitting make room for the whole list" {
   expect score(tab) == "280 owed, 230 left, Over by 50"
 }
 
-test "new hours recount the hearing that's on, and not the one that has ended" {
+test "new hours recount the hearing that's on, and the one that has ended" {
   tab = open_tab("/")
   choose(tab, "Sitting hours")
   tab.type("Court sits", "12:00")
   tab.click("Set hours")
-  expect (strokes(tab, 1), strokes(tab, 2)) == ("18 spent, 3 struck", "5 unspent")
+  expect (strokes(tab, 1), strokes(tab, 2)) == ("21 struck", "5 unspent")
+  expect (standing(tab, 1), notes(tab, 1)) == ("Ended 11:30", "Took no time")
   expect score(tab) == "290 owed, 210 left, Over by 80"
   tab.click("Undo")
-  expect strokes(tab, 2) == "2 spent, 3 unspent"
+  expect (strokes(tab, 1), strokes(tab, 2)) == ("18 spent, 3 struck", "2 spent, 3 unspent")
 }
 
 test "a lunch that's corrected afterward isn't charged to a hearing that has stopped" {
@@ -63,9 +64,9 @@ test "new hours recount every spell of a case that was heard twice" {
   set_hours(tab, [("Lunch starts", "12:50"), ("Lunch ends", "14:10")])
   expect (standing(tab, 8), notes(tab, 8)) == ("Ended 14:20", "Took 20 min")
   expect strokes(tab, 8) == "4 spent, 8 struck"
-  recounted = tab.screen()
+  recounted = (tab.texts(css("#case-8")), strokes(tab, 8), score(tab))
   tab.reload()
-  expect tab.screen() == recounted
+  expect (tab.texts(css("#case-8")), strokes(tab, 8), score(tab)) == recounted
 }
 
 test "lunch can be moved, and stays there when another of the times is changed" {
