@@ -34,7 +34,7 @@ These are proved of the code in site/src/rules, for every call that returns.
 
 These are proved too:
 
-- **Taps.** In a tab that's up to date, each is accepted exactly when it makes sense, as `accepts` and `makes_sense` spell out, and one that's refused changes nothing. A tap on a case leaves the others alone, renaming changes neither its strokes nor its time, and moving it changes only the order. The court hears at most one case at a time, and no two cases share a number.
+- **Taps.** In a tab that's up to date, each is accepted exactly when it makes sense, as `accepts` and `makes_sense` spell out, and one that's refused changes nothing. A tap on a case leaves the others alone, renaming changes neither its strokes nor its time, and moving it changes only the order. The court hears at most one case at a time, and no two cases share a number. A recorded tap is found not to count just when the list before it refuses it.
 - **The forecast.** It has each ready case once, with no overlaps. The hearing that's on comes first, and then always a party that can start soonest, as soon as they can. Each gets the time that it has to go, or else all that's left, and the rest is what won't fit. The heavy rule falls after the last case that's on, or is due before the court rises.
 - **Send away** offers a party that's waiting the last quarter hour that's at least ten minutes off, is five before their turn and leaves thirty of sitting time, whenever there is one.
 - **The two lists.** A tap or an Undo on one leaves the other alone, and the practice clock leaves the clerk's own alone. Her list follows the phone's clock just when it has the phone's date, and otherwise stands at 23:59. The clock never takes a case or a tap from a list that has cases. Carrying over keeps just the cases and strokes that are described below, and does nothing to a list that's already today's.
@@ -58,6 +58,7 @@ These are proved too:
 - The time that binds is the last one that the clerk gave. If a party is back early, **Ask them back now** gives them the present time.
 - Send away offers the last quarter hour that's at least five minutes before the case is due, and leaves half an hour of sitting time.
 - A stroke is spent once all five of its minutes have been sat. Due times go by the exact minute, so the score can be up to four minutes gloomier for each part-heard case.
+- A saved day's taps are made again by today's rules. If one can no longer be made, such as rubbing out a stroke that now counts as spent, **Record of taps** marks it "Not counted". Undo takes it off the record like any other.
 - An overrun is drawn in broken red strokes, and owes nothing. The next Stroke inks those in, and adds one to spend.
 - An estimate of more than 24 hours is refused.
 - A double click on Call or End counts once, and so do touches that are less than half a second apart.

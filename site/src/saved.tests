@@ -1,7 +1,7 @@
 // The list is replayed from the saved taps, so a change to a rule can alter a day that's already on
 // someone's phone, even if it still reads. This is such a day, with a tap of every kind.
 import test_tabs { BrowserTab, css, open_tab }
-import ./reading { clock, last_tap, notes, rows, score, set_hours, strokes }
+import ./reading { choose, clock, last_tap, notes, open_case, rows, score, set_hours, strokes }
 
 with test_tabs
 
@@ -37,6 +37,31 @@ test "a day that was saved before cases kept their spells opens, and is recounte
   set_hours(tab, [("Court sits", "10:20")])
   tab.reload()
   expect notes(tab, 1) == "Took 70 min"
+}
+
+test "the record marks a saved tap that can no longer be made, and no other" {
+  tab = open_with(saved_before_spells)
+  tab.click("Stroke +5 min, No. 8")
+  choose(tab, "Record of taps")
+  expect tab.texts(css("dialog .record li"))[..4] == [
+    "14:15 No. 8 stroke added",
+    "14:15 No. 8 told 15:00",
+    "14:15 No. 8 stroke rubbed out · Not counted",
+    "14:15 Hours set, rising at 16:30",
+  ]
+  expect tab.texts(css("dialog .record em")) == ["Not counted"]
+}
+
+test "a stroke stays rubbed out, even if later hours would have spent it" {
+  tab = open_tab("/")
+  set_hours(tab, [("Court sits", "12:00")])
+  open_case(tab, 2)
+  for _ in 0..4 { tab.click("Rub out −5 min") }
+
+  tab.click("Close")
+  set_hours(tab, [("Court sits", "10:00")])
+  choose(tab, "Record of taps")
+  expect strokes(tab, 2) == "1 spent, 1 overrun" and not tab.is_visible("Not counted")
 }
 
 test "a saved list isn't shown if it was edited to break a rule" {

@@ -20,7 +20,15 @@ pub fn Day.new(take opening: CourtList, now: Minute) -> Day { Day { opening, rec
 pub fn Day.list(self) -> CourtList {
   claim result == replayed(@opening, @record)
 
-  replay(@opening, @record)
+  replay(@opening, @record).list
+}
+
+// Whether each line of the record counts. A refused tap is never recorded, but one that was saved
+// under earlier rules may no longer make sense.
+pub fn Day.counted(self) -> List<Bool> {
+  claim says_what_counts(result, @opening, @record)
+
+  replay(@opening, @record).counted
 }
 
 // What the record means: each tap made in turn, at the time that's noted beside it.
@@ -30,16 +38,29 @@ spec fn replayed(opening: CourtList, record: [Entry]) -> CourtList {
   list.after(last.tap, last.time) else list
 }
 
-fn replay(opening: CourtList, record: [Entry]) -> CourtList {
-  claim result == replayed(opening, record)
+spec fn says_what_counts(counted: [Bool], opening: CourtList, record: [Entry]) -> Bool {
+  counted.size == record.size and every line, entry in record {
+    counted[line] == accepts(replayed(opening, record[..line]), entry.tap, entry.time)
+  }
+}
 
-  var list = opening
+data Replay { list: CourtList, counted: List<Bool> }
+
+fn replay(opening: CourtList, record: [Entry]) -> Replay {
+  claim result.list == replayed(opening, record)
+  claim says_what_counts(result.counted, opening, record)
+
+  var list = opening, counted = List<Bool>()
   for entry in record {
-    // A refused tap is never recorded, so only a record that was edited by hand has one to skip.
-    list.apply(entry.tap, entry.time) catch _ { continue }
+    list.apply(entry.tap, entry.time) catch _ {
+      counted.push(false)
+      continue
+    }
+
+    counted.push(true)
   }
 
-  list
+  Replay { list, counted }
 }
 
 // Whether this is that day, with perhaps more taps. If so, its numbers still mean the same cases.

@@ -55,6 +55,7 @@ test "a tap that was written into the record by hand is skipped if it makes no s
   taps = [Tap.on_case(1, :finish), :on_case(1, :add_stroke)]
   day = Day { opening: list_of([1]), record: taps.map(tap => Entry { time: 0, tap }), now: 0 }
   expect day.list() == list_of([2])
+  expect day.counted() == [false, true]
 }
 
 type Number = Int where 1 <= it <= 2

@@ -8,3 +8,4 @@ li {
 }
 
 b { margin-inline-end: 0.4rem; font: 700 1.1rem var(--font-heading) }
+em { color: var(--red); font-style: normal; font-weight: 700; white-space: nowrap }

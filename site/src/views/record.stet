@@ -3,12 +3,17 @@ import ../desk
 import ../wording { clock_time, describe }
 
 pub view Record() {
+  live counted = desk.day.counted().reversed()
+
   if desk.day.record.is_empty() {
     <p class="hint">"Nothing yet. Each tap is noted here with its time, the latest first."</p>
   }
   <ol class="record">
     for i, entry in desk.day.record.reversed() key i {
-      <li><b>{clock_time(entry.time)}</b> " {describe(entry.tap)}"</li>
+      <li>
+        <b>{clock_time(entry.time)}</b> " {describe(entry.tap)}"
+        if @counted.get(i) == false { " · " <em>"Not counted"</em> }
+      </li>
     }
   </ol>
 }
