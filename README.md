@@ -13,7 +13,7 @@ The page opens on a made-up list with a practice clock, and a seven-step drill t
 
 - Tap **Stroke** beside a case for every five minutes that it asks for, and again when it overruns.
 - The score compares minutes owed with sitting minutes left. The heavy rule marks where the day runs out, and any strokes that it cuts off a case turn red.
-- A red line under the score, such as "65 min idle, 55 min won’t fit", shows just when both figures are above zero. Idle is the sitting minutes from now in which the forecast hears nobody while a ready case is still to come, even one that's away until after the court rises. Won't fit is the minutes to go on ready cases that the forecast can't give before the court rises.
+- A red line under the score, such as "65 min idle, 55 min won’t fit", shows just when both figures are above zero. Idle is the sitting minutes from now in which the forecast hears nobody while a ready case is still to come, even one that's away until after the court rises. Won't fit is the minutes to go on ready cases that the forecast can't give before the court rises. The line is pinned with the score, and on a phone that's on its side they scroll together.
 - **Send away** records the time that's written on it. Tap a case's name to give another time, rub out a stroke, hold it as not ready, or put it off.
 - **Call** starts the next hearing, and **End** strikes off its remainder. **Undo** names the tap that it will take back.
 - **Sitting hours** are the whole day's. Setting them recounts every hearing of that day, whether it's on or has stopped. That can give strokes back or spend more, but never adds or removes one, and Undo reverses it. A day has one lunch, so those fields can't serve for a second break.
@@ -36,6 +36,7 @@ These are proved too:
 
 - **Taps.** In a tab that's up to date, each is accepted exactly when it makes sense, as `accepts` and `makes_sense` spell out, and one that's refused changes nothing. A tap on a case leaves the others alone, renaming changes neither its strokes nor its time, and moving it changes only the order. The court hears at most one case at a time, and no two cases share a number. A recorded tap is found not to count just when the list before it refuses it.
 - **The forecast.** It has each ready case once, with no overlaps. The hearing that's on comes first, and then always a party that can start soonest, as soon as they can. Each gets the time that it has to go, or else all that's left, and the rest is what won't fit. The heavy rule falls after the last case that's on, or is due before the court rises.
+- **The red line.** Won't fit is the time that the forecast's cases have to go, less what it gives them, and idle is the rest of the sitting time until the last of them is over. If the score has time to spare while any minute won't fit, the line is called for.
 - **Send away** offers a party that's waiting the last quarter hour that's at least ten minutes off, is five before their turn and leaves thirty of sitting time, whenever there is one.
 - **The two lists.** A tap or an Undo on one leaves the other alone, and the practice clock leaves the clerk's own alone. Her list follows the phone's clock just when it has the phone's date, and otherwise stands at 23:59. The clock never takes a case or a tap from a list that has cases. Carrying over keeps just the cases and strokes that are described below, and does nothing to a list that's already today's.
 - **A tab that's behind.** Given the day that was on her screen, a tap is accepted only if the saved day began the same way and has every tap that she saw. Undo, and Start again on her own list, go through just when it has those taps and no more. So Undo takes back the last tap that she saw.

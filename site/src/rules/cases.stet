@@ -96,8 +96,10 @@ pub fn Case.minutes_heard(self, hours: Hours, now: Minute) -> Int {
 // Between taps, a case gains just the minutes when it's on and the court is sitting.
 pub proof fn is_heard_just_while_on(case: Case, hours: Hours, from: Minute, to: Minute) {
   require from <= to and if case.stage is :being_heard(since) { since <= from }
+
   spec gained = time_heard(case, hours, to) - time_heard(case, hours, from)
-  claim gained == if case.stage is :being_heard(_) { counted_one_by_one(hours, from, to) } else { 0 }
+  claim gained
+    == if case.stage is :being_heard(_) { counted_one_by_one(hours, from, to) } else { 0 }
 
   lunch_never_counts(hours, from, to)
 }

@@ -35,6 +35,8 @@ pub fn RunningOrder.new(list: CourtList, now: Minute) -> RunningOrder {
   order
 }
 
+pub fn RunningOrder.slots(self) -> List<Slot> { @reached.map(turn => turn.slot) + @not_reached }
+
 spec fn starts_today(slot: Slot, hours: Hours) -> Bool {
   slot.case.stage is :being_heard(_) or slot.due < hours.rises
 }

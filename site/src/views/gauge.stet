@@ -22,7 +22,7 @@ fn scale_for(slots: [Slot], hours: Hours, now: Minute) -> Span {
 }
 
 pub view Gauge() {
-  live slots = desk.order.reached.map(turn => turn.slot) + desk.order.not_reached
+  live slots = desk.order.slots()
   live scale = scale_for(@slots, desk.hours, desk.now)
   live rule_at = @scale.percent_at(desk.hours.rises)
 

@@ -57,6 +57,7 @@ view Procedure() {
     </ol>
     <p class="caution">
       <b>"Caution. "</b> "Cases below the heavy rule won’t be reached as things stand. "
+      "A red line under the score means that the court will sit idle, and still run out of time. "
       "Undo takes back your last tap, but not the time that has passed."
     </p>
   </section>

@@ -20,3 +20,11 @@ dt {
 }
 
 dd { margin: 0; font: 700 2.9rem/1 var(--font-heading) }
+
+.shortfall {
+  margin: 0;
+  padding-inline: var(--edge);
+  color: var(--red);
+  font: 700 1.1rem/1.25 var(--font-heading);
+  text-align: center;
+}
