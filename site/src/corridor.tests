@@ -25,7 +25,7 @@ data Note { wording: Text, time_given: (Int, Text)? }
 fn make(tab: BrowserTab, move: Move, edit notes: List<Note>) {
   target = match move {
     :stroke(number) => css("#case-{number} .add")
-    :send_away(number) => css("#case-{number} .place button")
+    :send_away(number) => css("#case-{number} .place button:not(.paused)")
     :call_or_end => css("button.court")
     :undo => "Undo"
     :wait_a_while => return skip(tab, 25)

@@ -38,6 +38,12 @@ pub spec fn counted_one_by_one(hours: Hours, from: Int, to: Int) -> Int {
   (if is_open and not is_at_lunch { 1 } else { 0 }) + counted_one_by_one(hours, from + 1, to)
 }
 
+pub fn Hours.is_sitting(self, now: Minute) -> Bool {
+  claim result == (counted_one_by_one(self, now, now + 1) == 1)
+
+  @opens <= now < @rises and not @is_lunch(now)
+}
+
 pub fn Hours.sitting_between(self, from: Int, to: Int) -> Minute {
   (start, end) = (max(from, @opens), min(to, @rises))
   if end <= start { return 0 }

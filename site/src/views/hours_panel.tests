@@ -25,6 +25,7 @@ test "new hours recount the hearing that's on, and the one that has ended" {
   tab.click("Set hours")
   expect (strokes(tab, 1), strokes(tab, 2)) == ("21 struck", "5 unspent")
   expect (standing(tab, 1), notes(tab, 1)) == ("Ended 11:30", "Took no time")
+  expect tab.is_visible("Paused / Set hours")
   expect score(tab) == "290 owed, 210 left, Over by 80"
   tab.click("Undo")
   expect (strokes(tab, 1), strokes(tab, 2)) == ("18 spent, 3 struck", "2 spent, 3 unspent")

@@ -1,5 +1,6 @@
 .place { display: grid; flex: none; min-width: 5.8rem }
 .add { flex: none; min-width: 4.6rem }
+.control.paused { color: var(--red) }
 
 p.control { margin: 0; background: none; box-shadow: none }
 p.remark { border-color: transparent; color: var(--soft-ink) }

@@ -3,6 +3,7 @@ import ../desk
 import ../rules/cases { Case }
 import ../rules/forecast { Slot }
 import ../wording { clock_time }
+import ./panels
 
 pub view RowControls(case: Case, slot: Slot?) {
   <div class="place">
@@ -13,6 +14,15 @@ pub view RowControls(case: Case, slot: Slot?) {
         on.click={desk.change_case(case.number, :mark_ready)}
       >
         "Mark " <b>"ready"</b>
+      </button>
+    } else if case.is_being_heard() and not desk.hours.is_sitting(desk.now) {
+      <button
+        class="control paused"
+        aria-label="Paused / Set hours"
+        aria-haspopup="dialog"
+        on.click={panels.open(:hours)}
+      >
+        "Paused " <b>"Set hours"</b>
       </button>
     } else if case.is_away(desk.now) and case.told is some(time) {
       <p class="control stamp">"Away till " <b>{clock_time(time)}</b></p>

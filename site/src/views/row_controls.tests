@@ -1,0 +1,68 @@
+import test_tabs { BrowserTab, css, open_tab, wait }
+import ../reading {
+  change_case, clock, last_tap, own_list, press_court_button, score, set_hours, skip,
+}
+
+with test_tabs
+
+const paused = "Paused / Set hours"
+
+fn place(tab: BrowserTab, number: Int) -> Text { tab.texts(css("#case-{number} .place"))[0] }
+
+test "a hearing is paused over lunch" {
+  tab = open_tab("/")
+  press_court_button(tab, "End No. 2")
+  skip(tab, 60)
+  change_case(tab, 8, "Call on now")
+  for (minutes, shown) in [
+    (15, "12:55 In court"),
+    (5, "13:00 Paused Set hours"),
+    (55, "13:55 Paused Set hours"),
+    (5, "14:00 In court"),
+  ] {
+    skip(tab, minutes)
+    expect "{clock(tab)} {place(tab, 8)}" == shown
+  }
+}
+
+test "a hearing is paused from the very minute that the court stops sitting, until it sits" {
+  tab = open_tab("/")
+  (field, when_paused, when_sitting) = each(
+    ("Court sits", "11:41", "11:40"),
+    ("Lunch starts", "11:40", "11:41"),
+    ("Court rises", "11:40", "11:41"),
+  )
+
+  set_hours(tab, [(field, when_paused)])
+  expect tab.count(paused) == 1 and not tab.is_visible("In court")
+  set_hours(tab, [(field, when_sitting)])
+  expect tab.count(paused) == 0 and tab.is_visible("In court")
+}
+
+test "when the court sits on, Paused leads to the hours, and records no tap itself" {
+  tab = open_tab("/")
+  press_court_button(tab, "End No. 2")
+  skip(tab, 270)
+  change_case(tab, 8, "Call on now")
+  skip(tab, 50)
+  expect (tab.count(css("#case-8 .spent")), score(tab)) == (4, "245 owed, 0 left, Over by 245")
+  tab.click(paused)
+  tab.click("Close")
+  expect (clock(tab), last_tap(tab)) == ("17:00", "No. 8 called on")
+  tab.click(paused)
+  tab.type("Court rises", "17:15")
+  tab.click("Set hours")
+  expect (tab.count(css("#case-8 .spent")), place(tab, 8)) == (10, "In court")
+  expect score(tab) == "215 owed, 15 left, Over by 200"
+}
+
+test "a hearing that was left on overnight is paused" {
+  own_list([12]).close()
+  wait(7h + 10m)
+  evening = open_tab("/")
+  press_court_button(evening, "Call No. 1")
+  evening.close()
+  wait(19h)
+  tab = open_tab("/")
+  expect tab.is_visible(paused) and score(tab) == "40 owed, 0 left, Over by 40"
+}
