@@ -1,13 +1,21 @@
-// What to do next, when the clerk's own list is empty, is from another day or can't be read.
+// What to do next, when the clerk's own list is new, is empty, is from another day or can't be
+// read.
 import locale
 import widgets/dialog
 import ../desk
 import ../wording { clock_time }
 import ./panels
 
+live awaits_first_tap = not desk.is_practicing and desk.day.record.is_empty()
+
 pub view OwnListNotice() {
   if desk.is_save_unreadable { <UnreadableSave/> }
-  if desk.is_from_another_day { <NewDay/> } else if desk.list.cases.is_empty() { <EmptyList/> }
+  if desk.is_from_another_day {
+    <NewDay/>
+  } else {
+    if @awaits_first_tap { <KeptHours/> }
+    if desk.list.cases.is_empty() { <EmptyList/> }
+  }
 }
 
 view UnreadableSave() {
@@ -57,15 +65,34 @@ view NewDay() {
   </section>
 }
 
+// A new day keeps the last one's hours, which may have been changed for that day alone.
+view KeptHours() {
+  hours = desk.hours
+
+  <section class="kept-hours" aria-label="Today’s hours">
+    <p>
+      <span>"Court sits " <b>"{clock_time(hours.opens)} to {clock_time(hours.rises)}"</b></span>
+      <span>
+        "Lunch " <b>"{clock_time(hours.lunch_starts)} to {clock_time(hours.lunch_ends)}"</b>
+      </span>
+    </p>
+    <button class="control" on.click={panels.open(:hours)}>"Change " <b>"hours"</b></button>
+  </section>
+}
+
 view EmptyList() {
   <section class="part notice">
     <h2>"Nothing is listed yet"</h2>
     <p class="hint">
-      "This list runs on the real clock, and is kept only in this browser. The court sits from "
-      "{clock_time(desk.hours.opens)} to {clock_time(desk.hours.rises)}."
+      "This list runs on the real clock, and is kept only in this browser."
+      if not @awaits_first_tap {
+        " The court sits from {clock_time(desk.hours.opens)} to {clock_time(desk.hours.rises)}."
+      }
     </p>
     <div class="controls">
-      <button class="control" on.click={panels.open(:hours)}><b>"Change hours"</b></button>
+      if not @awaits_first_tap {
+        <button class="control" on.click={panels.open(:hours)}><b>"Change hours"</b></button>
+      }
       <button class="control yellow" on.click={panels.open(:add_case)}><b>"Add a case"</b></button>
     </div>
   </section>

@@ -1,0 +1,69 @@
+import test_tabs { BrowserTab, css, open_tab, wait }
+import ../reading { choose, confirm, own_list, score, set_hours }
+
+with test_tabs
+
+const with_late_lunch: List<Text> = ["Court sits 10:00 to 16:30", "Lunch 13:00 to 14:15"]
+
+fn hours_shown(tab: BrowserTab) -> List<Text> { tab.texts(css(".kept-hours span")) }
+
+fn morning_after_a_late_lunch(estimates: [Int]) -> BrowserTab {
+  yesterday = own_list(estimates)
+  set_hours(yesterday, [("Lunch ends", "14:15")])
+  yesterday.close()
+  wait(24h)
+  open_tab("/")
+}
+
+test "a day that's carried over shows the hours that it kept, until its first tap" {
+  tab = morning_after_a_late_lunch([3])
+  tab.click("Carry over 1 case")
+  confirm(tab, "Carry over")
+  tab.reload()
+  expect hours_shown(tab) == with_late_lunch and tab.is_visible("Change hours")
+  expect score(tab) == "15 owed, 315 left, To spare 300"
+  tab.click("Stroke +5 min, No. 1")
+  expect hours_shown(tab).is_empty() and not tab.is_visible("Change hours")
+  tab.click("Undo")
+  expect hours_shown(tab) == with_late_lunch
+}
+
+test "a day that starts empty shows them too, and they can be changed there" {
+  was_empty = each(false, true)
+  tab = morning_after_a_late_lunch(if was_empty { [] } else { [3] })
+  if not was_empty {
+    tab.click("Start today empty")
+    confirm(tab, "Start empty")
+  }
+
+  expect hours_shown(tab) == with_late_lunch and tab.is_visible("Nothing is listed yet")
+  tab.click("Change hours")
+  tab.type("Lunch ends", "14:00")
+  tab.click("Set hours")
+  expect hours_shown(tab).is_empty() and score(tab) == "0 owed, 330 left, To spare 330"
+  expect tab.count("Change hours") == 1
+}
+
+test "the hours aren't shown on the practice list, or on an untouched list whose day has gone" {
+  tab = morning_after_a_late_lunch([3])
+  tab.click("Carry over 1 case")
+  confirm(tab, "Carry over")
+  choose(tab, "Go to the practice list")
+  expect hours_shown(tab).is_empty()
+  choose(tab, "Go to my own list")
+  expect hours_shown(tab) == with_late_lunch
+  tab.close()
+  wait(24h)
+  expect hours_shown(open_tab("/")).is_empty()
+}
+
+test "as the hours go, the next case's Stroke doesn't move under the thumb" {
+  tab = morning_after_a_late_lunch([3, 3])
+  tab.resize(each(320, 390), 780)
+  tab.click("Carry over 2 cases")
+  confirm(tab, "Carry over")
+  expect not tab.overflows_horizontally(css("html"))
+  tapped = tab.bounding_box("Stroke +5 min, No. 1")
+  tab.click("Stroke +5 min, No. 1")
+  expect not tab.bounding_box("Stroke +5 min, No. 2").overlaps(tapped)
+}
