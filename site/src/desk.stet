@@ -24,6 +24,7 @@ live notebook = at_time(@saved.value, @phone_time)
 pub live is_save_unreadable = @saved.is_unreadable
 pub live is_practicing = @notebook.is_practicing
 pub live is_left_handed = @notebook.is_left_handed
+pub live is_drill_hidden = @notebook.is_drill_hidden
 pub live own_date = @notebook.own_date
 pub live is_from_another_day = not @is_practicing and @own_date != @phone_time.date
 
@@ -94,7 +95,7 @@ pub fn undo() { write_on_open_day((it, seen) => it.undo(seen)) }
 
 pub fn skip_ahead(minutes: Size) { write((it, _) => it.skip_ahead(minutes)) }
 
-// These two switch from what this tab shows, so that the menu does what it says.
+// These three switch from what this tab shows, so that the menu does what it says.
 pub fn switch_lists() {
   wants_practice = not @is_practicing
   write((it, _) => it.is_practicing = wants_practice)
@@ -103,6 +104,11 @@ pub fn switch_lists() {
 pub fn switch_hands() {
   wants_left = not @is_left_handed
   write((it, _) => it.is_left_handed = wants_left)
+}
+
+pub fn switch_drill() {
+  wants_hidden = not @is_drill_hidden
+  write((it, _) => it.is_drill_hidden = wants_hidden)
 }
 
 pub fn restart_practice() { write((it, _) => it.restart_practice()) }

@@ -1,4 +1,4 @@
-import test_tabs { BrowserTab, css, open_tab }
+import test_tabs { BrowserTab, css, open_tab, role }
 import ./reading { choose, open_case }
 
 with test_tabs
@@ -31,6 +31,17 @@ test "Stroke stays under the thumb while its tally grows past lunch and the end 
 
   expect tab.count(css("#case-3 .stroke.short")) == 3
   expect tab.bounding_box(button) == place
+}
+
+test "the whole menu fits a small phone" {
+  tab = open_tab("/")
+  tab.resize(320, 568)
+  tab.click("Menu")
+  (menu, items) = (tab.bounding_box(css(".main-menu")), tab.bounding_boxes(role(:menuitem)))
+  expect menu.y >= 0.0 and menu.y + menu.height <= 568.0 and items.size == 9
+  for item in items {
+    expect item.y >= menu.y and item.y + item.height <= menu.y + menu.height
+  }
 }
 
 test "using the menu doesn't scroll the list" {

@@ -126,7 +126,10 @@ test "changing hands, practicing and looking through the menu leave her own list
   tab = own_list([2, 4])
   tab.click("Send away till 09:45, No. 1")
   untouched = tab.screen()
-  for item in ["Use my left hand", "Go to the practice list"] { choose(tab, item) }
+  for item in ["Use my left hand", "Go to the practice list", "Hide the drill"] {
+    choose(tab, item)
+  }
+
   for label in ["Stroke +5 min, No. 3", "Skip 5", "Undo"] { tab.click(label) }
   for item in ["Go to my own list", "Use my right hand"] { choose(tab, item) }
   for item in [

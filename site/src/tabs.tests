@@ -128,6 +128,7 @@ test "the menu does what it says in a tab that has missed the same choice" {
   (item, opposite) = each(
     ("Go to my own list", "Go to the practice list"),
     ("Use my left hand", "Use my right hand"),
+    ("Hide the drill", "Show the drill"),
   )
 
   miss(tab, () => choose(tab, item))

@@ -18,6 +18,7 @@ pub type Notebook {
   pub readonly own: Day,
   pub readonly own_date: Date,
   pub is_left_handed: Bool = false,
+  pub is_drill_hidden: Bool = false,
 }
 
 pub Notebook is Json { is_saved = true }

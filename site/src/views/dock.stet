@@ -12,7 +12,7 @@ const double_tap_ms = 500.0
 
 pub view Dock() {
   <footer class="dock">
-    if desk.is_practicing { <DrillCard/> }
+    if desk.is_practicing and not desk.is_drill_hidden { <DrillCard/> }
     <div class="clock-controls">
       if desk.is_practicing { <PracticeClock/> } else { <RealClock/> }
       <MainMenu/>

@@ -1,5 +1,5 @@
 import test_tabs { BrowserTab, css, open_tab }
-import ../reading { choose, open_case, press_court_button, skip, standing }
+import ../reading { choose, last_tap, open_case, press_court_button, skip, standing }
 
 with test_tabs
 
@@ -35,4 +35,23 @@ test "the drill doesn't ask for a button that has gone" {
   for label in ["End No. 2", "Call No. 3", "End No. 3"] { press_court_button(tab, label) }
 
   expect instruction(tab).starts_with("7/7")
+}
+
+test "the drill stays hidden over a reload, and hiding it isn't a tap" {
+  tab = open_tab("/")
+  tab.resize(320, 568)
+  choose(tab, "Hide the drill")
+  tab.reload()
+  expect instruction(tab) == ""
+  expect tab.is_disabled("Undo") and last_tap(tab) == "Nothing to take back"
+  tab.double_click("Stroke +5 min, No. 3")
+  choose(tab, "Show the drill")
+  expect instruction(tab) == "2/7 Tap Send away beside it."
+}
+
+test "her own list's menu says nothing of the drill" {
+  tab = open_tab("/")
+  choose(tab, "Go to my own list")
+  tab.click("Menu")
+  expect tab.is_visible("Sitting hours") and not tab.has_text(css(".main-menu"), "drill")
 }

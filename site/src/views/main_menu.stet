@@ -39,6 +39,11 @@ pub view MainMenu() {
     <MenuItem on.click={desk.switch_hands()}>
       if desk.is_left_handed { "Use my right hand" } else { "Use my left hand" }
     </MenuItem>
+    if desk.is_practicing {
+      <MenuItem on.click={desk.switch_drill()}>
+        if desk.is_drill_hidden { "Show the drill" } else { "Hide the drill" }
+      </MenuItem>
+    }
     <MenuItem on.click={ask_to_start_again()}>"Start again"</MenuItem>
     <MenuItem on.click={desk.switch_lists()}>
       if desk.is_practicing { "Go to my own list" } else { "Go to the practice list" }
