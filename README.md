@@ -63,6 +63,7 @@ These are proved too:
 - An overrun is drawn in broken red strokes, and owes nothing. The next Stroke inks those in, and adds one to spend.
 - An estimate of more than 24 hours is refused.
 - A double click on Call or End counts once, and so do touches that are less than half a second apart.
+- By keyboard, the focus goes to a case's name after its Send away or Mark ready, and when a panel that was opened from its row closes. A touch or a click doesn't move it.
 - A half-entered case is kept if its form closes, until the page is reloaded. Closing Rename or Sitting hours cancels it.
 - A case that starts before the court rises is above the rule, even if it won't finish.
 - Tabs share both lists. A tap or an Undo goes to the list that its tab was showing, and is judged by what was last saved. It's refused, and the tab catches up, if it could change a case or take back a tap that she hasn't seen. A panel closes if another tab switches or replaces its list, or undoes a tap from before it opened.

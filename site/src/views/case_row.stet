@@ -7,6 +7,7 @@ import ../wording { clock_time }
 import ./marks { Marks }
 import ./panels
 import ./row_controls { RowControls }
+import ./row_focus { name_id }
 
 pub view CaseRow(case: Case, slot: Slot? = none) {
   live tally = case.tally(desk.hours, desk.now)
@@ -18,7 +19,7 @@ pub view CaseRow(case: Case, slot: Slot? = none) {
     class.in-court={case.is_being_heard()}
     class.dealt-with={case.is_dealt_with()}
   >
-    <button class="plain heading" aria-haspopup="dialog" on.click={panels.open(:case(case.number))}>
+    <button id={name_id(case.number)} class="plain heading" aria-haspopup="dialog" on.click={panels.open_from_row(:case(case.number), case.number, event)}>
       <span class="case-number">"{case.number}"</span>
       <span class="title"><b>{case.name}</b><small>{case.matter}</small></span>
       <Standing case={case} reached={@reached}/>

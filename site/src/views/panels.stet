@@ -1,6 +1,7 @@
 // The panels that slide up from the bottom of the screen, one at a time.
 import widgets/dialog
 import ../desk
+import ./row_focus { focus_name, is_by_keyboard }
 
 pub type Which =
   | case(number: Int)
@@ -13,9 +14,20 @@ pub type Which =
 
 pub var showing: Which? = none
 
+// The case whose name gets the focus when the panel closes.
+var return_to: Int? = none
+
 pub fn open(which: Which) { @showing = which }
 
-pub fn close() { @showing = none }
+pub fn open_from_row(which: Which, number: Int, press: PointerEvent) {
+  if is_by_keyboard(press) { @return_to = number }
+  open(which)
+}
+
+pub fn close() {
+  @showing = none
+  if @return_to.take() is some(number) { focus_name(number) }
+}
 
 // Close is at the bottom, where a thumb can reach it.
 pub view Panel(title: Str, children: view(), beside_close: view()) {

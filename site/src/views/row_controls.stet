@@ -1,17 +1,23 @@
 // The two controls that sit under the thumb on each row.
 import ../desk
-import ../rules/cases { Case }
+import ../rules/cases { Case, Change }
 import ../rules/forecast { Slot }
 import ../wording { clock_time }
 import ./panels
+import ./row_focus { focus_name, is_by_keyboard }
 
 pub view RowControls(case: Case, slot: Slot?) {
+  fn change_and_keep_place(change: Change, press: PointerEvent) {
+    desk.change_case(case.number, change)
+    if is_by_keyboard(press) { focus_name(case.number) }
+  }
+
   <div class="place">
     if case.stage == :not_ready {
       <button
         class="control"
         aria-label="Mark ready, No. {case.number}"
-        on.click={desk.change_case(case.number, :mark_ready)}
+        on.click={change_and_keep_place(:mark_ready, event)}
       >
         "Mark " <b>"ready"</b>
       </button>
@@ -20,7 +26,7 @@ pub view RowControls(case: Case, slot: Slot?) {
         class="control paused"
         aria-label="Paused / Set hours"
         aria-haspopup="dialog"
-        on.click={panels.open(:hours)}
+        on.click={panels.open_from_row(:hours, case.number, event)}
       >
         "Paused " <b>"Set hours"</b>
       </button>
@@ -30,7 +36,7 @@ pub view RowControls(case: Case, slot: Slot?) {
       <button
         class="control"
         aria-label="Send away till {clock_time(time)}, No. {case.number}"
-        on.click={desk.change_case(case.number, :send_away(time))}
+        on.click={change_and_keep_place(:send_away(time), event)}
       >
         "Send away " <b><small>"till "</small>{clock_time(time)}</b>
       </button>
