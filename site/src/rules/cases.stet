@@ -1,6 +1,6 @@
 // One case on the list: its strokes, its stage, and the time that its parties were given.
 import json { Json }
-import ./hours { Hours, Minute, counted_one_by_one, lunch_never_counts }
+import ./hours { Hours, Minute, counted_one_by_one }
 
 pub const stroke_minutes = 5
 
@@ -100,8 +100,6 @@ pub proof fn is_heard_just_while_on(case: Case, hours: Hours, from: Minute, to: 
   spec gained = time_heard(case, hours, to) - time_heard(case, hours, from)
   claim gained
     == if case.stage is :being_heard(_) { counted_one_by_one(hours, from, to) } else { 0 }
-
-  lunch_never_counts(hours, from, to)
 }
 
 // How much longer it should take, to the minute.

@@ -19,7 +19,12 @@ pub view CaseRow(case: Case, slot: Slot? = none) {
     class.in-court={case.is_being_heard()}
     class.dealt-with={case.is_dealt_with()}
   >
-    <button id={name_id(case.number)} class="plain heading" aria-haspopup="dialog" on.click={panels.open_from_row(:case(case.number), case.number, event)}>
+    <button
+      id={name_id(case.number)}
+      class="plain heading"
+      aria-haspopup="dialog"
+      on.click={panels.open_from_row(:case(case.number), case.number, event)}
+    >
       <span class="case-number">"{case.number}"</span>
       <span class="title"><b>{case.name}</b><small>{case.matter}</small></span>
       <Standing case={case} reached={@reached}/>

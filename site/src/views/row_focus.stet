@@ -5,5 +5,6 @@ pub fn name_id(number: Int) -> HtmlName { "case-{number}-name" }
 
 pub fn focus_name(number: Int) { Window.focus(name_id(number)) }
 
-// A finger or a mouse keeps its own place, and moving the focus would scroll the list from under it.
+// A finger or a mouse keeps its own place, and moving the focus would scroll the list from under
+// it.
 pub fn is_by_keyboard(press: PointerEvent) -> Bool { press.click_count == 0 and not press.touch }
