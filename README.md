@@ -46,10 +46,11 @@ These are proved too:
 
 - That the page draws those figures, and that each control makes the right tap on the right list. Page tests compare the score, rows, strokes and gauge with answers worked out by hand, and read all four rules back through whole days of shuffled taps.
 - That no other control loses her list. No claim stops desk.stet from saving a whole new notebook over it.
-- That parties who could start at the same time are taken in the list's order. The forecast is compared with a model that sits through the day a minute at a time.
+- That parties who could start at the same time are taken in the list's order. The forecast, the red line's figures and the time that each case was heard are compared with models that sit through the day a minute at a time.
 - Where the rows for lunch and idle time fall, the minutes of an overrun, the times in a case's panel, and the reason that's given for a refusal.
-- Saving, opening a day that's already saved, two tabs at once, and a tab that has missed another's save.
-- Reading the phone's clock and time zone, the drill and the layout.
+- That the red line is left out unless both figures are above zero, and when Paused, Not counted and a new day's hours are shown.
+- Saving, opening a day that this or an earlier version saved, two tabs at once, and a tab that has missed another's save.
+- Reading the phone's clock and time zone, the drill, the focus and the layout.
 
 **Checked at run time.** A saved notebook is checked as it's read, for times within the day, hours in order, at most one hearing, and cases numbered from 1 with no repeats. If it fails, the page says so and opens with new lists, and the next save keeps the old text in the browser as `notebook.unread`. Arithmetic that isn't proved safe has a guard, which stops that tap or view if it fails.
 
@@ -59,7 +60,7 @@ These are proved too:
 - The time that binds is the last one that the clerk gave. If a party is back early, **Ask them back now** gives them the present time.
 - Send away offers the last quarter hour that's at least five minutes before the case is due, and leaves half an hour of sitting time.
 - A stroke is spent once all five of its minutes have been sat. Due times go by the exact minute, so the score can be up to four minutes gloomier for each part-heard case.
-- A saved day's taps are made again by today's rules. If one can no longer be made, such as rubbing out a stroke that now counts as spent, **Record of taps** marks it "Not counted". Undo takes it off the record like any other.
+- A saved day's taps are made again by today's rules, which also decide how much of an overrun a Stroke inks in. If one can no longer be made, such as rubbing out a stroke that now counts as spent, **Record of taps** marks it "Not counted". Undo takes it off the record like any other.
 - An overrun is drawn in broken red strokes, and owes nothing. The next Stroke inks those in, and adds one to spend.
 - An estimate of more than 24 hours is refused.
 - A double click on Call or End counts once, and so do touches that are less than half a second apart.
