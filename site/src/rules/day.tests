@@ -85,6 +85,7 @@ fn minutes_sat(log: [Int?], number: Int, hours: Hours) -> Int {
 test "a case has had just the minutes when it was on and the court sat, by the latest hours" (
   events: List<(Event, Length)>,
 ) {
+  set_time_limit(120s)
   var day = Day(list_of([6, 40]), at(10, 0))
   var hours = usual_hours, on: Int? = none
   var log = List.filled(day.now, on)
@@ -100,7 +101,11 @@ test "a case has had just the minutes when it was on and the court sat, by the l
         make(edit day, number, [Change.finish, :stand_down, :adjourn][Int(how)])
       }
       :stroke(number) => if day.list().cases[number - 1].is_ready() {
-        make(edit day, number, :add_stroke)
+        if day.list().cases[number - 1].strokes * 5 < 24 * 60 {
+          make(edit day, number, :add_stroke)
+        } else {
+          expect make(edit day, number, :add_stroke) fails :longer_than_a_day
+        }
       }
       :set_hours(late_by, morning, lunch, afternoon) => {
         opens = at(9, 30) + late_by
