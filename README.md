@@ -21,6 +21,17 @@ The page opens on a made-up list with a practice clock, and a seven-step drill t
 - **Menu** adds cases, changes the order and the hours, and moves the controls for a left hand. It also leads to your own list, which runs on the real clock. Both lists are kept in the browser.
 - A new day on your own list keeps the last one's hours. Until its first tap, it shows all four times above the list, with **Change hours**. So does a list that's started again, or has had every tap undone.
 
+### On call
+
+On call is for "Go, and I'll ring you twenty minutes before". The page makes no calls and keeps no phone numbers.
+
+- The panel of a waiting or not-ready case offers **On call** at 10, 20 or 30 minutes' notice, and choosing again replaces it. A ready case is still owed. A time already given still binds, and the row's notes show both, as in "told 14:30 · 20 min notice".
+- The forecast treats them as if rung this minute, so it passes over them until now plus their notice. Notice runs by the clock, through lunch too.
+- **On call / Ring for 12:00** takes the place of Send away or Away till. Its time is the first sitting minute that's no earlier than now plus their notice, or than a time already given. A tap gives them that time, as of the tap, and they're then simply away. If no such minute is left today, the row says **On call / Too late**. When nothing is on and the next case above the rule is on call, the main button rings them.
+- It's time to ring just when they're above the heavy rule, and the clock minutes until they're due are at most their notice, plus five, plus the minutes to go on any hearing that's on, which may collapse. Their control then turns red and says **Ring now**, and a line with the score names them all, soonest due first. Nobody is rung without a tap. Neither that line nor the idle one moves the rows as it comes or goes.
+- Giving a time from the panel takes them off call, and one that's sooner than now plus their notice is refused. **They’re here**, in place of Ask them back now, takes them off call and gives them the present time. A case that's on call can't be called on.
+- Every other tap keeps the notice, and carrying over drops it. A case that isn't ready has no Ring and no reminder. One that's put off is still on call, so it shows its notice and has They’re here.
+
 ## The rules, and what's proved
 
 These are proved of the code in site/src/rules, for every call that returns.
