@@ -1,7 +1,7 @@
 .case-list { flex: 1; padding-bottom: 1.5rem; outline: none }
 
 /* This keeps a control that gets the focus clear of the score and the dock. */
-.case-list :global(button) { scroll-margin-block: 10.5rem 12rem }
+.case-list :global(button) { scroll-margin-block: 12.3rem 12rem }
 
 ol { margin: 0; padding: 0; list-style: none }
 

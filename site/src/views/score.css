@@ -1,5 +1,9 @@
+/* The lines take their room from the figures, so the rows never move as one comes or goes. */
+.scoreboard { display: flex; flex-direction: column; height: 6.5rem }
+
 .score {
   display: grid;
+  flex: 1 0 2.75rem;
   grid-template-columns: repeat(3, 1fr);
   gap: 2px;
   margin: 0;
@@ -7,7 +11,14 @@
   background: var(--ink);
 }
 
-.score > div { padding: 0.4rem var(--edge) 0.25rem; background: var(--paper) }
+.score > div {
+  display: grid;
+  align-content: center;
+  container-type: size;
+  padding-inline: var(--edge);
+  background: var(--paper);
+}
+
 .score > .balance { background: var(--ink); color: var(--paper) }
 .score > .over { background: var(--red) }
 
@@ -19,12 +30,12 @@ dt {
   white-space: nowrap;
 }
 
-dd { margin: 0; font: 700 2.9rem/1 var(--font-heading) }
+dd { margin: 0; font: 700 min(2.9rem, 100cqh - 1.25rem)/1 var(--font-heading) }
 
 .shortfall {
   margin: 0;
   padding-inline: var(--edge);
   color: var(--red);
-  font: 700 1.1rem/1.25 var(--font-heading);
+  font: 700 1.1rem/1.25rem var(--font-heading);
   text-align: center;
 }

@@ -2,8 +2,18 @@ import ../desk
 import ../rules/shortfall { Shortfall }
 
 pub view Score() {
-  live spare = desk.minutes_left - desk.minutes_owed
   live shortfall = Shortfall(desk.order.slots(), desk.hours, desk.now)
+
+  <div class="scoreboard">
+    <Figures/>
+    if @shortfall.needs_warning() {
+      <p class="shortfall">"{@shortfall.idle} min idle, {@shortfall.wont_fit} min won’t fit"</p>
+    }
+  </div>
+}
+
+view Figures() {
+  live spare = desk.minutes_left - desk.minutes_owed
 
   <dl class="score">
     <div><dt>"Minutes owed"</dt><dd>"{desk.minutes_owed}"</dd></div>
@@ -15,7 +25,4 @@ pub view Score() {
       <dd>"{@spare.abs()}"</dd>
     </div>
   </dl>
-  if @shortfall.needs_warning() {
-    <p class="shortfall">"{@shortfall.idle} min idle, {@shortfall.wont_fit} min won’t fit"</p>
-  }
 }

@@ -51,3 +51,18 @@ test "the line stays just under the score on every screen, however far the list 
     }
   }
 }
+
+test "the rows stay where they are as the line goes and comes" {
+  set_time_limit(120s)
+  tab = own_list([4])
+  change_case(tab, 1, "16:15")
+  for (width, height) in [(320, 568), (390, 800), (1400, 900)] {
+    tab.resize(width, height)
+    row = tab.bounding_box(css("#case-1"))
+    change_case(tab, 1, "Rub out −5 min")
+    tab.click("Close")
+    expect red_line(tab) is none and tab.bounding_box(css("#case-1")).y == row.y
+    tab.click("Undo")
+    expect red_line(tab) is not none and tab.bounding_box(css("#case-1")) == row
+  }
+}
