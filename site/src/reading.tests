@@ -20,6 +20,9 @@ pub fn standing(tab: BrowserTab, number: Int) -> Text {
 
 pub fn notes(tab: BrowserTab, number: Int) -> Text { tab.texts(css("#case-{number} .notes"))[0] }
 
+// What a row has beside its Stroke, such as "Send away till 12:30".
+pub fn offer(tab: BrowserTab, number: Int) -> Text { tab.texts(css("#case-{number} .place"))[0] }
+
 // The strokes that are drawn beside a case, such as "2 spent, 3 unspent".
 pub fn strokes(tab: BrowserTab, number: Int) -> Text {
   var parts = List<Text>()
@@ -50,6 +53,10 @@ pub fn open_case(tab: BrowserTab, number: Int) { tab.click(css("#case-{number} .
 pub fn change_case(tab: BrowserTab, number: Int, label: Str) {
   open_case(tab, number)
   tab.click(label)
+}
+
+pub fn put_on_call(tab: BrowserTab, number: Int, notice: Int) {
+  change_case(tab, number, "{notice} min notice")
 }
 
 pub fn choose(tab: BrowserTab, item: Str) {

@@ -52,6 +52,15 @@ test "the record marks a saved tap that can no longer be made, and no other" {
   expect tab.texts(css("dialog .record em")) == ["Not counted"]
 }
 
+const saved_before_on_call: Str = embed "saved_before_on_call.json"
+
+test "a day that was saved before parties could go on call opens as it was" {
+  tab = open_with(saved_before_on_call)
+  expect (score(tab), last_tap(tab)) == ("270 owed, 225 left, Over by 45", "No. 3 stroke added")
+  expect rows(tab, ".reached")[..3] == ["3 Due 11:45", "4 Due 12:20", "5 Due 12:35"]
+  expect tab.texts(css(".place"))[..3] == ["Stay close", "Send away till 12:15", "Away till 12:30"]
+}
+
 test "a stroke stays rubbed out, even if later hours would have spent it" {
   tab = open_tab("/")
   set_hours(tab, [("Court sits", "12:00")])

@@ -21,6 +21,7 @@ fn describe_change(change: Change) -> Text {
     :add_stroke => "stroke added"
     :remove_stroke => "stroke rubbed out"
     :send_away(until) => "told {clock_time(until)}"
+    :go_on_call(notice) => "on call, {notice} min"
     :call_on => "called on"
     :finish => "ended"
     :stand_down => "not ready"
@@ -30,12 +31,14 @@ fn describe_change(change: Change) -> Text {
   }
 }
 
-pub table explain(refusal: Refusal) -> Str {
-  :out_of_date       => "That case has moved on, so nothing was changed."
-  :no_stroke_left    => "There’s no unspent stroke to rub out."
-  :longer_than_a_day => "An estimate can’t be longer than a whole day."
-  :time_has_passed   => "That time has already passed."
-  :party_is_away     => "They’re away until the time that you gave them."
-  :court_is_busy     => "Another case is being heard."
-  :list_has_changed  => "The list has changed in another tab, so nothing was done. Look again."
+pub table explain(refusal: Refusal) -> Text {
+  :out_of_date          => "That case has moved on, so nothing was changed."
+  :no_stroke_left       => "There’s no unspent stroke to rub out."
+  :longer_than_a_day    => "An estimate can’t be longer than a whole day."
+  :time_has_passed      => "That time has already passed."
+  :needs_notice(notice) => "They need {notice} minutes’ notice."
+  :party_is_away        => "They’re away until the time that you gave them."
+  :party_is_on_call     => "They’re on call, and haven’t been rung."
+  :court_is_busy        => "Another case is being heard."
+  :list_has_changed     => "The list has changed in another tab, so nothing was done. Look again."
 }

@@ -14,6 +14,11 @@ pub data Spell { from: Minute, to: Minute }
 
 pub Spell is Json
 
+// The minutes' warning that a party on call was promised. They run by the clock, through lunch too.
+pub type Notice = Int where it == 10 or it == 20 or it == 30
+
+pub const notices: List<Notice> = [10, 20, 30]
+
 pub data Case {
   key number: Int,
   name: Text,
@@ -22,6 +27,7 @@ pub data Case {
   stage: Stage = :waiting,
   spells: List<Spell> = [],  // Its hearings that have stopped.
   told: Minute? = none,      // The time that the clerk last gave its parties.
+  notice: Notice? = none,    // It has one just while its parties are on call.
 }
 
 pub Case is Json {
@@ -67,6 +73,11 @@ pub fn Case.is_ready(self) -> Bool { @stage is :waiting | :being_heard(_) }
 pub fn Case.is_dealt_with(self) -> Bool { @stage is :finished(_) | :adjourned }
 
 pub fn Case.is_away(self, now: Minute) -> Bool { @told is some(time) and now < time }
+
+pub fn Case.is_on_call(self) -> Bool { @notice is not none }
+
+// The soonest that its parties could be here, if those on call were rung this minute.
+pub fn Case.here_from(self, now: Minute) -> Int { max(now + (@notice else 0), @told else 0) }
 
 // The claims measure a case by these three, which share no code with its tally.
 pub spec fn time_heard(case: Case, hours: Hours, now: Minute) -> Int {
@@ -146,6 +157,7 @@ pub type Change =
   | add_stroke
   | remove_stroke
   | send_away(until: Minute)
+  | go_on_call(Notice)
   | call_on
   | finish
   | stand_down
@@ -160,7 +172,9 @@ pub type Refusal =
   | no_stroke_left
   | longer_than_a_day
   | time_has_passed
+  | needs_notice(Notice)
   | party_is_away
+  | party_is_on_call
   | court_is_busy
   | list_has_changed
 
@@ -169,7 +183,9 @@ pub fn Case.refusal(self, change: Change, hours: Hours, now: Minute) -> Refusal?
   match change {
     :add_stroke if @strokes >= max_strokes => :longer_than_a_day
     :remove_stroke if @tally(hours, now).unspent == 0 => :no_stroke_left
+    :send_away(until) if @notice is some(notice) and until < now + notice => :needs_notice(notice)
     :send_away(until) if until < now => :time_has_passed
+    :call_on if @is_on_call() => :party_is_on_call
     :call_on if @is_away(now) => :party_is_away
     else => none
   }
@@ -178,7 +194,7 @@ pub fn Case.refusal(self, change: Change, hours: Hours, now: Minute) -> Refusal?
 fn Case.is_at_stage_for(self, change: Change) -> Bool {
   match change {
     :add_stroke | :remove_stroke | :adjourn => not @is_dealt_with()
-    :send_away(_) => @stage is :waiting | :not_ready
+    :send_away(_) | :go_on_call(_) => @stage is :waiting | :not_ready
     :call_on => @stage == :waiting
     :finish => @is_being_heard()
     :stand_down => @is_ready()
@@ -193,8 +209,9 @@ pub spec fn makes_sense(case: Case, change: Change, hours: Hours, now: Minute) -
   match change {
     :add_stroke => is_open and case.strokes * 5 < 24 * 60
     :remove_stroke => is_open and strokes_left(case, hours, now) > 0
-    :send_away(until) => case.stage is :not_ready | :waiting and until >= now
-    :call_on => case.stage == :waiting and (case.told else now) <= now
+    :send_away(until) => case.stage is :not_ready | :waiting and until >= now + (case.notice else 0)
+    :go_on_call(_) => case.stage is :not_ready | :waiting
+    :call_on => case.stage == :waiting and (case.told else now) <= now and case.notice is none
     :finish => case.stage is :being_heard(_)
     :stand_down => case.stage is :waiting | :being_heard(_)
     :mark_ready => case.stage is :not_ready | :finished(_) | :adjourned
@@ -241,7 +258,17 @@ pub fn Case.apply(edit self, change: Change, hours: Hours, now: Minute) {
     @told == if change is :send_away(until) { some(until) } else { old @told }
   }
 
-  // Nobody's case is called on while they're away.
+  // A party stays on call until they're given a time.
+  claim if succeeds {
+    match change {
+      :go_on_call(notice) => @notice == notice
+      :send_away(_) => @notice is none
+      else => @notice == old @notice
+    }
+  }
+
+  // Nobody's case is called on while they're away or on call.
+  claim if old @notice is not none and @is_being_heard() { old @is_being_heard() }
   claim if @told is some(time) and now < time and @is_being_heard() { old @is_being_heard() }
 
   // Only the clock spends a case's time, and no change gives it back.
@@ -259,15 +286,18 @@ pub fn Case.apply(edit self, change: Change, hours: Hours, now: Minute) {
 
   claim if succeeds and change == :finish { @tally(hours, now).struck * 5 == owed_before }
 
-  // Nobody loses or gains time by being sent away, or by having their name put right.
-  claim if change is :send_away(_) | :rename(_, _) { @minutes_owed(hours, now) == owed_before }
+  // Nobody loses or gains time by being sent away, going on call or having their name put right.
+  claim if change is :send_away(_) | :go_on_call(_) | :rename(_, _) {
+    @minutes_owed(hours, now) == owed_before
+  }
 
   if @refusal(change, hours, now) is some(reason) { fail reason }
   match change {
     // The overrun is inked in too, or it would swallow the new stroke as soon as that was drawn.
     :add_stroke => @strokes += @tally(hours, now).overrun + 1
     :remove_stroke => @strokes -= 1
-    :send_away(until) => @told = until
+    :send_away(until) => (@told, @notice) = (until, none)
+    :go_on_call(notice) => @notice = notice
     :call_on => @enter(:being_heard(now), now)
     :finish => @enter(:finished(now), now)
     :stand_down => @enter(:not_ready, now)

@@ -137,7 +137,7 @@ spec fn is_listed(list: CourtList, number: Int) -> Bool {
 }
 
 spec fn newly_listed(number: Size, name: Text, matter: Text, strokes: Size) -> Case {
-  Case { number, name, matter, strokes, stage: :waiting, spells: [], told: none }
+  Case { number, name, matter, strokes, stage: :waiting, spells: [], told: none, notice: none }
 }
 
 // No case is changed at all, the others keep their order, and this one is where it was put.
@@ -201,6 +201,7 @@ pub fn CourtList.carried_over(self, now: Minute) -> CourtList {
       matter: case.matter,
       strokes: case.tally(@hours, now).unspent,
       stage: if case.is_ready() { :waiting } else { :not_ready },
+      notice: none,
     })
   }
 
@@ -214,4 +215,5 @@ spec fn is_carried_over(earlier: Case, case: Case, hours: Hours, now: Minute) ->
     and case.stage == (if earlier.stage == :not_ready { :not_ready } else { :waiting })
     and case.spells.is_empty()
     and case.told is none
+    and case.notice is none
 }

@@ -1,5 +1,5 @@
 // Works out when each ready case is due. The court takes the list in order, but passes over a party
-// that's away, and only sits idle if there's nobody else to hear.
+// that's away or on call, and only sits idle if there's nobody else to hear.
 import ./cases { Case, stroke_minutes, strokes_left, time_to_go }
 import ./court_list { CourtList }
 import ./hours { Hours, Minute }
@@ -21,6 +21,11 @@ pub fn forecast(list: CourtList, now: Minute) -> List<Slot> {
 
   claim every i in 1..result.size { result[i - 1].ends <= result[i].due }
 
+  // A party on call is never due sooner than their notice from now.
+  claim every slot in result {
+    if slot.case.notice is some(notice) { slot.due >= now + notice }
+  }
+
   // A case that's to end today gets just the sitting time that it still needs.
   claim every slot in result {
     if slot.ends <= list.hours.rises {
@@ -35,7 +40,7 @@ pub fn forecast(list: CourtList, now: Minute) -> List<Slot> {
 
   // Nobody waits for nothing: each is due as soon as the court is free and they're back.
   claim every i, slot in result {
-    slot.due == could_start(slot.case, list.hours, free_before(result, i, now))
+    slot.due == could_start(slot.case, list.hours, free_before(result, i, now), now)
   }
 
   // The hearing that's on comes first. After that, it's always a party that can start soonest.
@@ -58,8 +63,8 @@ pub fn forecast(list: CourtList, now: Minute) -> List<Slot> {
     }
 
     free_from = slots.last()?.ends else now
-    case = queue.remove(next_to_hear(queue, list.hours, free_from))
-    due = earliest_start(case, list.hours, free_from)
+    case = queue.remove(next_to_hear(queue, list.hours, free_from, now))
+    due = earliest_start(case, list.hours, free_from, now)
     ends = list.hours.end_of_hearing(due, case.minutes_to_go(list.hours, now))
     slots.push(Slot { case, due, ends })
   }
@@ -82,21 +87,22 @@ spec fn may_precede(slots: [Slot], i: Int, other: Case, hours: Hours, now: Minut
   require 0 <= i < slots.size
 
   slots[i].case.stage is :being_heard(_)
-    or slots[i].due <= could_start(other, hours, free_before(slots, i, now))
+    or slots[i].due <= could_start(other, hours, free_before(slots, i, now), now)
 }
 
-spec fn could_start(case: Case, hours: Hours, free_from: Int) -> Int {
-  hours.next_start(if case.told is some(time) and time > free_from { time } else { free_from })
+spec fn could_start(case: Case, hours: Hours, free_from: Int, now: Minute) -> Int {
+  back = if case.told is some(time) and time > free_from { time } else { free_from }
+  hours.next_start(if case.notice is some(notice) { max(back, now + notice) } else { back })
 }
 
-fn earliest_start(case: Case, hours: Hours, free_from: Int) -> Int {
-  hours.next_start(max(free_from, case.told else 0))
+fn earliest_start(case: Case, hours: Hours, free_from: Int, now: Minute) -> Int {
+  hours.next_start(max(free_from, case.here_from(now)))
 }
 
 // A hearing that has begun goes on. Otherwise it's whoever can start soonest, in the list's order.
-fn next_to_hear(queue: [Case], hours: Hours, free_from: Int) -> Size {
+fn next_to_hear(queue: [Case], hours: Hours, free_from: Int, now: Minute) -> Size {
   if queue.find_where(case => case.is_being_heard()) is some(index) { return index }
-  starts = queue.map(case => earliest_start(case, hours, free_from))
+  starts = queue.map(case => earliest_start(case, hours, free_from, now))
   soonest = starts.min()
   starts.find_where(start => start == soonest) else panic("the queue is empty")
 }
@@ -142,13 +148,14 @@ pub fn Slot.come_back_time(self, hours: Hours, now: Minute) -> Minute? {
   claim if result is some(time) { hours.sitting_left(time) >= 30 }
 
   // A party that's waiting here is offered the last time that will do, if there is one.
-  spec is_here = @case.stage is not :being_heard(_) and (@case.told else now) <= now
+  spec is_here =
+    @case.stage is not :being_heard(_) and (@case.told else now) <= now and @case.notice is none
   claim if result is some(time) { is_here and will_do(time, @due, hours, now) }
   claim every time: Minute {
     if is_here and will_do(time, @due, hours, now) { result is some(offered) and time <= offered }
   }
 
-  if @case.is_being_heard() or @case.is_away(now) { return none }
+  if @case.is_being_heard() or @case.is_away(now) or @case.is_on_call() { return none }
   latest = min(@due - minutes_to_settle, try last_call(hours))
   time = latest.floor_div(quarter_hour) * quarter_hour
   if time >= now + shortest_break { time } else { none }

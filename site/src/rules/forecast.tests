@@ -1,3 +1,4 @@
+import ./cases { Notice }
 import ./hours { at, usual_hours }
 import ./samples { list_of }
 
@@ -57,13 +58,15 @@ test "the time to offer is a quarter hour, at least five minutes before the case
 type Estimate = Int where 1 <= it <= 20
 type Daytime = Int where 540 <= it <= 1020
 
-// This sits through the day a minute at a time, and calls the first party that's there.
-fn sit_through(parties: [(Estimate, Daytime?)], now: Minute) -> List<(Int, Int)> {
+// This sits through the day a minute at a time, and calls the first party that's there. Those on
+// call are all rung at the start.
+fn sit_through(parties: [(Estimate, Daytime?, Notice?)], now: Minute) -> List<(Int, Int)> {
   var called = List<(Int, Int)>(), to_go = 0
   for minute in now..at(16, 30) {
     if minute < at(10, 0) or at(13, 0) <= minute < at(14, 0) { continue }
-    for i, (strokes, told) in parties {
-      if to_go == 0 and (told else 0) <= minute and not called.any(call => call.0 == i + 1) {
+    for i, (strokes, told, notice) in parties {
+      is_there = (told else 0) <= minute and minute - now >= (notice else 0)
+      if to_go == 0 and is_there and not called.any(call => call.0 == i + 1) {
         called.push((i + 1, minute))
         to_go = strokes * 5
       }
@@ -75,17 +78,18 @@ fn sit_through(parties: [(Estimate, Daytime?)], now: Minute) -> List<(Int, Int)>
   called
 }
 
-fn list_with(parties: [(Estimate, Daytime?)]) -> CourtList {
+fn list_with(parties: [(Estimate, Daytime?, Notice?)]) -> CourtList {
   var list = list_of(parties.map(party => party.0))
-  for i, (_, told) in parties {
+  for i, (_, told, notice) in parties {
     if told is some(time) { list.apply(:on_case(i + 1, :send_away(time)), 0) }
+    if notice is some(minutes) { list.apply(:on_case(i + 1, :go_on_call(minutes)), 0) }
   }
 
   list
 }
 
 test "the forecast agrees with sitting through the day" (
-  parties: List<(Estimate, Daytime?)>,
+  parties: List<(Estimate, Daytime?, Notice?)>,
   now: Daytime,
 ) {
   reached = forecast(list_with(parties), now).filter(slot => slot.is_reached(usual_hours))
@@ -93,7 +97,7 @@ test "the forecast agrees with sitting through the day" (
 }
 
 test "giving a party the time on offer changes nobody's turn" (
-  parties: List<(Estimate, Daytime?)>,
+  parties: List<(Estimate, Daytime?, Notice?)>,
   now: Daytime,
 ) {
   var list = list_with(parties)

@@ -1,4 +1,4 @@
-import ./cases { Change }
+import ./cases { Change, Notice }
 import ./hours { at }
 import ./samples { list_of }
 
@@ -28,12 +28,14 @@ type Estimate = Int where 1 <= it <= 20
 type Daytime = Int where 540 <= it <= 1020
 
 // This sits through the day a minute at a time, and works on whatever has turned up by then.
-fn sit_through(parties: [(Estimate, Daytime)], now: Minute) -> (Int, Int) {
+fn sit_through(parties: [(Estimate, Daytime, Notice?)], now: Minute) -> (Int, Int) {
   asked = parties.sum(party => party.0 * 5)
   var heard = 0, idle = 0
   for minute in now..at(16, 30) {
     if minute < at(10, 0) or at(13, 0) <= minute < at(14, 0) { continue }
-    arrived = parties.filter(party => party.1 <= minute).sum(party => party.0 * 5)
+    there =
+      parties.filter(((_, told, notice)) => told <= minute and minute - now >= (notice else 0))
+    arrived = there.sum(party => party.0 * 5)
     if heard < arrived { heard += 1 } else if heard < asked { idle += 1 }
   }
 
@@ -41,11 +43,14 @@ fn sit_through(parties: [(Estimate, Daytime)], now: Minute) -> (Int, Int) {
 }
 
 test "both figures agree with sitting through the day" (
-  parties: List<(Estimate, Daytime)>,
+  parties: List<(Estimate, Daytime, Notice?)>,
   now: Daytime,
 ) {
   var list = list_of(parties.map(party => party.0))
-  for i, (_, told) in parties { list.apply(:on_case(i + 1, :send_away(told)), 0) }
+  for i, (_, told, notice) in parties {
+    list.apply(:on_case(i + 1, :send_away(told)), 0)
+    if notice is some(minutes) { list.apply(:on_case(i + 1, :go_on_call(minutes)), 0) }
+  }
 
   expect figures(list, now) == sit_through(parties, now)
 }

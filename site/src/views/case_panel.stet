@@ -1,7 +1,7 @@
 // Everything that can be done to one case.
 import time { TimeOfDay }
 import ../desk
-import ../rules/cases { Case, Change }
+import ../rules/cases { Case, Change, notices }
 import ../rules/forecast { times_to_choose_from }
 import ../rules/hours { minute_of }
 import ../wording { clock_time }
@@ -19,7 +19,7 @@ pub view CasePanel(number: Int) {
         on.remove={desk.change_case(number, :remove_stroke)}
       />
     }
-    if case.stage is :waiting | :not_ready { <SendAway case={case}/> }
+    if case.stage is :waiting | :not_ready { <SendAway case={case}/><OnCall case={case}/> }
     <Actions case={case}/>
     view beside_close() {
       <button class="control" on.click={panels.open(:rename(number))}><b>"Rename"</b></button>
@@ -65,7 +65,21 @@ view SendAway(case: Case) {
   </section>
 }
 
+view OnCall(case: Case) {
+  <section class="part">
+    <h3>"On call"</h3>
+    <div class="controls">
+      for notice in notices {
+        <Action case={case} change={:go_on_call(notice)} class.black={case.notice == notice}>
+          <b>"{notice} min"</b> " notice"
+        </Action>
+      }
+    </div>
+  </section>
+}
+
 fn obstacle_to_calling(case: Case) -> Text? {
+  if case.is_on_call() { return "party on call" }
   if case.is_away(desk.now) { return "party is away" }
   if desk.list.is_court_busy() { "court is busy" } else { none }
 }

@@ -30,5 +30,6 @@
 .workings { display: flex; align-items: start; gap: 0.5rem }
 .count { flex: 1; min-width: 0 }
 .notes { margin: 0.2rem 0 0; font-size: 0.8rem; line-height: 1.25 }
+.notice { color: var(--blue); font-weight: 700; white-space: nowrap }
 
 em { color: var(--red); font-style: normal; font-weight: 700 }

@@ -37,6 +37,7 @@ pub view CaseRow(case: Case, slot: Slot? = none) {
           <Minutes case={case}/>
           if @reached is some(turn) { <Warnings slot={turn}/> }
           <TimeGiven case={case}/>
+          if case.notice is some(notice) { " · " <span class="notice">"{notice} min notice"</span> }
         </p>
       </div>
       if not case.is_dealt_with() { <RowControls case={case} slot={slot}/> }
@@ -78,12 +79,14 @@ view Minutes(case: Case) {
   }
 }
 
-// A ready party that's still away has a stamp in place of this.
+// A ready party that's still away has a stamp in place of this, unless they're on call.
 view TimeGiven(case: Case) {
   time = case.told else return
-  is_back = case.stage == :waiting and not case.is_away(desk.now)
+  has_stamp = case.is_away(desk.now) and not case.is_on_call()
 
-  if is_back or case.stage == :not_ready { " · told {clock_time(time)}" }
+  if (case.stage == :waiting and not has_stamp) or case.stage == :not_ready {
+    " · told {clock_time(time)}"
+  }
 }
 
 view Warnings(slot: Slot) {

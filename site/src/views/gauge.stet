@@ -47,7 +47,7 @@ view Blocks(slot: Slot, scale: Span) {
   label = "{slot.case.number}"
   kind: Literal = if slot.case.is_being_heard() {
     "on"
-  } else if slot.case.is_away(desk.now) {
+  } else if slot.case.is_away(desk.now) or slot.case.is_on_call() {
     "away"
   } else {
     "here"

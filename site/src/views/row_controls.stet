@@ -30,6 +30,8 @@ pub view RowControls(case: Case, slot: Slot?) {
       >
         "Paused " <b>"Set hours"</b>
       </button>
+    } else if case.is_on_call() {
+      <p class="control remark">"On call"</p>
     } else if case.is_away(desk.now) and case.told is some(time) {
       <p class="control stamp">"Away till " <b>{clock_time(time)}</b></p>
     } else if slot?.come_back_time(desk.hours, desk.now) is some(time) {
