@@ -60,3 +60,31 @@ test "the notice and the time given outlast being held, put off, put back and ne
   set_hours(tab, [("Court sits", "09:30")])
   expect (standing(tab, 4), notes(tab, 4)) == ("Due 14:40", "15 min · told 14:30 · 10 min notice")
 }
+
+test "They’re here replaces Ask them back now, and gives them the present time" {
+  tab = open_tab("/")
+  change_case(tab, 4, "14:30")
+  open_case(tab, 4)
+  expect tab.is_visible("Ask them back now") and not tab.is_visible("They’re here")
+  tab.click("10 min notice")
+  open_case(tab, 4)
+  expect not tab.is_visible("Ask them back now")
+  tab.click("They’re here")
+  expect (last_tap(tab), notes(tab, 4)) == ("No. 4 is here", "15 min · told 11:40")
+  press_court_button(tab, "End No. 2")
+  change_case(tab, 4, "Call on now")
+  expect standing(tab, 4) == "On since 11:40"
+}
+
+test "a party that's held or put off can be marked as here, and stays held or put off" {
+  tab = open_tab("/")
+  put_on_call(tab, 4, 30)
+  (label, stage, expected) = each(
+    ("Hold as not ready", "Not ready", "15 min · told 11:40"),
+    ("Put off to another day", "Another day", "Took no time"),
+  )
+
+  for control in [label, "They’re here"] { change_case(tab, 4, control) }
+
+  expect (standing(tab, 4), notes(tab, 4)) == (stage, expected)
+}

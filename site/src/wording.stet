@@ -22,6 +22,7 @@ fn describe_change(change: Change) -> Text {
     :remove_stroke => "stroke rubbed out"
     :send_away(until) => "told {clock_time(until)}"
     :go_on_call(notice) => "on call, {notice} min"
+    :arrive => "is here"
     :call_on => "called on"
     :finish => "ended"
     :stand_down => "not ready"

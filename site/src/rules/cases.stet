@@ -158,6 +158,7 @@ pub type Change =
   | remove_stroke
   | send_away(until: Minute)
   | go_on_call(Notice)
+  | arrive
   | call_on
   | finish
   | stand_down
@@ -195,6 +196,7 @@ fn Case.is_at_stage_for(self, change: Change) -> Bool {
   match change {
     :add_stroke | :remove_stroke | :adjourn => not @is_dealt_with()
     :send_away(_) | :go_on_call(_) => @stage is :waiting | :not_ready
+    :arrive => @is_on_call()
     :call_on => @stage == :waiting
     :finish => @is_being_heard()
     :stand_down => @is_ready()
@@ -211,6 +213,7 @@ pub spec fn makes_sense(case: Case, change: Change, hours: Hours, now: Minute) -
     :remove_stroke => is_open and strokes_left(case, hours, now) > 0
     :send_away(until) => case.stage is :not_ready | :waiting and until >= now + (case.notice else 0)
     :go_on_call(_) => case.stage is :not_ready | :waiting
+    :arrive => case.notice is not none
     :call_on => case.stage == :waiting and (case.told else now) <= now and case.notice is none
     :finish => case.stage is :being_heard(_)
     :stand_down => case.stage is :waiting | :being_heard(_)
@@ -255,14 +258,18 @@ pub fn Case.apply(edit self, change: Change, hours: Hours, now: Minute) {
 
   // Only giving the parties a new time changes the one that they were given.
   claim if succeeds {
-    @told == if change is :send_away(until) { some(until) } else { old @told }
+    match change {
+      :send_away(until) => @told == until
+      :arrive => @told == now
+      else => @told == old @told
+    }
   }
 
   // A party stays on call until they're given a time.
   claim if succeeds {
     match change {
       :go_on_call(notice) => @notice == notice
-      :send_away(_) => @notice is none
+      :send_away(_) | :arrive => @notice is none
       else => @notice == old @notice
     }
   }
@@ -286,8 +293,9 @@ pub fn Case.apply(edit self, change: Change, hours: Hours, now: Minute) {
 
   claim if succeeds and change == :finish { @tally(hours, now).struck * 5 == owed_before }
 
-  // Nobody loses or gains time by being sent away, going on call or having their name put right.
-  claim if change is :send_away(_) | :go_on_call(_) | :rename(_, _) {
+  // Nobody loses or gains time by being sent away, going on or off call, or having their name put
+  // right.
+  claim if change is :send_away(_) | :go_on_call(_) | :arrive | :rename(_, _) {
     @minutes_owed(hours, now) == owed_before
   }
 
@@ -298,6 +306,7 @@ pub fn Case.apply(edit self, change: Change, hours: Hours, now: Minute) {
     :remove_stroke => @strokes -= 1
     :send_away(until) => (@told, @notice) = (until, none)
     :go_on_call(notice) => @notice = notice
+    :arrive => (@told, @notice) = (now, none)
     :call_on => @enter(:being_heard(now), now)
     :finish => @enter(:finished(now), now)
     :stand_down => @enter(:not_ready, now)

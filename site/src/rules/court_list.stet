@@ -96,7 +96,7 @@ pub fn CourtList.apply(edit self, tap: Tap, now: Minute) {
   // No tap loses a case, or changes the time that a party was given unless it gives them another.
   claim every earlier in old @cases {
     any case in @cases {
-      case.number == earlier.number and (case.told == earlier.told or gives_time(tap, case))
+      case.number == earlier.number and (case.told == earlier.told or gives_time(tap, case, now))
     }
   }
 
@@ -154,8 +154,12 @@ spec fn all_but(cases: [Case], number: Int) -> [Case] {
   cases.filter(case => case.number != number)
 }
 
-spec fn gives_time(tap: Tap, case: Case) -> Bool {
-  tap is :on_case(number, :send_away(until)) and number == case.number and case.told == until
+spec fn gives_time(tap: Tap, case: Case, now: Minute) -> Bool {
+  match tap {
+    :on_case(number, :send_away(until)) => number == case.number and case.told == until
+    :on_case(number, :arrive) => number == case.number and case.told == now
+    else => false
+  }
 }
 
 fn CourtList.change_case(edit self, number: Int, change: Change, now: Minute) {

@@ -120,7 +120,7 @@ spec fn is_last_time_given(day: Day, line: Size, number: Int, until: Minute) -> 
   entry.tap == :on_case(number, :send_away(until))
     and accepts(replayed(day.opening, day.record[..line]), entry.tap, entry.time)
     and every later in line + 1..day.record.size {
-      not (day.record[later].tap is :on_case(other, :send_away(_)) and other == number)
+      not (day.record[later].tap is :on_case(other, :send_away(_) | :arrive) and other == number)
     }
 }
 

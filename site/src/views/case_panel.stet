@@ -20,6 +20,9 @@ pub view CasePanel(number: Int) {
       />
     }
     if case.stage is :waiting | :not_ready { <SendAway case={case}/><OnCall case={case}/> }
+    if case.is_on_call() {
+      <Action case={case} change={:arrive}><b>"They’re here"</b></Action>
+    }
     <Actions case={case}/>
     view beside_close() {
       <button class="control" on.click={panels.open(:rename(number))}><b>"Rename"</b></button>
@@ -57,7 +60,7 @@ view SendAway(case: Case) {
       <input type="time" aria-label="Another time" value={edit @other_time}/>
       <button class="control" disabled={@other_time is none}>"Give this " <b>"time"</b></button>
     </form>
-    if case.is_away(desk.now) {
+    if case.is_away(desk.now) and not case.is_on_call() {
       <button class="control" on.click={if desk.ask_back(case.number) { panels.close() }}>
         <b>"Ask them back now"</b>
       </button>
