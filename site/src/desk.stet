@@ -91,6 +91,8 @@ pub fn ask_back(number: Int) -> Bool {
   write_on_open_day((it, seen) => it.tap(:on_case(number, :send_away(it.open_day().now)), seen))
 }
 
+pub fn ring(number: Int) { write_on_open_day((it, seen) => it.ring(number, seen)) }
+
 pub fn undo() { write_on_open_day((it, seen) => it.undo(seen)) }
 
 pub fn skip_ahead(minutes: Size) { write((it, _) => it.skip_ahead(minutes)) }

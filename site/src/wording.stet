@@ -22,6 +22,7 @@ fn describe_change(change: Change) -> Text {
     :remove_stroke => "stroke rubbed out"
     :send_away(until) => "told {clock_time(until)}"
     :go_on_call(notice) => "on call, {notice} min"
+    :ring(until) => "rung, told {clock_time(until)}"
     :arrive => "is here"
     :call_on => "called on"
     :finish => "ended"
@@ -38,6 +39,7 @@ pub table explain(refusal: Refusal) -> Text {
   :longer_than_a_day    => "An estimate can’t be longer than a whole day."
   :time_has_passed      => "That time has already passed."
   :needs_notice(notice) => "They need {notice} minutes’ notice."
+  :too_late_to_ring     => "It’s too late to ring them today."
   :party_is_away        => "They’re away until the time that you gave them."
   :party_is_on_call     => "They’re on call, and haven’t been rung."
   :court_is_busy        => "Another case is being heard."

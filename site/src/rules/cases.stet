@@ -79,6 +79,28 @@ pub fn Case.is_on_call(self) -> Bool { @notice is not none }
 // The soonest that its parties could be here, if those on call were rung this minute.
 pub fn Case.here_from(self, now: Minute) -> Int { max(now + (@notice else 0), @told else 0) }
 
+// The time that ringing would give a party on call, or none if it's too late for that today.
+pub fn Case.ring_time(self, hours: Hours, now: Minute) -> Minute? {
+  claim if result is some(time) { is_ring_time(time, self, hours, now) }
+  claim if result is none {
+    every time: Minute { not could_ring_for(time, self, hours, now) }
+  }
+
+  time = hours.next_start(@here_from(now))
+  if @is_on_call() and time < hours.rises { time } else { none }
+}
+
+pub spec fn is_ring_time(time: Minute, case: Case, hours: Hours, now: Minute) -> Bool {
+  could_ring_for(time, case, hours, now)
+    and every sooner in 0..time { not could_ring_for(sooner, case, hours, now) }
+}
+
+pub spec fn could_ring_for(time: Int, case: Case, hours: Hours, now: Minute) -> Bool {
+  is_sitting =
+    hours.opens <= time < hours.rises and not (hours.lunch_starts <= time < hours.lunch_ends)
+  case.notice is some(notice) and time >= now + notice and time >= (case.told else 0) and is_sitting
+}
+
 // The claims measure a case by these three, which share no code with its tally.
 pub spec fn time_heard(case: Case, hours: Hours, now: Minute) -> Int {
   earlier = case.spells.sum(spell => Int(hours.sitting_between(spell.from, spell.to)))
@@ -158,6 +180,7 @@ pub type Change =
   | remove_stroke
   | send_away(until: Minute)
   | go_on_call(Notice)
+  | ring(until: Minute)
   | arrive
   | call_on
   | finish
@@ -174,6 +197,7 @@ pub type Refusal =
   | longer_than_a_day
   | time_has_passed
   | needs_notice(Notice)
+  | too_late_to_ring
   | party_is_away
   | party_is_on_call
   | court_is_busy
@@ -186,6 +210,7 @@ pub fn Case.refusal(self, change: Change, hours: Hours, now: Minute) -> Refusal?
     :remove_stroke if @tally(hours, now).unspent == 0 => :no_stroke_left
     :send_away(until) if @notice is some(notice) and until < now + notice => :needs_notice(notice)
     :send_away(until) if until < now => :time_has_passed
+    :ring(until) if @ring_time(hours, now) != until => :out_of_date
     :call_on if @is_on_call() => :party_is_on_call
     :call_on if @is_away(now) => :party_is_away
     else => none
@@ -197,7 +222,7 @@ fn Case.is_at_stage_for(self, change: Change) -> Bool {
     :add_stroke | :remove_stroke | :adjourn => not @is_dealt_with()
     :send_away(_) | :go_on_call(_) => @stage is :waiting | :not_ready
     :arrive => @is_on_call()
-    :call_on => @stage == :waiting
+    :ring(_) | :call_on => @stage == :waiting
     :finish => @is_being_heard()
     :stand_down => @is_ready()
     :mark_ready => not @is_ready()
@@ -213,6 +238,7 @@ pub spec fn makes_sense(case: Case, change: Change, hours: Hours, now: Minute) -
     :remove_stroke => is_open and strokes_left(case, hours, now) > 0
     :send_away(until) => case.stage is :not_ready | :waiting and until >= now + (case.notice else 0)
     :go_on_call(_) => case.stage is :not_ready | :waiting
+    :ring(until) => case.stage == :waiting and is_ring_time(until, case, hours, now)
     :arrive => case.notice is not none
     :call_on => case.stage == :waiting and (case.told else now) <= now and case.notice is none
     :finish => case.stage is :being_heard(_)
@@ -259,7 +285,7 @@ pub fn Case.apply(edit self, change: Change, hours: Hours, now: Minute) {
   // Only giving the parties a new time changes the one that they were given.
   claim if succeeds {
     match change {
-      :send_away(until) => @told == until
+      :send_away(until) | :ring(until) => @told == until
       :arrive => @told == now
       else => @told == old @told
     }
@@ -269,9 +295,19 @@ pub fn Case.apply(edit self, change: Change, hours: Hours, now: Minute) {
   claim if succeeds {
     match change {
       :go_on_call(notice) => @notice == notice
-      :send_away(_) | :arrive => @notice is none
+      :send_away(_) | :ring(_) | :arrive => @notice is none
       else => @notice == old @notice
     }
+  }
+
+  // Unless they're here, nobody comes off call with less than their notice.
+  claim if old @notice is some(notice) and @notice is none and change != :arrive {
+    @told is some(time) and time >= now + notice
+  }
+
+  // Going on call and ringing never bring forward a time that they were given.
+  claim if change is :go_on_call(_) | :ring(_) and old @told is some(earlier) {
+    @told is some(time) and time >= earlier
   }
 
   // Nobody's case is called on while they're away or on call.
@@ -295,7 +331,7 @@ pub fn Case.apply(edit self, change: Change, hours: Hours, now: Minute) {
 
   // Nobody loses or gains time by being sent away, going on or off call, or having their name put
   // right.
-  claim if change is :send_away(_) | :go_on_call(_) | :arrive | :rename(_, _) {
+  claim if change is :send_away(_) | :go_on_call(_) | :ring(_) | :arrive | :rename(_, _) {
     @minutes_owed(hours, now) == owed_before
   }
 
@@ -304,7 +340,7 @@ pub fn Case.apply(edit self, change: Change, hours: Hours, now: Minute) {
     // The overrun is inked in too, or it would swallow the new stroke as soon as that was drawn.
     :add_stroke => @strokes += @tally(hours, now).overrun + 1
     :remove_stroke => @strokes -= 1
-    :send_away(until) => (@told, @notice) = (until, none)
+    :send_away(until) | :ring(until) => (@told, @notice) = (until, none)
     :go_on_call(notice) => @notice = notice
     :arrive => (@told, @notice) = (now, none)
     :call_on => @enter(:being_heard(now), now)

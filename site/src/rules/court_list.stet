@@ -60,8 +60,8 @@ pub fn CourtList.apply(edit self, tap: Tap, now: Minute) {
     }
   }
 
-  // A Send away that's accepted records its time.
-  claim if succeeds and tap is :on_case(number, :send_away(until)) {
+  // A Send away or a Ring that's accepted records its time.
+  claim if succeeds and tap is :on_case(number, :send_away(until) | :ring(until)) {
     any case in @cases { case.number == number and case.told == until }
   }
 
@@ -117,6 +117,13 @@ pub fn CourtList.after(take self, tap: Tap, now: Minute) -> CourtList? {
   self
 }
 
+// The tap that rings a party now. It holds the time that they're given, for the record.
+pub fn CourtList.ringing(self, number: Int, now: Minute) -> Tap {
+  case = @cases[@index_of(number)]
+  if not case.is_on_call() { fail Refusal.out_of_date }
+  :on_case(number, :ring(case.ring_time(@hours, now) else fail Refusal.too_late_to_ring))
+}
+
 // The taps that have to be accepted.
 pub spec fn accepts(list: CourtList, tap: Tap, now: Minute) -> Bool {
   match tap {
@@ -156,7 +163,8 @@ spec fn all_but(cases: [Case], number: Int) -> [Case] {
 
 spec fn gives_time(tap: Tap, case: Case, now: Minute) -> Bool {
   match tap {
-    :on_case(number, :send_away(until)) => number == case.number and case.told == until
+    :on_case(number, :send_away(until) | :ring(until)) =>
+      number == case.number and case.told == until
     :on_case(number, :arrive) => number == case.number and case.told == now
     else => false
   }

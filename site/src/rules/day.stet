@@ -114,10 +114,11 @@ pub proof fn undo_takes_back_the_tap_and_not_the_time(day: Day, tap: Tap, later:
   }
 }
 
-// The tap on this line of the record sent a party away, and no later one gives them another time.
+// The tap on this line of the record gave a party a time, and no later one but a Ring gives them
+// another.
 spec fn is_last_time_given(day: Day, line: Size, number: Int, until: Minute) -> Bool {
   entry = day.record.get(line) else return false
-  entry.tap == :on_case(number, :send_away(until))
+  (entry.tap == :on_case(number, :send_away(until)) or entry.tap == :on_case(number, :ring(until)))
     and accepts(replayed(day.opening, day.record[..line]), entry.tap, entry.time)
     and every later in line + 1..day.record.size {
       not (day.record[later].tap is :on_case(other, :send_away(_) | :arrive) and other == number)
@@ -139,7 +140,7 @@ pub proof fn nobody_is_due_before_their_time(day: Day, line: Size, number: Int, 
 proof fn time_given_is_kept(day: Day, line: Size, number: Int, until: Minute, lines: Size) {
   require is_last_time_given(day, line, number, until) and line < lines <= day.record.size
   claim any case in replayed(day.opening, day.record[..lines]).cases {
-    case.number == number and case.told == until
+    case.number == number and case.told is some(time) and time >= until
   }
 
   if lines > line + 1 { time_given_is_kept(day, line, number, until, lines - 1) }

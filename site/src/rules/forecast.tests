@@ -109,3 +109,18 @@ test "giving a party the time on offer changes nobody's turn" (
 
   expect due_times(list, now) == expected
 }
+
+test "ringing a party changes nobody's turn" (
+  parties: List<(Estimate, Daytime?, Notice?)>,
+  now: Daytime,
+) {
+  var list = list_with(parties)
+  expected = due_times(list, now)
+  for slot in forecast(list, now) {
+    if slot.case.is_on_call() and slot.is_reached(usual_hours) {
+      list.apply(list.ringing(slot.case.number, now), now)
+    }
+  }
+
+  expect due_times(list, now) == expected
+}

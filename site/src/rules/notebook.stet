@@ -2,7 +2,7 @@
 // so trying something out never touches a real list.
 import json { Json }
 import time { Date }
-import ./cases { Refusal }
+import ./cases { Refusal, could_ring_for, is_ring_time }
 import ./court_list { CourtList, Tap, accepts }
 import ./day { Day, Entry }
 import ./hours { Minute, last_minute, usual_hours }
@@ -72,6 +72,40 @@ pub fn Notebook.tap(edit self, tap: Tap, seen: Day) {
 
   if not @open_day().goes_on_from(seen) { fail Refusal.list_has_changed }
   @day_to_change().tap(tap)
+}
+
+// The time that they're given comes from the saved day and its clock, and not from her screen.
+pub fn Notebook.ring(edit self, number: Int, seen: Day) {
+  spec day = showing(old self)
+  spec list = day.list()
+  claim if fails { identical(self, old self) }
+  claim if succeeds {
+    has_all_she_saw(day, seen)
+      and showing(self).record.last()?.tap is some(:on_case(_, :ring(until)))
+      and only_records(
+        old self,
+        self,
+        day.record + [Entry { time: day.now, tap: :on_case(number, :ring(until)) }],
+      )
+      and any case in list.cases {
+        case.number == number
+          and case.stage == :waiting
+          and is_ring_time(until, case, list.hours, day.now)
+      }
+  }
+
+  // A waiting party on call can be rung for as long as there's a minute to ring them for.
+  claim if fails and has_all_she_saw(day, seen) {
+    every case in list.cases {
+      if case.number == number and case.stage == :waiting {
+        every time: Minute { not could_ring_for(time, case, list.hours, day.now) }
+      }
+    }
+  }
+
+  saved = @open_day()
+  if not saved.goes_on_from(seen) { fail Refusal.list_has_changed }
+  @tap(saved.list().ringing(number, saved.now), seen)
 }
 
 pub fn Notebook.undo(edit self, seen: Day) {

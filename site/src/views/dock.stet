@@ -38,8 +38,8 @@ view UndoButton() {
   </button>
 }
 
-// Does whatever the court needs next, which is to end the hearing or to call the next case on.
-// A double tap counts once, or it would call a case and then strike off all of its strokes.
+// Does whatever the court needs next, which is to end the hearing, or to call or ring the next
+// case. A double tap counts once, or it would call a case and then strike off all of its strokes.
 view CourtButton() {
   var last_touch: F64? = none
 
@@ -51,7 +51,8 @@ view CourtButton() {
   }
 
   next = desk.order.reached.first()?.slot
-  can_act = next is some(slot) and (slot.case.is_being_heard() or slot.due == desk.now)
+  can_act = next is some(slot)
+    and (slot.case.is_being_heard() or slot.case.is_on_call() or slot.due == desk.now)
 
   <button
     class="control black court"
@@ -70,6 +71,7 @@ view CourtButton() {
 }
 
 fn move_on(case: Case) {
+  if case.is_on_call() { return desk.ring(case.number) }
   desk.change_case(case.number, if case.is_being_heard() { :finish } else { :call_on })
 }
 
@@ -86,6 +88,9 @@ view NextStep(slot: Slot) {
         "No strokes left"
       }
     </span>
+  } else if case.ring_time(desk.hours, desk.now) is some(time) {
+    <b>"Ring No. {case.number}"</b>
+    <span class="detail">"For {clock_time(time)}"</span>
   } else {
     <b>"Call No. {case.number}"</b>
     <span class="detail">

@@ -2,6 +2,10 @@
 .add { flex: none; min-width: 4.6rem }
 .control.paused { color: var(--red) }
 
+/* It keeps one width whatever it says, so that the marks beside it don't wrap afresh. */
+.on-call { width: 7.4rem }
+button.on-call { color: var(--blue) }
+
 p.control { margin: 0; background: none; box-shadow: none }
 p.remark { border-color: transparent; color: var(--soft-ink) }
 p.stamp { border: 4px double var(--blue); color: var(--blue); rotate: -3deg }

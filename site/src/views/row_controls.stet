@@ -31,7 +31,7 @@ pub view RowControls(case: Case, slot: Slot?) {
         "Paused " <b>"Set hours"</b>
       </button>
     } else if case.is_on_call() {
-      <p class="control remark">"On call"</p>
+      <RingControl case={case}/>
     } else if case.is_away(desk.now) and case.told is some(time) {
       <p class="control stamp">"Away till " <b>{clock_time(time)}</b></p>
     } else if slot?.come_back_time(desk.hours, desk.now) is some(time) {
@@ -55,4 +55,23 @@ pub view RowControls(case: Case, slot: Slot?) {
   >
     "Stroke " <b>"+5" <small>" min"</small></b>
   </button>
+}
+
+view RingControl(case: Case) {
+  fn ring_and_keep_place(press: PointerEvent) {
+    desk.ring(case.number)
+    if is_by_keyboard(press) { focus_name(case.number) }
+  }
+
+  if case.ring_time(desk.hours, desk.now) is some(time) {
+    <button
+      class="control on-call"
+      aria-label="On call / Ring for {clock_time(time)}, No. {case.number}"
+      on.click={ring_and_keep_place(event)}
+    >
+      "On call " <b><small>"Ring for "</small>{clock_time(time)}</b>
+    </button>
+  } else {
+    <p class="control on-call remark">"On call " <b>"Too late"</b></p>
+  }
 }
