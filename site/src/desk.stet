@@ -8,6 +8,7 @@ import ./rules/court_list { Tap }
 import ./rules/day { Day }
 import ./rules/hours { minute_of }
 import ./rules/notebook { LocalTime, Notebook }
+import ./rules/reminder { to_ring_now }
 import ./rules/running_order { RunningOrder }
 import ./wording { explain }
 
@@ -35,6 +36,7 @@ pub live hours = @list.hours
 pub live minutes_owed = @list.minutes_owed(@now)
 pub live minutes_left = @hours.sitting_left(@now)
 pub live order = RunningOrder(@list, @now)
+pub live numbers_to_ring = to_ring_now(@order.slots(), @list, @now).map(slot => slot.case.number)
 
 fn local_time() -> LocalTime {
   utc = Clock.now()

@@ -1,8 +1,8 @@
-// Ringing a party that's on call. A test's clock starts just after 09:00.
+// Ringing a party that's on call, and the reminder to. A test's clock starts just after 09:00.
 import test_tabs { BrowserTab, css, open_tab, wait }
 import ./reading {
   change_case, choose, clock, confirm, court_button, last_tap, notes, offer, own_list,
-  press_court_button, put_on_call, score, skip, standing,
+  press_court_button, put_on_call, rows, score, skip, standing,
 }
 
 with test_tabs
@@ -11,6 +11,8 @@ fn ring(tab: BrowserTab, number: Int) { tab.click(css("#case-{number} button.on-
 
 // Such as "Due 12:40, Away till 12:15".
 fn row(tab: BrowserTab, number: Int) -> Text { "{standing(tab, number)}, {offer(tab, number)}" }
+
+fn reminder(tab: BrowserTab) -> Text? { tab.texts(css(".reminder")).first() }
 
 fn one_case_on_call() -> BrowserTab {
   tab = own_list([6])
@@ -32,12 +34,15 @@ test "ringing gives a party their notice from the tap, and Undo doesn't rewind i
   expect score(tab) == "280 owed, 230 left, Over by 50"
   skip(tab, 15)
   press_court_button(tab, "End No. 2")
+  expect reminder(tab) is none
   press_court_button(tab, "Call No. 3")
-  ring(tab, 5)
+  expect reminder(tab) == "Ring now: No. 5"
+  tab.click("Ring now / for 12:15, No. 5")
+  expect reminder(tab) is none
   expect (row(tab, 5), last_tap(tab)) == ("Due 12:40, Away till 12:15", "No. 5 rung, told 12:15")
   skip(tab, 10)
   tab.click("Undo")
-  expect offer(tab, 5) == "On call Ring for 12:25"
+  expect offer(tab, 5) == "Ring now for 12:25"
 }
 
 test "ringing never brings forward a time that was given" {
@@ -80,9 +85,9 @@ test "the main button rings the next case, whose notice runs through lunch" {
 test "a party that's never rung ends up too late, and is carried over without their notice" {
   var tab = one_case_on_call()
   reopen_after(edit tab, 6h + 59m)
-  expect row(tab, 1) == "Due 16:29, On call Ring for 16:29"
+  expect row(tab, 1) == "Due 16:29, Ring now for 16:29"
   reopen_after(edit tab, 1m)
-  expect row(tab, 1) == "Not reached, On call Too late"
+  expect row(tab, 1) == "Not reached, On call Too late" and reminder(tab) is none
   expect tab.count(css(".place button")) == 0 and tab.is_disabled(css("button.court"))
   reopen_after(edit tab, 17h)
   tab.click("Carry over 1 case")
@@ -127,4 +132,81 @@ test "each new action is one line of the record, which outlasts a reload" {
     "11:40 No. 5 rung, told 12:00",
     "11:40 No. 5 on call, 20 min",
   ]
+}
+
+test "the reminder names the soonest due first, and a party that isn't rung loses its turn" {
+  tab = open_tab("/")
+  put_on_call(tab, 3, 30)
+  put_on_call(tab, 4, 10)
+  expect rows(tab, ".reached")[1..4] == ["4 Due 11:55", "3 Due 12:10", "5 Due 12:40"]
+  expect reminder(tab) == "Ring now: No. 4, No. 3" and tab.count(css(".urgent")) == 2
+  tab.click("Undo")
+  skip(tab, 5)
+  expect rows(tab, ".reached")[1..4] == ["4 Due 11:55", "5 Due 12:10", "3 Due 12:50"]
+  expect (offer(tab, 3), last_tap(tab)) == ("On call Ring for 12:15", "No. 3 on call, 30 min")
+  expect reminder(tab) is none and tab.count(css(".urgent")) == 0
+}
+
+test "the reminder comes by itself, before the court opens and during lunch" {
+  var tab = one_case_on_call()
+  (later, before, after) = each((24m, "09:24", "09:25"), (4h + 24m, "13:24", "13:25"))
+  reopen_after(edit tab, later)
+  expect clock(tab) == before and reminder(tab) is none
+  wait(61s)
+  expect clock(tab) == after and reminder(tab) == "Ring now: No. 1"
+}
+
+test "both lines can be read on a small phone" {
+  var tab = one_case_on_call()
+  reopen_after(edit tab, 6h + 45m)
+  tab.resize(320, 568)
+  expect standing(tab, 1) == "Due 16:15"
+  expect tab.texts(css(".scoreboard p")) == ["30 min idle, 15 min won’t fit", "Ring now: No. 1"]
+  expect_nothing_covered(tab)
+}
+
+fn expect_nothing_covered(tab: BrowserTab) {
+  var bottom = 0.0
+  for part in [".masthead", ".balance dt", ".balance dd", ".shortfall", ".reminder", ".case-list"] {
+    box = tab.bounding_box(css(part))
+    expect box.y >= bottom and box.height > 14.0
+    bottom = box.y + box.height
+  }
+
+  expect not tab.overflows_horizontally(css("html"))
+}
+
+test "a long reminder wraps, and neither moves the rows nor covers them" {
+  set_time_limit(120s)
+  var tab = own_list([1, 1, 1, 1, 1, 1, 1, 1, 1, 4])
+  for i, notice in [10, 10, 20, 20, 30, 30, 30] { put_on_call(tab, i + 3, notice) }
+
+  change_case(tab, 10, "16:15")
+  reopen_after(edit tab, 1h)
+  tab.resize(320, 568)
+  top = tab.bounding_box(css(".pinned")).height
+  expect reminder(tab) == "Ring now: No. 3, No. 4, No. 5, No. 6, No. 7, No. 8"
+  expect tab.bounding_box(css(".reminder")).height > 30.0
+  expect_nothing_covered(tab)
+  for number in 3..=8 {
+    ring(tab, number)
+    expect tab.bounding_box(css(".pinned")).height == top
+  }
+
+  expect reminder(tab) is none
+}
+
+test "no Stroke moves as the reminder goes" {
+  tab = open_tab("/")
+  (width, height) = each((320, 568), (390, 780))
+  tab.resize(width, height)
+  put_on_call(tab, 4, 30)
+  expect standing(tab, 4) == "Due 12:25" and reminder(tab) == "Ring now: No. 4"
+  tab.click("Stroke +5 min, No. 3")
+  expect standing(tab, 4) == "Due 12:30" and reminder(tab) == "Ring now: No. 4"
+  strokes = css(":is(#case-3, #case-4, #case-5) .add")
+  places = tab.bounding_boxes(strokes)
+  tab.click("Stroke +5 min, No. 3")
+  expect standing(tab, 4) == "Due 12:35" and reminder(tab) is none
+  expect tab.bounding_boxes(strokes) == places
 }

@@ -5,6 +5,7 @@
 /* It keeps one width whatever it says, so that the marks beside it don't wrap afresh. */
 .on-call { width: 7.4rem }
 button.on-call { color: var(--blue) }
+button.urgent { background: var(--red); color: #fff }
 
 p.control { margin: 0; background: none; box-shadow: none }
 p.remark { border-color: transparent; color: var(--soft-ink) }

@@ -64,12 +64,15 @@ view RingControl(case: Case) {
   }
 
   if case.ring_time(desk.hours, desk.now) is some(time) {
+    is_urgent = desk.numbers_to_ring.has(case.number)
+    (title, lead) = if is_urgent { ("Ring now", "for") } else { ("On call", "Ring for") }
     <button
       class="control on-call"
-      aria-label="On call / Ring for {clock_time(time)}, No. {case.number}"
+      class.urgent={is_urgent}
+      aria-label="{title} / {lead} {clock_time(time)}, No. {case.number}"
       on.click={ring_and_keep_place(event)}
     >
-      "On call " <b><small>"Ring for "</small>{clock_time(time)}</b>
+      "{title} " <b><small>"{lead} "</small>{clock_time(time)}</b>
     </button>
   } else {
     <p class="control on-call remark">"On call " <b>"Too late"</b></p>

@@ -32,10 +32,14 @@ dt {
 
 dd { margin: 0; font: 700 min(2.9rem, 100cqh - 1.25rem)/1 var(--font-heading) }
 
-.shortfall {
+.shortfall, .reminder {
   margin: 0;
   padding-inline: var(--edge);
   color: var(--red);
   font: 700 1.1rem/1.25rem var(--font-heading);
   text-align: center;
 }
+
+/* If it outgrows the room that the figures can give up, it lies over what comes next. */
+.reminder { position: relative; z-index: 1; background: var(--pale-yellow) }
+.reminder span { white-space: nowrap }

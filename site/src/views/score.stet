@@ -9,6 +9,7 @@ pub view Score() {
     if @shortfall.needs_warning() {
       <p class="shortfall">"{@shortfall.idle} min idle, {@shortfall.wont_fit} min won’t fit"</p>
     }
+    <div role="status"><Reminder/></div>
   </div>
 }
 
@@ -25,4 +26,16 @@ view Figures() {
       <dd>"{@spare.abs()}"</dd>
     </div>
   </dl>
+}
+
+view Reminder() {
+  if desk.numbers_to_ring.is_empty() { return }
+
+  <p class="reminder">
+    "Ring now: "
+    for i, number in desk.numbers_to_ring key i {
+      if i > 0 { ", " }
+      <span>"No. {number}"</span>
+    }
+  </p>
 }
