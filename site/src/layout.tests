@@ -1,5 +1,5 @@
 import test_tabs { BrowserTab, css, open_tab, role }
-import ./reading { choose, open_case }
+import ./reading { choose, open_case, put_on_call }
 
 with test_tabs
 
@@ -60,4 +60,15 @@ test "the controls move to the left for a left hand, and stay there" {
   choose(tab, "Use my left hand")
   tab.reload()
   for control in controls { expect tab.bounding_box(control).x < 20.0 }
+}
+
+test "a party on call fits a phone, in its row and in its panel" {
+  tab = open_phone(width: each(320, 390))
+  put_on_call(tab, 5, 20)
+  for part in ["html", "#case-5 .on-call", "#case-5 .notes", ".score > :first-child"] {
+    expect not tab.overflows_horizontally(css(part))
+  }
+
+  open_case(tab, 5)
+  expect not tab.overflows_horizontally(css(".panel-body"))
 }

@@ -4,6 +4,7 @@
 
 /* It keeps one width whatever it says, so that the marks beside it don't wrap afresh. */
 .on-call { width: 7.4rem }
+.control.on-call b { font-size: 1.15rem }
 button.on-call { color: var(--blue) }
 button.urgent { background: var(--red); color: #fff }
 

@@ -4,7 +4,7 @@
 .score {
   display: grid;
   flex: 1 0 2.75rem;
-  grid-template-columns: repeat(3, 1fr);
+  grid-template-columns: minmax(7.3rem, 1fr) 1fr 1fr;
   gap: 2px;
   margin: 0;
   border-block: var(--line);
