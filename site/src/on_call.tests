@@ -1,8 +1,8 @@
 // Going on call, and coming off it without being rung.
 import test_tabs { css, open_tab }
 import ./reading {
-  change_case, last_tap, notes, offer, open_case, press_court_button, put_on_call, rows, score,
-  set_hours, standing,
+  change_case, choose, last_tap, notes, offer, open_case, press_court_button, put_on_call, rows,
+  score, set_hours, standing,
 }
 
 with test_tabs
@@ -65,7 +65,7 @@ test "They’re here replaces Ask them back now, and gives them the present time
   tab = open_tab("/")
   change_case(tab, 4, "14:30")
   open_case(tab, 4)
-  expect tab.is_visible("Ask them back now") and not tab.is_visible("They’re here")
+  expect tab.is_visible("Ask them back now") and not tab.has_text(css("dialog"), "They’re here")
   tab.click("10 min notice")
   open_case(tab, 4)
   expect not tab.is_visible("Ask them back now")
@@ -87,4 +87,12 @@ test "a party that's held or put off can be marked as here, and stays held or pu
   for control in [label, "They’re here"] { change_case(tab, 4, control) }
 
   expect (standing(tab, 4), notes(tab, 4)) == (stage, expected)
+}
+
+test "the instructions explain On call" {
+  tab = open_tab("/")
+  choose(tab, "Instructions")
+  for words in ["On call", "Ring now", "They’re here", "makes no calls"] {
+    expect tab.has_text(css("dialog .manual"), words)
+  }
 }

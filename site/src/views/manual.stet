@@ -10,6 +10,7 @@ pub view Manual() {
     </p>
     <GateFigure/>
     <Procedure/>
+    <OnCall/>
     <Key/>
   </div>
 }
@@ -57,9 +58,34 @@ view Procedure() {
     </ol>
     <p class="caution">
       <b>"Caution. "</b> "Cases below the heavy rule won’t be reached as things stand. "
-      "A red line under the score means that the court will sit idle, and still run out of time. "
+      "A red line under the score says if the court will sit idle, and still run out of time. "
       "Undo takes back your last tap, but not the time that has passed."
     </p>
+  </section>
+}
+
+view OnCall() {
+  <section>
+    <h2 class="section-title">"Parties on call"</h2>
+    <ol>
+      <li>
+        "To say “Go, and I’ll ring you”, tap the case’s name and choose their notice under "
+        <b>"On call"</b>
+        ". They’re never due sooner than that from now, or before a time that you gave them."
+      </li>
+      <li>
+        "When the page says "
+        <b>"Ring now"</b>
+        ", phone them, and tap it as you give them the time on it. They’re then simply away. "
+        "It warns you early, since the hearing that’s on may collapse."
+      </li>
+      <li>
+        "If they turn up first, tap the case’s name and "
+        <b>"They’re here"</b>
+        ". A case can’t be called on while it’s on call."
+      </li>
+    </ol>
+    <p class="caution"><b>"Note. "</b> "The page makes no calls, and keeps no phone numbers."</p>
   </section>
 }
 
