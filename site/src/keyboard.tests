@@ -1,5 +1,5 @@
 import test_tabs { css, open_tab }
-import ./reading { set_hours }
+import ./reading { put_on_call, set_hours }
 
 with test_tabs
 
@@ -35,6 +35,8 @@ test "a case's panel gives the focus back to its name, wherever its row has gone
     (1, ["Put back on the list"]),
     (4, ["14:00"]),
     (4, ["16:15"]),
+    (3, ["30 min notice"]),
+    (3, ["30 min notice", name_of_case(3), "They’re here"]),
     (4, ["Rename", "Save"]),
     (4, ["Close"]),
   )
@@ -79,4 +81,11 @@ test "a touch or a click doesn't send the focus after a row, which would scroll 
 
     expect not tab.is_focused(name_of_case(number))
   }
+}
+
+test "after a Ring, the focus is on that case's name" {
+  tab = open_tab("/")
+  put_on_call(tab, 5, 20)
+  tab.press_in("On call / Ring for 12:00, No. 5", each("enter", "space"))
+  expect tab.is_focused(name_of_case(5))
 }

@@ -1,8 +1,8 @@
 // Several tabs share one notebook, and one of them may be behind the others.
 import test_tabs { BrowserTab, css, open_tab, wait }
 import ./reading {
-  choose, clock, confirm, last_tap, open_case, own_list, press_court_button, rows, standing,
-  strokes,
+  change_case, choose, clock, confirm, last_tap, offer, open_case, own_list, press_court_button,
+  put_on_call, rows, skip, standing, strokes,
 }
 
 with test_tabs
@@ -153,4 +153,61 @@ test "a form stays open while another tab adds taps and moves the clock" {
 
   tab.click("Save")
   expect (tab.texts(css("#case-3 .title b")), strokes(tab, 3)) == (["R v Ash"], "7 unspent")
+}
+
+test "a Ring goes by the notice and the clock that its tab has missed" {
+  tab = open_tab("/")
+  put_on_call(tab, 5, 10)
+  miss(tab, () => {
+    put_on_call(tab, 5, 30)
+    skip(tab, 5)
+  })
+
+  tab.click("On call / Ring for 11:50, No. 5")
+  expect offer(tab, 5) == "Away till 12:15"
+}
+
+test "a tab that has missed a Ring can't change the time that it gave" {
+  tab = open_tab("/")
+  put_on_call(tab, 5, 20)
+  ring = "On call / Ring for 12:00, No. 5"
+  miss(tab, () => {
+    tab.click(ring)
+    skip(tab, 5)
+  })
+
+  if each(true, false) { tab.click(ring) } else { change_case(tab, 5, "They’re here") }
+  expect tab.is_visible("That case has moved on, so nothing was changed.")
+  expect (offer(tab, 5), last_tap(tab)) == ("Away till 12:00", "No. 5 rung, told 12:00")
+}
+
+test "a tab that has missed a party going on call can't call them, or cut their notice short" {
+  tab = open_tab("/")
+  press_court_button(tab, "End No. 2")
+  miss(tab, () => {
+    for number in [3, 4] { put_on_call(tab, number, 30) }
+  })
+
+  (control, reason): (Text, Str) = each(
+    (css("button.court"), "They’re on call, and haven’t been rung."),
+    ("Send away till 12:00, No. 4", "They need 30 minutes’ notice."),
+  )
+
+  tab.click(control)
+  expect tab.is_visible(reason) and last_tap(tab) == "No. 4 on call, 30 min"
+}
+
+test "a tab that has missed an Undo can't ring" {
+  tab = open_tab("/")
+  put_on_call(tab, 5, 20)
+  miss(tab, () => tab.click("Undo"))
+  tab.click("On call / Ring for 12:00, No. 5")
+  expect tab.is_visible(list_has_changed) and offer(tab, 5) == "Send away till 12:30"
+}
+
+test "a party that's put on call in one tab can be rung in another" {
+  (first, second) = (open_tab("/"), open_tab("/"))
+  put_on_call(first, 4, 30)
+  second.click("Ring now / for 12:10, No. 4")
+  expect offer(first, 4) == "Away till 12:10"
 }

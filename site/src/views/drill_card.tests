@@ -1,5 +1,5 @@
 import test_tabs { BrowserTab, css, open_tab }
-import ../reading { choose, last_tap, open_case, press_court_button, skip, standing }
+import ../reading { choose, last_tap, open_case, press_court_button, put_on_call, skip, standing }
 
 with test_tabs
 
@@ -54,4 +54,11 @@ test "her own list's menu says nothing of the drill" {
   choose(tab, "Go to my own list")
   tab.click("Menu")
   expect tab.is_visible("Sitting hours") and not tab.has_text(css(".main-menu"), "drill")
+}
+
+test "the drill doesn't ask her to send away a party that's on call" {
+  tab = open_tab("/")
+  tab.double_click("Stroke +5 min, No. 3")
+  put_on_call(tab, 4, 10)
+  expect instruction(tab).starts_with("3/7")
 }
