@@ -61,6 +61,12 @@ test "a day that was saved before parties could go on call opens as it was" {
   expect tab.texts(css(".place"))[..3] == ["Stay close", "Send away till 12:15", "Away till 12:30"]
 }
 
+test "a saved list isn't shown if it was edited to put the hearing on call" {
+  on = `{"being_heard": 690}`
+  tab = open_with(saved_before_on_call.replace(on, on + `, "notice": 10`))
+  expect tab.is_visible(warning)
+}
+
 test "a stroke stays rubbed out, even if later hours would have spent it" {
   tab = open_tab("/")
   set_hours(tab, [("Court sits", "12:00")])

@@ -6,6 +6,7 @@ import ./hours { Hours, Minute }
 // The cases are in the order that the court would like to take them. Each keeps its number.
 pub type CourtList { pub readonly hours: Hours, pub readonly cases: List<Case> }
   claim @cases.count(case => case.is_being_heard()) <= 1
+  claim every case in @cases { not (case.is_being_heard() and case.is_on_call()) }
   // A tap names a case by its number, so no two cases share one, and the next to be given is free.
   // allow(slow-guard): A day's list has a few dozen cases, each typed in by hand.
   claim every later in 0..@cases.size {

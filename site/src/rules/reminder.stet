@@ -4,6 +4,7 @@ import ./cases { Case, time_to_go }
 import ./court_list { CourtList }
 import ./forecast { Slot, forecast }
 import ./hours { Minute }
+import ./running_order { starts_today }
 
 const minutes_to_make_the_call = 5
 
@@ -13,6 +14,7 @@ pub fn to_ring_now(slots: [Slot], list: CourtList, now: Minute) -> List<Slot> {
 
   hearing: read Case? = list.cases.first_where(case => case.is_being_heard())
   margin = minutes_to_make_the_call + (hearing?.minutes_to_go(list.hours, now) else 0)
+  prove margin == 5 + untrusted(list, now)
   slots.filter(slot => {
     notice = slot.case.notice else return false
     slot.is_reached(list.hours) and slot.due - now <= notice + margin
@@ -20,12 +22,15 @@ pub fn to_ring_now(slots: [Slot], list: CourtList, now: Minute) -> List<Slot> {
 }
 
 spec fn is_time_to_ring(slot: Slot, list: CourtList, now: Minute) -> Bool {
-  untrusted = list.cases.sum(case => {
+  slot.case.notice is some(notice)
+    and starts_today(slot, list.hours)
+    and slot.due - now <= notice + 5 + untrusted(list, now)
+}
+
+spec fn untrusted(list: CourtList, now: Minute) -> Int {
+  list.cases.sum(case => {
     if case.stage is :being_heard(_) { time_to_go(case, list.hours, now) } else { 0 }
   })
-
-  is_above_rule = slot.case.stage is :being_heard(_) or slot.due < list.hours.rises
-  slot.case.notice is some(notice) and is_above_rule and slot.due - now <= notice + 5 + untrusted
 }
 
 // The clerk is never told to ring a party whose row says that it's too late.

@@ -37,7 +37,7 @@ pub fn RunningOrder.new(list: CourtList, now: Minute) -> RunningOrder {
 
 pub fn RunningOrder.slots(self) -> List<Slot> { @reached.map(turn => turn.slot) + @not_reached }
 
-spec fn starts_today(slot: Slot, hours: Hours) -> Bool {
+pub spec fn starts_today(slot: Slot, hours: Hours) -> Bool {
   slot.case.stage is :being_heard(_) or slot.due < hours.rises
 }
 
