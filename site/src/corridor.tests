@@ -1,7 +1,7 @@
 // A hectic day: taps in any order, with the brief's rules read back from the page after each.
 import random
 import test_tabs { BrowserTab, css, open_tab }
-import ./reading { clock, last_tap, rows, skip }
+import ./reading { clock, last_tap, put_on_call, rows, skip, standing }
 
 with test_tabs
 
@@ -70,9 +70,7 @@ fn expect_nobody_due_before_their_time(tab: BrowserTab, notes: [Note]) {
 }
 
 fn expect_sitting_left_to_leave_out_lunch(tab: BrowserTab) {
-  time = clock(tab)
-  (some(hour), some(minute)) = (time[..2].to_int(), time[3..].to_int()) else panic("no clock")
-  now = hour * 60 + minute
+  now = minutes_in(clock(tab))
   (morning, afternoon) = (max(0, 13 * 60 - now), (16 * 60 + 30 - now).clamp(0, 150))
   expect tab.texts(css(".score dd"))[1] == "{morning + afternoon}"
 }
@@ -90,6 +88,51 @@ test "the page keeps its rules whatever is tapped" {
     expect_nobody_due_while_away(tab)
     expect_nobody_due_before_their_time(tab, notes)
   }
+}
+
+fn minutes_in(time: Str) -> Int {
+  (some(hour), some(minute)) = (time[..2].to_int(), time[3..].to_int()) else panic("not a time")
+  hour * 60 + minute
+}
+
+test "parties on call keep their notice and their times, whatever is tapped" {
+  set_time_limit(120s)
+  tab = open_tab("/")
+  var notes = List<Note>(), notices = Map<Int, Int>(), given = Map<Int, Int>(), rings = 0
+  var rng = random.new(u64(each(0..4)))
+  for _ in 0..80 {
+    number = 3 + rng.below(9)
+    ring = css("#case-{number} button.on-call b")
+    match rng.below(6) {
+      0 => skip(tab, 15)
+      1 => if not tab.has_text(css("button.court"), "Ring") { make(tab, :call_or_end, edit notes) }
+      2 | 3 if tab.is_visible(ring) => {
+        time = minutes_in(tab.texts(ring)[0].words().list().last() else panic("no time"))
+        notice = notices.swap_remove(number) else panic("they aren't on call")
+        expect time >= minutes_in(clock(tab)) + notice and time >= (given.get(number) else 0)
+        tab.click(ring)
+        expect minutes_in(tab.texts(css("#case-{number} .stamp b"))[0]) == time
+        given[number] = time
+        rings += 1
+      }
+      else => if standing(tab, number).starts_with("Due") {
+        notice = 10 + 10 * rng.below(3)
+        put_on_call(tab, number, notice)
+        notices[number] = notice
+      }
+    }
+
+    now = minutes_in(clock(tab))
+    for row in rows(tab, ".reached") {
+      (listed, some(due)) = row.cut_text(" Due ") else continue
+      case = listed.to_int() else panic("no number")
+      expect minutes_in(due) >= max(now + (notices.get(case) else 0), given.get(case) else 0)
+    }
+
+    expect_owed_to_match_the_strokes(tab)
+  }
+
+  expect rings > 0
 }
 
 test "nothing panics under random clicks, typing and reloads" {
