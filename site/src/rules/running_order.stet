@@ -20,6 +20,7 @@ pub fn RunningOrder.new(list: CourtList, now: Minute) -> RunningOrder {
   var free_from: Int = now
   slots = forecast.forecast(list, now)
   for i, slot in slots {
+    // Each slot so far is on one side of the rule, in the forecast's order.
     invariant order.reached.map(turn => turn.slot) + order.not_reached == slots[..i]
     invariant order.not_reached.is_empty() or (i > 0 and slots[i - 1].ends >= list.hours.rises)
 
