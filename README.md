@@ -40,7 +40,8 @@ These are proved of the code in site/src/rules, for every call that returns.
 |-|-|-|
 | Minutes owed equal the unspent strokes on ready cases | The total is five minutes for each unspent stroke on a case that's waiting or being heard. Adding or rubbing out a stroke changes a ready case's share by exactly five, and no other tap adds or removes a stroke on a listed case. End strikes off exactly what it was owed. | court_list, cases |
 | Lunch never counts as sitting time | Sitting time equals a count, minute by minute, of when the court is open and not at lunch. Strokes are spent by that same measure, and nobody is due during lunch. Whatever hours the day is given, a case gains just the minutes when it's on and the court is sitting by those hours, and no tap adds to them or takes from them. Setting the hours changes no case's strokes, stage or time given. | hours, cases, court_list, forecast |
-| A party is never due before the time they were given | A Send away that's accepted records its time. Until it's undone or they're given another, the day's forecast never has them due earlier and their case can't be called earlier, whatever other taps are recorded and whatever the clock says. Starting again or carrying over begins a new day, without those times. | day, court_list, cases, forecast |
+| A party is never due before the time they were given | A Send away or a Ring that's accepted records its time, and neither going on call nor ringing brings a time forward. Until it's undone or they're given another, as They’re here does, the day's forecast never has them due earlier and their case can't be called earlier, whatever other taps are recorded and whatever the clock says. Starting again or carrying over begins a new day, without those times. | day, court_list, cases, forecast |
+| A party on call always gets their notice | The forecast never has them due sooner than their notice from now. A Ring or a time from the panel gives them at least that, and the only other tap that takes them off call is They’re here. A case that's on call is never being heard. | forecast, cases, court_list |
 | Undo takes back the last tap, and not the clock | The list is the result of making each recorded tap in turn, so an accepted tap shows in it. Undo drops just the last one. After any accepted tap, any wait that day and an Undo, the list and the record are as they were, and the clock shows the later time. | day, notebook |
 
 These are proved too:
@@ -48,7 +49,9 @@ These are proved too:
 - **Taps.** In a tab that's up to date, each is accepted exactly when it makes sense, as `accepts` and `makes_sense` spell out, and one that's refused changes nothing. A tap on a case leaves the others alone, renaming changes neither its strokes nor its time, and moving it changes only the order. The court hears at most one case at a time, and no two cases share a number. A recorded tap is found not to count just when the list before it refuses it.
 - **The forecast.** It has each ready case once, with no overlaps. The hearing that's on comes first, and then always a party that can start soonest, as soon as they can. Each gets the time that it has to go, or else all that's left, and the rest is what won't fit. The heavy rule falls after the last case that's on, or is due before the court rises.
 - **The red line.** Won't fit is the time that the forecast's cases have to go, less what it gives them, and idle is the rest of the sitting time until the last of them is over. If the score has time to spare while any minute won't fit, the line is called for.
-- **Send away** offers a party that's waiting the last quarter hour that's at least ten minutes off, is five before their turn and leaves thirty of sitting time, whenever there is one.
+- **Send away** offers a party that's waiting, and is neither away nor on call, the last quarter hour that's at least ten minutes off, is five before their turn and leaves thirty of sitting time, whenever there is one.
+- **Ringing** gives just the time that's described above, by the saved day and its clock. In a tab that's up to date, a waiting party on call can be rung whenever there is such a time.
+- **The reminder** picks from the forecast, in its order, just the parties that it's time to ring. It's never too late to ring any of them, and the time that they'd be given is no later than they're due.
 - **The two lists.** A tap or an Undo on one leaves the other alone, and the practice clock leaves the clerk's own alone. Her list follows the phone's clock just when it has the phone's date, and otherwise stands at 23:59. The clock never takes a case or a tap from a list that has cases. Carrying over keeps just the cases and strokes that are described below, and does nothing to a list that's already today's.
 - **A tab that's behind.** Given the day that was on her screen, a tap is accepted only if the saved day began the same way and has every tap that she saw. Undo, and Start again on her own list, go through just when it has those taps and no more. So Undo takes back the last tap that she saw.
 - **Start again, Start today empty and Carry over** only happen after she has confirmed them. These claims are in app.stet, cover every control on the page, and rely on Stet's experimental model of pages.
@@ -56,6 +59,7 @@ These are proved too:
 **Only tested.** Apart from those last claims, the proofs stop at the rules, and don't cover desk.stet or the views.
 
 - That the page draws those figures, and that each control makes the right tap on the right list. Page tests compare the score, rows, strokes and gauge with answers worked out by hand, and read all four rules back through whole days of shuffled taps.
+- That the reminder's line and red controls show the parties that were picked, when the main button rings, and that ringing changes nobody's turn.
 - That no other control loses her list. No claim stops desk.stet from saving a whole new notebook over it.
 - That parties who could start at the same time are taken in the list's order. The forecast, the red line's figures and the time that each case was heard are compared with models that sit through the day a minute at a time.
 - Where the rows for lunch and idle time fall, the minutes of an overrun, the times in a case's panel, and the reason that's given for a refusal.
@@ -63,24 +67,26 @@ These are proved too:
 - Saving, opening a day that this or an earlier version saved, two tabs at once, and a tab that has missed another's save.
 - Reading the phone's clock and time zone, the drill, the focus and the layout.
 
-**Checked at run time.** A saved notebook is checked as it's read, for times within the day, hours in order, at most one hearing, and cases numbered from 1 with no repeats. If it fails, the page says so and opens with new lists, and the next save keeps the old text in the browser as `notebook.unread`. Arithmetic that isn't proved safe has a guard, which stops that tap or view if it fails.
+**Checked at run time.** A saved notebook is checked as it's read, for times within the day, hours in order, at most one hearing, no hearing on call, and cases numbered from 1 with no repeats. If it fails, the page says so and opens with new lists, and the next save keeps the old text in the browser as `notebook.unread`. Arithmetic that isn't proved safe has a guard, which stops that tap or view if it fails.
 
 ## What the brief left open
 
 - A party that's sent away is still ready, so their minutes are still owed. The court passes over them until they're back, and the rows follow that order. If there's nobody else to hear, the list shows the idle time. The score's three figures don't subtract it, which is why it has the red line.
 - The time that binds is the last one that the clerk gave. If a party is back early, **Ask them back now** gives them the present time.
 - Send away offers the last quarter hour that's at least five minutes before the case is due, and leaves half an hour of sitting time.
+- A party on call is blue in the gauge, like one that's away.
+- The score has a fixed height, and its figures shrink to make room for the two lines. On a phone 320 px wide, that holds the idle line and about ten names. A longer reminder lies over the top of whatever is below it.
 - A stroke is spent once all five of its minutes have been sat. Due times go by the exact minute, so the score can be up to four minutes gloomier for each part-heard case.
 - A saved day's taps are made again by today's rules, which also decide how much of an overrun a Stroke inks in. If one can no longer be made, such as rubbing out a stroke that now counts as spent, **Record of taps** marks it "Not counted". Undo takes it off the record like any other.
 - An overrun is drawn in broken red strokes, and owes nothing. The next Stroke inks those in, and adds one to spend.
 - An estimate of more than 24 hours is refused.
-- A double click on Call or End counts once, and so do touches that are less than half a second apart.
-- By keyboard, the focus goes to a case's name after its Send away or Mark ready, and when a panel that was opened from its row closes. A touch or a click doesn't move it.
+- A double click on the main button (Call, End or Ring) counts once, and so do touches that are less than half a second apart.
+- By keyboard, the focus goes to a case's name after its Send away, Ring or Mark ready, and when a panel that was opened from its row closes. A touch or a click doesn't move it.
 - A half-entered case is kept if its form closes, until the page is reloaded. Closing Rename or Sitting hours cancels it.
 - A case that starts before the court rises is above the rule, even if it won't finish.
 - Tabs share both lists. A tap or an Undo goes to the list that its tab was showing, and is judged by what was last saved. It's refused, and the tab catches up, if it could change a case or take back a tap that she hasn't seen. A panel closes if another tab switches or replaces its list, or undoes a tap from before it opened.
 - On any other date, even an earlier one, the clerk's own list stops at 23:59, and goes on if its date comes back. An empty list moves to the new date by itself, and keeps only its hours.
-- On another date, the page offers to carry over the cases that weren't ended or put off, with their unspent strokes and without the times that were given. Undo can't reverse that, starting empty or **Start again**, so each asks first.
+- On another date, the page offers to carry over the cases that weren't ended or put off, with their unspent strokes and without their notices or the times that were given. Undo can't reverse that, starting empty or **Start again**, so each asks first.
 
 ## The code
 
