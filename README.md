@@ -32,6 +32,17 @@ On call is for "Go, and I'll ring you twenty minutes before". The page makes no 
 - Giving a time from the panel takes them off call, and one that's sooner than now plus their notice is refused. **They’re here**, in place of Ask them back now, takes them off call and gives them the present time. A case that's on call can't be called on.
 - Every other tap keeps the notice, and carrying over drops it. A case that isn't ready has no Ring and no reminder. One that's put off is still on call, so it shows its notice and has They’re here.
 
+### Release till after lunch
+
+Release is for "Anyone we won't reach before lunch isn't needed till two".
+
+- **Release till 14:00** in Menu shows the time that lunch ends, and asks for no confirmation. It gives that time to each waiting case that the forecast, as of the tap, doesn't start before lunch, on either side of the heavy rule. They're then simply away: they're still owed, and each can be asked back.
+- It leaves alone a case that starts before lunch and breaks for it, the hearing that's on, cases that aren't ready, and parties on call. A party that already has that time or a later one keeps it, and isn't counted.
+- It acts once. Later strokes, new cases and new hours don't change who was released, or till when. She can use it again.
+- It's offered until lunch ends, if there is a lunch and the court sits at the minute when it ends, and is left out of Menu when it would change nothing. If it turns out to change nothing by the time she taps, it's refused with "There’s nobody to release.", and no tap is recorded.
+- It's one tap. Undo names it "5 released till 14:00", counting just the cases that it changed, and Record of taps adds their numbers, lowest first.
+- In a tab that's behind, it goes by the saved list, hours and clock, as a Ring does. It's refused, and the tab catches up, if it would release a case that isn't yet on her screen.
+
 ## The rules, and what's proved
 
 These are proved of the code in site/src/rules, for every call that returns.
