@@ -67,6 +67,16 @@ test "a saved list isn't shown if it was edited to put the hearing on call" {
   expect tab.is_visible(warning)
 }
 
+const saved_before_release: Str = embed "saved_before_release.json"
+
+test "a day that was saved before cases could be released opens as it was" {
+  tab = open_with(saved_before_release)
+  expect (score(tab), last_tap(tab)) == ("280 owed, 230 left, Over by 50", "No. 9 told 15:00")
+  expect notes(tab, 4) == "15 min · told 11:40"
+  expect tab.texts(css(".place"))[3..7]
+    == ["Away till 12:10", "Send away till 14:15", "On call Ring for 12:00", "Away till 15:00"]
+}
+
 test "a stroke stays rubbed out, even if later hours would have spent it" {
   tab = open_tab("/")
   set_hours(tab, [("Court sits", "12:00")])

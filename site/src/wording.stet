@@ -13,6 +13,7 @@ pub fn describe(tap: Tap) -> Text {
     :move(number, some(before)) => "No. {number} put before No. {before}"
     :move(number, none) => "No. {number} put last"
     :set_hours(hours) => "Hours set, rising at {clock_time(hours.rises)}"
+    :release(release) => "{release.numbers.size} released till {clock_time(release.until)}"
   }
 }
 
@@ -43,5 +44,6 @@ pub table explain(refusal: Refusal) -> Text {
   :party_is_away        => "They’re away until the time that you gave them."
   :party_is_on_call     => "They’re on call, and haven’t been rung."
   :court_is_busy        => "Another case is being heard."
+  :nobody_to_release    => "There’s nobody to release."
   :list_has_changed     => "The list has changed in another tab, so nothing was done. Look again."
 }

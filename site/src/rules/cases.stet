@@ -76,6 +76,12 @@ pub fn Case.is_away(self, now: Minute) -> Bool { @told is some(time) and now < t
 
 pub fn Case.is_on_call(self) -> Bool { @notice is not none }
 
+// A release never brings a time forward. It also leaves those on call, who can be rung if the
+// morning collapses.
+pub fn Case.can_be_released(self, until: Minute) -> Bool {
+  @stage == :waiting and not @is_on_call() and (@told else 0) < until
+}
+
 // The soonest that its parties could be here, if those on call were rung this minute.
 pub fn Case.here_from(self, now: Minute) -> Int { max(now + (@notice else 0), @told else 0) }
 
@@ -201,6 +207,7 @@ pub type Refusal =
   | party_is_away
   | party_is_on_call
   | court_is_busy
+  | nobody_to_release
   | list_has_changed
 
 pub fn Case.refusal(self, change: Change, hours: Hours, now: Minute) -> Refusal? {

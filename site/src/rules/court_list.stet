@@ -38,11 +38,18 @@ spec fn unspent_if_ready(case: Case, hours: Hours, now: Minute) -> Int {
   }
 }
 
+// The cases that one tap sent away, lowest first. The tap names them, so that replaying it doesn't
+// depend on the forecast.
+pub data Release { numbers: List<Int>, until: Minute }
+
+pub Release is Json
+
 pub type Tap =
   | on_case(number: Int, change: Change)
   | add_case(name: Text, matter: Text, strokes: Size)
   | move(number: Int, before: Int?)
   | set_hours(Hours)
+  | release(Release)
 
 pub Tap is Json
 
@@ -109,6 +116,7 @@ pub fn CourtList.apply(edit self, tap: Tap, now: Minute) {
     }
     :move(number, before) => @move(number, before)
     :set_hours(hours) => @hours = hours
+    :release(release) => @release(release, now)
   }
 }
 
@@ -137,7 +145,19 @@ pub spec fn accepts(list: CourtList, tap: Tap, now: Minute) -> Bool {
     :add_case(_, _, strokes) => strokes * 5 <= 24 * 60
     :move(number, before) => is_listed(list, number) and is_listed(list, before else number)
     :set_hours(_) => true
+    :release(release) => not release.numbers.is_empty()
+      and now < release.until
+      and every number in release.numbers {
+        any case in list.cases {
+          case.number == number and is_kept_waiting(case, release.until)
+        }
+      }
   }
+}
+
+// Its parties are waiting their turn, and as things stand have to be here before this time.
+pub spec fn is_kept_waiting(case: Case, until: Minute) -> Bool {
+  case.stage == :waiting and case.notice is none and not (case.told is some(time) and time >= until)
 }
 
 spec fn is_listed(list: CourtList, number: Int) -> Bool {
@@ -175,6 +195,19 @@ fn CourtList.change_case(edit self, number: Int, change: Change, now: Minute) {
   index = @index_of(number)
   if change == :call_on and @is_court_busy() { fail Refusal.court_is_busy }
   @cases[index].apply(change, @hours, now)
+}
+
+fn CourtList.release(edit self, release: Release, now: Minute) {
+  Release { numbers, until } = release
+  if numbers.is_empty() { fail Refusal.nobody_to_release }
+  if until <= now { fail Refusal.time_has_passed }
+  for number in numbers {
+    if not @cases[@index_of(number)].can_be_released(until) { fail Refusal.out_of_date }
+  }
+
+  for edit case in @cases {
+    if numbers.has(case.number) { case.told = until }
+  }
 }
 
 // Puts a case just before another, or last.

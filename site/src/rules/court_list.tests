@@ -86,3 +86,39 @@ test "an estimate can't be longer than a day" {
   expect list.apply(:on_case(1, :add_stroke), 0) fails :longer_than_a_day
   expect list_of([each(289, 72_057_594_037_927_936)]) fails :longer_than_a_day
 }
+
+fn release_till_two(numbers: List<Int>) -> Tap { :release(Release { numbers, until: at(14, 0) }) }
+
+test "a release gives its time to just the cases that it names, which are still owed" {
+  var list = list_of([1, 2, 4])
+  now = at(11, 0)
+  list.apply(:on_case(3, :send_away(at(13, 59))), now)
+  list.apply(release_till_two([1, 3]), now)
+  expect list.cases.map(case => case.told) == [some(at(14, 0)), none, some(at(14, 0))]
+  expect list.minutes_owed(now) == 35
+}
+
+test "a release is refused whole if it names a case that can't be released" {
+  var list = list_of([1, 1])
+  now = at(11, 0)
+  change: Change = each(
+    :call_on,
+    :stand_down,
+    :adjourn,
+    :go_on_call(10),
+    :send_away(at(14, 0)),
+    :send_away(at(15, 0)),
+  )
+
+  list.apply(:on_case(2, change), now)
+  untouched = list
+  expect list.apply(release_till_two([1, 2]), now) fails :out_of_date
+  expect list == untouched
+}
+
+test "a release has to name listed cases, and a time that's still to come" {
+  var list = list_of([1])
+  expect list.apply(release_till_two([]), at(11, 0)) fails :nobody_to_release
+  expect list.apply(release_till_two([2]), at(11, 0)) fails :out_of_date
+  expect list.apply(release_till_two([1]), at(14, 0)) fails :time_has_passed
+}
