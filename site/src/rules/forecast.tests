@@ -1,5 +1,6 @@
 import ./cases { Notice }
 import ./hours { at, usual_hours }
+import ./release { release_on_offer }
 import ./samples { list_of }
 
 fn due_times(list: CourtList, now: Minute) -> List<(Int, Int)> {
@@ -123,4 +124,15 @@ test "ringing a party changes nobody's turn" (
   }
 
   expect due_times(list, now) == expected
+}
+
+test "a release changes nobody's turn, and leaves nobody for a second one" (
+  parties: List<(Estimate, Daytime?, Notice?)>,
+  now: Daytime,
+) {
+  var list = list_with(parties)
+  expected = due_times(list, now)
+  list.apply(:release(release_on_offer(list, now) else return), now)
+  expect due_times(list, now) == expected
+  expect release_on_offer(list, now) is none
 }
