@@ -223,6 +223,13 @@ label {
 .main-menu [role^="menuitem"]:last-child { border-bottom: 0 }
 .main-menu [role^="menuitem"]:focus { background: var(--yellow) }
 
+/* A small phone has just room for ten items of a thumb's height, if the frame is drawn outside. */
+@media (height < 39rem) {
+  .main-menu { border: 0; outline: 3px solid var(--ink) }
+  .main-menu [role="menu"] { padding: 0 }
+  .main-menu [role^="menuitem"] { min-height: 2.75rem }
+}
+
 /* A wide screen has room for the manual on one side of the tally, and then the record on the other. */
 .facing-page {
   position: sticky;

@@ -95,6 +95,8 @@ pub fn ask_back(number: Int) -> Bool {
 
 pub fn ring(number: Int) { write_on_open_day((it, seen) => it.ring(number, seen)) }
 
+pub fn release() { write_on_open_day((it, seen) => it.release(seen)) }
+
 pub fn undo() { write_on_open_day((it, seen) => it.undo(seen)) }
 
 pub fn skip_ahead(minutes: Size) { write((it, _) => it.skip_ahead(minutes)) }

@@ -1,5 +1,5 @@
 import test_tabs { BrowserTab, css, open_tab, role }
-import ./reading { choose, open_case, put_on_call }
+import ./reading { choose, last_tap, open_case, put_on_call }
 
 with test_tabs
 
@@ -33,15 +33,26 @@ test "Stroke stays under the thumb while its tally grows past lunch and the end 
   expect tab.bounding_box(button) == place
 }
 
-test "the whole menu fits a small phone" {
+test "the whole menu fits a small phone, with Release, for either hand" {
+  set_time_limit(120s)
   tab = open_tab("/")
   tab.resize(320, 568)
+  if each(false, true) { choose(tab, "Use my left hand") }
   tab.click("Menu")
   (menu, items) = (tab.bounding_box(css(".main-menu")), tab.bounding_boxes(role(:menuitem)))
-  expect menu.y >= 0.0 and menu.y + menu.height <= 568.0 and items.size == 9
+  expect menu.y >= 0.0 and menu.y + menu.height <= 568.0 and items.size == 10
+  expect menu.x >= 0.0 and menu.x + menu.width <= 320.0
   for item in items {
     expect item.y >= menu.y and item.y + item.height <= menu.y + menu.height
+    expect item.height >= 44.0
   }
+
+  tab.tap(role(:menuitem, "Release till 14:00"))
+  expect last_tap(tab) == "5 released till 14:00"
+  expect not tab.overflows_horizontally(css("#last-tap"))
+  for target in ["Undo", "Menu", role(:menuitem, "Go to my own list")] { tab.tap(target) }
+
+  expect tab.count(css(".case")) == 0
 }
 
 test "using the menu doesn't scroll the list" {

@@ -17,6 +17,13 @@ pub fn describe(tap: Tap) -> Text {
   }
 }
 
+// The record has room to say who was released, and Undo doesn't.
+pub fn describe_in_full(tap: Tap) -> Text {
+  :release(release) = tap else return describe(tap)
+  cases = release.numbers.map(number => "No. {number}")
+  "{describe(tap)}: {cases.join(", ")}"
+}
+
 fn describe_change(change: Change) -> Text {
   match change {
     :add_stroke => "stroke added"

@@ -7,6 +7,7 @@ import ./court_list { CourtList, Tap, accepts }
 import ./day { Day, Entry }
 import ./hours { Minute, last_minute, usual_hours }
 import ./practice { practice_day }
+import ./release { release_on_offer }
 
 // What the phone's clock says, in its own time zone.
 pub data LocalTime { date: Date, minute: Minute }
@@ -106,6 +107,14 @@ pub fn Notebook.ring(edit self, number: Int, seen: Day) {
   saved = @open_day()
   if not saved.goes_on_from(seen) { fail Refusal.list_has_changed }
   @tap(saved.list().ringing(number, saved.now), seen)
+}
+
+// Who is released, and till when, also comes from the saved day and its clock.
+pub fn Notebook.release(edit self, seen: Day) {
+  saved = @open_day()
+  if not saved.goes_on_from(seen) { fail Refusal.list_has_changed }
+  offered = release_on_offer(saved.list(), saved.now) else fail Refusal.nobody_to_release
+  @tap(:release(offered), seen)
 }
 
 pub fn Notebook.undo(edit self, seen: Day) {

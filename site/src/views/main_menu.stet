@@ -3,6 +3,8 @@ import widgets/dialog
 import widgets/floating
 import widgets/menus { Menu, MenuItem }
 import ../desk
+import ../rules/release { release_on_offer }
+import ../wording { clock_time }
 import ./panels
 
 action ask_to_start_again() {
@@ -31,6 +33,10 @@ pub view MainMenu() {
     placement={floating.Placement { side: :top, align: :end }}
   >
     view label() { <Icon name={icons.menu}/>"Menu" }
+    // The menu grows upward, so the other items stay still as this one comes and goes.
+    if release_on_offer(desk.list, desk.now) is some(offered) {
+      <MenuItem on.click={desk.release()}>"Release till {clock_time(offered.until)}"</MenuItem>
+    }
     <MenuItem on.click={panels.open(:add_case)}>"Add a case"</MenuItem>
     <MenuItem on.click={panels.open(:order)}>"Change the order"</MenuItem>
     <MenuItem on.click={panels.open(:hours)}>"Sitting hours"</MenuItem>

@@ -1,6 +1,6 @@
 // The day's taps with their times, for when someone asks "What did you tell us, and when?"
 import ../desk
-import ../wording { clock_time, describe }
+import ../wording { clock_time, describe_in_full }
 
 pub view Record() {
   live counted = desk.day.counted().reversed()
@@ -11,7 +11,7 @@ pub view Record() {
   <ol class="record">
     for i, entry in desk.day.record.reversed() key i {
       <li>
-        <b>{clock_time(entry.time)}</b> " {describe(entry.tap)}"
+        <b>{clock_time(entry.time)}</b> " {describe_in_full(entry.tap)}"
         if @counted.get(i) == false { " · " <em>"Not counted"</em> }
       </li>
     }
