@@ -64,6 +64,15 @@ pub fn choose(tab: BrowserTab, item: Str) {
   tab.click(role(:menuitem, item))
 }
 
+pub fn add_case(tab: BrowserTab, estimate: Int) {
+  choose(tab, "Add a case")
+  tab.type("Name", "R v Ash")
+  for _ in 0..estimate { tab.click("Stroke +5 min") }
+
+  tab.click("Add to the list")
+  tab.click("Close")
+}
+
 // Types each of these times in its field of Sitting hours.
 pub fn set_hours(tab: BrowserTab, times: [(Str, Str)]) {
   choose(tab, "Sitting hours")

@@ -1,8 +1,8 @@
 // Releasing the afternoon's cases till after lunch.
 import test_tabs { BrowserTab, css, open_tab, role, wait }
 import ./reading {
-  change_case, choose, last_tap, offer, own_list, press_court_button, put_on_call, score, set_hours,
-  skip, standing,
+  add_case, change_case, choose, last_tap, offer, own_list, press_court_button, put_on_call, score,
+  set_hours, skip, standing,
 }
 
 with test_tabs
@@ -87,10 +87,7 @@ test "a case that's marked ready or added afterward takes another release" {
   tab = open_tab("/")
   release(tab)
   tab.click("Mark ready, No. 6")
-  choose(tab, "Add a case")
-  tab.type("Name", "R v Ash")
-  for label in ["Stroke +5 min", "Stroke +5 min", "Add to the list", "Close"] { tab.click(label) }
-
+  add_case(tab, 2)
   expect (standing(tab, 6), offer(tab, 6)) == ("Due 14:20", "Send away till 14:15")
   expect offer(tab, 12) == "Send away till 16:00"
   release(tab)

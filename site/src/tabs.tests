@@ -1,8 +1,8 @@
 // Several tabs share one notebook, and one of them may be behind the others.
 import test_tabs { BrowserTab, css, open_tab, wait }
 import ./reading {
-  change_case, choose, clock, confirm, last_tap, offer, open_case, own_list, press_court_button,
-  put_on_call, rows, skip, standing, strokes,
+  add_case, change_case, choose, clock, confirm, last_tap, offer, open_case, own_list,
+  press_court_button, put_on_call, rows, set_hours, skip, standing, strokes,
 }
 
 with test_tabs
@@ -210,4 +210,64 @@ test "a party that's put on call in one tab can be rung in another" {
   put_on_call(first, 4, 30)
   second.click("Ring now / for 12:10, No. 4")
   expect offer(first, 4) == "Away till 12:10"
+}
+
+const release = "Release till 14:00"
+
+test "a release in one tab can be undone in another" {
+  (first, second) = (open_tab("/"), open_tab("/"))
+  choose(first, release)
+  expect (offer(second, 7), last_tap(second)) == ("Away till 14:00", "5 released till 14:00")
+  second.click("Undo")
+  expect first.count(css(".stamp")) == 0
+}
+
+test "a tab that has missed a release has nobody to release, and records no tap" {
+  tab = open_tab("/")
+  miss(tab, () => choose(tab, release))
+  choose(tab, release)
+  expect tab.is_visible("There’s nobody to release.")
+  expect (offer(tab, 7), tab.count(css(".record li"))) == ("Away till 14:00", 1)
+}
+
+test "a release leaves a party that's due before lunch by a tap that its tab has missed" {
+  tab = open_tab("/")
+  miss(tab, () => change_case(tab, 5, "Put off to another day"))
+  choose(tab, release)
+  expect (standing(tab, 7), last_tap(tab)) == ("Due 12:40", "4 released till 14:00")
+}
+
+test "a release goes by the lunch and the clock that its tab has missed" {
+  tab = open_tab("/")
+  miss(tab, () => {
+    set_hours(tab, [("Lunch ends", "14:15")])
+    skip(tab, 35)
+  })
+
+  choose(tab, release)
+  expect (offer(tab, 5), last_tap(tab)) == ("Away till 14:15", "6 released till 14:15")
+}
+
+test "a release doesn't send away a case that its tab hasn't shown" {
+  tab = open_tab("/")
+  miss(tab, () => add_case(tab, 2))
+  choose(tab, release)
+  expect tab.is_visible(list_has_changed) and last_tap(tab) == "R v Ash added"
+  choose(tab, release)
+  expect last_tap(tab) == "6 released till 14:00"
+}
+
+test "a tab that has missed an Undo can't release" {
+  tab = open_tab("/")
+  tab.click("Stroke +5 min, No. 3")
+  miss(tab, () => tab.click("Undo"))
+  choose(tab, release)
+  expect tab.is_visible(list_has_changed) and tab.is_disabled("Undo")
+}
+
+test "a release goes to the list that its tab was showing" {
+  tab = own_list([36, 1])
+  miss(tab, () => choose(tab, "Go to the practice list"))
+  choose(tab, release)
+  expect (offer(tab, 2), last_tap(tab)) == ("Away till 14:00", "1 released till 14:00")
 }

@@ -114,6 +114,10 @@ pub fn Notebook.release(edit self, seen: Day) {
   saved = @open_day()
   if not saved.goes_on_from(seen) { fail Refusal.list_has_changed }
   offered = release_on_offer(saved.list(), saved.now) else fail Refusal.nobody_to_release
+
+  // She can't have spoken to a party whose case another tab has added since.
+  shown = seen.list()
+  if offered.numbers.any(number => shown.find(number) is none) { fail Refusal.list_has_changed }
   @tap(:release(offered), seen)
 }
 
