@@ -128,3 +128,11 @@ test "it's refused if lunch has just ended, though Menu still shows it" {
   release(tab)
   expect tab.is_visible("There’s nobody to release.") and last_tap(tab) == "Case 1 added"
 }
+
+test "the instructions explain Release" {
+  tab = open_tab("/")
+  choose(tab, "Instructions")
+  for words in ["Release till", "isn’t due before lunch", "It acts once"] {
+    expect tab.has_text(css("dialog .manual"), words)
+  }
+}

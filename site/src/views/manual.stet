@@ -11,6 +11,7 @@ pub view Manual() {
     <GateFigure/>
     <Procedure/>
     <OnCall/>
+    <Releasing/>
     <Key/>
   </div>
 }
@@ -86,6 +87,30 @@ view OnCall() {
       </li>
     </ol>
     <p class="caution"><b>"Note. "</b> "The page makes no calls, and keeps no phone numbers."</p>
+  </section>
+}
+
+view Releasing() {
+  <section>
+    <h2 class="section-title">"Releasing till after lunch"</h2>
+    <ol>
+      <li>
+        "When those who won’t be reached before lunch can go, open Menu and tap "
+        <b>"Release till"</b>
+        " the time that lunch ends. Each waiting case that isn’t due before lunch is sent away "
+        "till then, unless it has a later time or is on call."
+      </li>
+      <li>
+        <b>"Record of taps"</b>
+        " says who was released. They’re still owed. Tap a case’s name to ask one back, or "
+        <b>"Undo"</b>
+        " to take back the whole release."
+      </li>
+    </ol>
+    <p class="caution">
+      <b>"Note. "</b> "It acts once, so use it again if more cases slip past lunch. "
+      "Menu only has it while there’s somebody to release."
+    </p>
   </section>
 }
 
