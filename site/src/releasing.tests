@@ -121,9 +121,9 @@ test "it isn't offered if the court doesn't sit after lunch, or there's no lunch
 }
 
 test "it's refused if lunch has just ended, though Menu still shows it" {
-  tab = own_list([1])
+  own_list([1]).close()
   wait(4h + 59m + 59.5s)
-  tab.reload()
+  tab = open_tab("/")
   wait(0.7s)
   release(tab)
   expect tab.is_visible("There’s nobody to release.") and last_tap(tab) == "Case 1 added"
