@@ -73,6 +73,20 @@ pub fn CourtList.apply(edit self, tap: Tap, now: Minute) {
     any case in @cases { case.number == number and case.told == until }
   }
 
+  // A release gives its time to the cases that it names, and changes nothing else.
+  claim if succeeds and tap is :release(release) { is_released(old @cases, @cases, release) }
+
+  // A release never brings forward a time that a party was given.
+  claim if tap is :release(_) {
+    every earlier in old @cases {
+      if earlier.told is some(given) {
+        any case in @cases {
+          case.number == earlier.number and case.told is some(time) and time >= given
+        }
+      }
+    }
+  }
+
   // A new case waits at the end of the list, and is owed all of its strokes.
   claim if succeeds and tap is :add_case(name, matter, strokes) {
     @cases == old @cases + [newly_listed(@cases.size, name, matter, strokes)]
@@ -126,6 +140,18 @@ pub fn CourtList.after(take self, tap: Tap, now: Minute) -> CourtList? {
   self
 }
 
+// Nobody loses or gains hearing time by a release.
+pub proof fn release_keeps_what_is_owed(list: CourtList, release: Release, now: Minute) {
+  claim if list.after(:release(release), now) is some(later) {
+    later.minutes_owed(now) == list.minutes_owed(now)
+      and later.cases.size == list.cases.size
+      and every i, case in list.cases {
+        later.cases[i].strokes == case.strokes
+          and strokes_left(later.cases[i], later.hours, now) == strokes_left(case, list.hours, now)
+      }
+  }
+}
+
 // The tap that rings a party now. It holds the time that they're given, for the record.
 pub fn CourtList.ringing(self, number: Int, now: Minute) -> Tap {
   case = @cases[@index_of(number)]
@@ -168,6 +194,16 @@ spec fn newly_listed(number: Size, name: Text, matter: Text, strokes: Size) -> C
   Case { number, name, matter, strokes, stage: :waiting, spells: [], told: none, notice: none }
 }
 
+spec fn is_released(earlier: [Case], cases: [Case], release: Release) -> Bool {
+  cases.size == earlier.size and every i, case in earlier {
+    if release.numbers.has(case.number) {
+      cases[i] == Case { ..case, told: release.until }
+    } else {
+      cases[i] == case
+    }
+  }
+}
+
 // No case is changed at all, the others keep their order, and this one is where it was put.
 spec fn is_moved(earlier: [Case], cases: [Case], number: Int, before: Int?) -> Bool {
   if before == number { return cases == earlier }
@@ -187,6 +223,7 @@ spec fn gives_time(tap: Tap, case: Case, now: Minute) -> Bool {
     :on_case(number, :send_away(until) | :ring(until)) =>
       number == case.number and case.told == until
     :on_case(number, :arrive) => number == case.number and case.told == now
+    :release(release) => release.numbers.has(case.number) and case.told == release.until
     else => false
   }
 }

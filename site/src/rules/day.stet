@@ -114,15 +114,23 @@ pub proof fn undo_takes_back_the_tap_and_not_the_time(day: Day, tap: Tap, later:
   }
 }
 
-// The tap on this line of the record gave a party a time, and no later one but a Ring gives them
-// another.
+// The tap on this line of the record gave a party a time, and no later one but a Ring or a release
+// gives them another.
 spec fn is_last_time_given(day: Day, line: Size, number: Int, until: Minute) -> Bool {
   entry = day.record.get(line) else return false
-  (entry.tap == :on_case(number, :send_away(until)) or entry.tap == :on_case(number, :ring(until)))
+  sends_away(entry.tap, number, until)
     and accepts(replayed(day.opening, day.record[..line]), entry.tap, entry.time)
     and every later in line + 1..day.record.size {
       not (day.record[later].tap is :on_case(other, :send_away(_) | :arrive) and other == number)
     }
+}
+
+spec fn sends_away(tap: Tap, number: Int, until: Minute) -> Bool {
+  if tap is :release(release) {
+    return release.numbers.has(number) and release.until == until
+  }
+
+  tap == :on_case(number, :send_away(until)) or tap == :on_case(number, :ring(until))
 }
 
 // This follows a time from the tap that gave it to the forecast, through any taps in between.
@@ -143,5 +151,15 @@ proof fn time_given_is_kept(day: Day, line: Size, number: Int, until: Minute, li
     case.number == number and case.told is some(time) and time >= until
   }
 
-  if lines > line + 1 { time_given_is_kept(day, line, number, until, lines - 1) }
+  if lines > line + 1 {
+    time_given_is_kept(day, line, number, until, lines - 1)
+  } else {
+    time_is_given(replayed(day.opening, day.record[..line]), day.record[line], number, until)
+  }
+}
+
+proof fn time_is_given(list: CourtList, entry: Entry, number: Int, until: Minute) {
+  require sends_away(entry.tap, number, until) and accepts(list, entry.tap, entry.time)
+  claim list.after(entry.tap, entry.time) is some(later)
+    and any case in later.cases { case.number == number and case.told == until }
 }
