@@ -3,7 +3,7 @@
 import json { Json }
 import time { Date }
 import ./cases { Refusal, could_ring_for, is_ring_time }
-import ./court_list { CourtList, Tap, accepts }
+import ./court_list { CourtList, Release, Tap, accepts }
 import ./day { Day, Entry }
 import ./hours { Minute, last_minute, usual_hours }
 import ./practice { practice_day }
@@ -111,6 +111,15 @@ pub fn Notebook.ring(edit self, number: Int, seen: Day) {
 
 // Who is released, and till when, also comes from the saved day and its clock.
 pub fn Notebook.release(edit self, seen: Day) {
+  spec day = showing(old self)
+  spec offer = release_on_offer(day.list(), day.now)
+  claim succeeds
+    == (has_all_she_saw(day, seen) and offer is some(release) and were_shown(release, seen.list()))
+  claim if fails { identical(self, old self) }
+  claim if succeeds and offer is some(release) {
+    only_records(old self, self, day.record + [Entry { time: day.now, tap: :release(release) }])
+  }
+
   saved = @open_day()
   if not saved.goes_on_from(seen) { fail Refusal.list_has_changed }
   offered = release_on_offer(saved.list(), saved.now) else fail Refusal.nobody_to_release
@@ -119,6 +128,12 @@ pub fn Notebook.release(edit self, seen: Day) {
   shown = seen.list()
   if offered.numbers.any(number => shown.find(number) is none) { fail Refusal.list_has_changed }
   @tap(:release(offered), seen)
+}
+
+spec fn were_shown(release: Release, shown: CourtList) -> Bool {
+  every number in release.numbers {
+    any case in shown.cases { case.number == number }
+  }
 }
 
 pub fn Notebook.undo(edit self, seen: Day) {
