@@ -51,8 +51,10 @@ These are proved of the code in site/src/rules, for every call that returns.
 |-|-|-|
 | Minutes owed equal the unspent strokes on ready cases | The total is five minutes for each unspent stroke on a case that's waiting or being heard. Adding or rubbing out a stroke changes a ready case's share by exactly five, and no other tap adds or removes a stroke on a listed case. End strikes off exactly what it was owed. | court_list, cases |
 | Lunch never counts as sitting time | Sitting time equals a count, minute by minute, of when the court is open and not at lunch. Strokes are spent by that same measure, and nobody is due during lunch. Whatever hours the day is given, a case gains just the minutes when it's on and the court is sitting by those hours, and no tap adds to them or takes from them. Setting the hours changes no case's strokes, stage or time given. | hours, cases, court_list, forecast |
-| A party is never due before the time they were given | A Send away or a Ring that's accepted records its time, and neither going on call nor ringing brings a time forward. Until it's undone or they're given another, as They’re here does, the day's forecast never has them due earlier and their case can't be called earlier, whatever other taps are recorded and whatever the clock says. Starting again or carrying over begins a new day, without those times. | day, court_list, cases, forecast |
+| A party is never due before the time they were given | A Send away, a Ring or a release that's accepted records its time. Going on call, ringing and releasing never bring a time forward. Until it's undone or they're given another, as They’re here does, the day's forecast never has them due earlier and their case can't be called earlier, whatever other taps are recorded and whatever the clock says. Starting again or carrying over begins a new day, without those times. | day, court_list, cases, forecast |
 | A party on call always gets their notice | The forecast never has them due sooner than their notice from now. A Ring or a time from the panel gives them at least that, and the only other tap that takes them off call is They’re here. A case that's on call is never being heard. | forecast, cases, court_list |
+| A release never changes the minutes owed, or any case's strokes | It gives its time to the cases that it names, and changes nothing else about any case. The total that's owed is the same just before and just after it. | court_list |
+| A release never sends away a party that's due before lunch | Each case that the saved day's forecast starts before lunch, as of the tap, is left exactly as it was. | release, notebook |
 | Undo takes back the last tap, and not the clock | The list is the result of making each recorded tap in turn, so an accepted tap shows in it. Undo drops just the last one. After any accepted tap, any wait that day and an Undo, the list and the record are as they were, and the clock shows the later time. | day, notebook |
 
 These are proved too:
@@ -63,6 +65,7 @@ These are proved too:
 - **Send away** offers a party that's waiting, and is neither away nor on call, the last quarter hour that's at least ten minutes off, is five before their turn and leaves thirty of sitting time, whenever there is one.
 - **Ringing** gives just the time that's described above, by the saved day and its clock. In a tab that's up to date, a waiting party on call can be rung whenever there is such a time.
 - **The reminder** picks from the forecast, in its order, just the parties that it's time to ring. It's never too late to ring any of them, and the time that they'd be given is no later than they're due.
+- **Release** is till the end of lunch, and names just the cases that are described above, lowest first. There's one to offer just when lunch is yet to end, the court sits when it does, and there's such a case. It's then accepted as one tap, unless her tab has a tap that the saved day lacks, is on a day that began another way, or hasn't shown one of those cases.
 - **The two lists.** A tap or an Undo on one leaves the other alone, and the practice clock leaves the clerk's own alone. Her list follows the phone's clock just when it has the phone's date, and otherwise stands at 23:59. The clock never takes a case or a tap from a list that has cases. Carrying over keeps just the cases and strokes that are described below, and does nothing to a list that's already today's.
 - **A tab that's behind.** Given the day that was on her screen, a tap is accepted only if the saved day began the same way and has every tap that she saw. Undo, and Start again on her own list, go through just when it has those taps and no more. So Undo takes back the last tap that she saw.
 - **Start again, Start today empty and Carry over** only happen after she has confirmed them. These claims are in app.stet, cover every control on the page, and rely on Stet's experimental model of pages.
@@ -71,6 +74,7 @@ These are proved too:
 
 - That the page draws those figures, and that each control makes the right tap on the right list. Page tests compare the score, rows, strokes and gauge with answers worked out by hand, and read all four rules back through whole days of shuffled taps.
 - That the reminder's line and red controls show the parties that were picked, when the main button rings, and that ringing changes nobody's turn.
+- That Menu shows Release just when there's one to offer, what Undo and the record call it, and that releasing changes nobody's turn.
 - That no other control loses her list. No claim stops desk.stet from saving a whole new notebook over it.
 - That parties who could start at the same time are taken in the list's order. The forecast, the red line's figures and the time that each case was heard are compared with models that sit through the day a minute at a time.
 - Where the rows for lunch and idle time fall, the minutes of an overrun, the times in a case's panel, and the reason that's given for a refusal.
@@ -86,6 +90,7 @@ These are proved too:
 - The time that binds is the last one that the clerk gave. If a party is back early, **Ask them back now** gives them the present time.
 - Send away offers the last quarter hour that's at least five minutes before the case is due, and leaves half an hour of sitting time.
 - A party on call is blue in the gauge, like one that's away.
+- Release is Menu's top item, so the others stay where they are as it comes and goes. On a short screen the items are 44 px high, so that all ten fit at 320 by 568. Below that, Menu scrolls.
 - The score has a fixed height, and its figures shrink to make room for the two lines. On a phone 320 px wide, that holds the idle line and about ten names. A longer reminder lies over the top of whatever is below it.
 - A stroke is spent once all five of its minutes have been sat. Due times go by the exact minute, so the score can be up to four minutes gloomier for each part-heard case.
 - A saved day's taps are made again by today's rules, which also decide how much of an overrun a Stroke inks in. If one can no longer be made, such as rubbing out a stroke that now counts as spent, **Record of taps** marks it "Not counted". Undo takes it off the record like any other.
