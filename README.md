@@ -45,42 +45,42 @@ Release is for "Anyone we won't reach before lunch isn't needed till two".
 
 ## The rules, and what's proved
 
-These are proved of the code in site/src/rules, for every call that returns.
+These are proved of every answer that the code in site/src/rules gives. Drawing and saving those answers is only tested, and REVIEWS.md lists the known bugs.
 
 | Rule | What's proved | Where |
 |-|-|-|
 | Minutes owed equal the unspent strokes on ready cases | The total is five minutes for each unspent stroke on a case that's waiting or being heard. Adding or rubbing out a stroke changes a ready case's share by exactly five, and no other tap adds or removes a stroke on a listed case. End strikes off exactly what it was owed. | court_list, cases |
 | Lunch never counts as sitting time | Sitting time equals a count, minute by minute, of when the court is open and not at lunch. Strokes are spent by that same measure, and nobody is due during lunch. Whatever hours the day is given, a case gains just the minutes when it's on and the court is sitting by those hours, and no tap adds to them or takes from them. Setting the hours changes no case's strokes, stage or time given. | hours, cases, court_list, forecast |
 | A party is never due before the time they were given | A Send away, a Ring or a release that's accepted records its time. Going on call, ringing and releasing never bring a time forward. Until it's undone or they're given another, as They’re here does, the day's forecast never has them due earlier and their case can't be called earlier, whatever other taps are recorded and whatever the clock says. Starting again or carrying over begins a new day, without those times. | day, court_list, cases, forecast |
-| A party on call always gets their notice | The forecast never has them due sooner than their notice from now. A Ring or a time from the panel gives them at least that, and the only other tap that takes them off call is They’re here. A case that's on call is never being heard. | forecast, cases, court_list |
+| A party on call always gets their notice | The forecast never has them due sooner than their notice from now. A Ring or a time from the panel gives them at least that, and the only other tap that takes them off call is They’re here. Once they're off call, she can give them a sooner time. A case that's on call is never being heard. | forecast, cases, court_list |
 | A release never changes the minutes owed, or any case's strokes | It gives its time to the cases that it names, and changes nothing else about any case. The total that's owed is the same just before and just after it. | court_list |
 | A release never sends away a party that's due before lunch | Each case that the saved day's forecast starts before lunch, as of the tap, is left exactly as it was. | release, notebook |
 | Undo takes back the last tap, and not the clock | The list is the result of making each recorded tap in turn, so an accepted tap shows in it. Undo drops just the last one. After any accepted tap, any wait that day and an Undo, the list and the record are as they were, and the clock shows the later time. | day, notebook |
 
 These are proved too:
 
-- **Taps.** In a tab that's up to date, each is accepted exactly when it makes sense, as `accepts` and `makes_sense` spell out, and one that's refused changes nothing. A tap on a case leaves the others alone, renaming changes neither its strokes nor its time, and moving it changes only the order. The court hears at most one case at a time, and no two cases share a number. A recorded tap is found not to count just when the list before it refuses it.
-- **The forecast.** It has each ready case once, with no overlaps. The hearing that's on comes first, and then always a party that can start soonest, as soon as they can. Each gets the time that it has to go, or else all that's left, and the rest is what won't fit. The heavy rule falls after the last case that's on, or is due before the court rises.
+- **Taps.** In a tab that's up to date, each is accepted exactly when it makes sense. For instance, a case can be called just when it's waiting, its party is neither away nor on call, and the court is free. A tap that's refused changes nothing. A tap on a case leaves the others alone, renaming changes neither its strokes nor its time, and moving it changes only the order. The court hears at most one case at a time, and no two cases share a number. A saved tap is left uncounted just when today's rules would have refused it.
+- **The forecast.** It has each ready case once, with no overlaps. The hearing that's on comes first, and then always a party that can start soonest, as soon as they can. Each gets the time that it has to go, or else all that's left, and the rest is what won't fit. The heavy rule falls after the last case that's on, or is due before the court rises. Usually several could start then, and taking them in the list's order is only tested.
 - **The red line.** Won't fit is the time that the forecast's cases have to go, less what it gives them, and idle is the rest of the sitting time until the last of them is over. If the score has time to spare while any minute won't fit, the line is called for.
-- **Send away** offers a party that's waiting, and is neither away nor on call, the last quarter hour that's at least ten minutes off, is five before their turn and leaves thirty of sitting time, whenever there is one.
+- **Send away** offers a party that's waiting, and is neither away nor on call, the last quarter hour that's at least ten minutes off, is at least five minutes before their turn, and leaves at least half an hour of sitting time, whenever there is one.
 - **Ringing** gives just the time that's described above, by the saved day and its clock. In a tab that's up to date, a waiting party on call can be rung whenever there is such a time.
 - **The reminder** picks from the forecast, in its order, just the parties that it's time to ring. It's never too late to ring any of them, and the time that they'd be given is no later than they're due.
-- **Release** is till the end of lunch, and names just the cases that are described above, lowest first. There's one to offer just when lunch is yet to end, the court sits when it does, and there's such a case. It's then accepted as one tap, unless her tab has a tap that the saved day lacks, is on a day that began another way, or hasn't shown one of those cases.
+- **Release** is till the end of lunch, and names just the cases that are described above, lowest first. There's one to offer just when lunch is yet to end, the court sits when it does, and there's such a case. It's then accepted as one tap, unless her tab hasn't shown one of those cases, or the rule below for a tab that's behind refuses it.
 - **The two lists.** A tap or an Undo on one leaves the other alone, and the practice clock leaves the clerk's own alone. Her list follows the phone's clock just when it has the phone's date, and otherwise stands at 23:59. The clock never takes a case or a tap from a list that has cases. Carrying over keeps just the cases and strokes that are described below, and does nothing to a list that's already today's.
-- **A tab that's behind.** Given the day that was on her screen, a tap is accepted only if the saved day began the same way and has every tap that she saw. Undo, and Start again on her own list, go through just when it has those taps and no more. So Undo takes back the last tap that she saw.
-- **Start again, Start today empty and Carry over** only happen after she has confirmed them. These claims are in app.stet, cover every control on the page, and rely on Stet's experimental model of pages.
+- **A tab that's behind.** A tap is accepted only if the saved day began with the same list as the one on her screen, and has every tap that she saw. Undo, and Start again on her own list, go through just when it has those taps and no more. So Undo takes back the last tap that she saw. No claim stops her other taps from replacing a time, a name or hours that another tab has set, or Start today empty and Carry over from discarding that tab's taps.
+- **Start again, Start today empty and Carry over** only happen after she has said yes to a question. These claims are in app.stet, and cover every control on the page, but not what the question says. They rely on Stet's experimental model of pages.
 
 **Only tested.** Apart from those last claims, the proofs stop at the rules, and don't cover desk.stet or the views.
 
-- That the page draws those figures, and that each control makes the right tap on the right list. Page tests compare the score, rows, strokes and gauge with answers worked out by hand, and read all four rules back through whole days of shuffled taps.
+- That the page draws those figures, and that each control makes the right tap on the right list. Page tests compare the score, rows, strokes and gauge with answers worked out by hand, and read the brief's four rules back through whole days of shuffled taps.
 - That the reminder's line and red controls show the parties that were picked, when the main button rings, and that ringing changes nobody's turn.
 - That Menu shows Release just when there's one to offer, what Undo and the record call it, and that releasing changes nobody's turn.
 - That no other control loses her list. No claim stops desk.stet from saving a whole new notebook over it.
-- That parties who could start at the same time are taken in the list's order. The forecast, the red line's figures and the time that each case was heard are compared with models that sit through the day a minute at a time.
+- That the forecast follows the list's order. The forecast, the red line's figures and the time that each case was heard are compared with models that sit through the day a minute at a time.
 - Where the rows for lunch and idle time fall, the minutes of an overrun, the times in a case's panel, and the reason that's given for a refusal.
 - That the red line is left out unless both figures are above zero, and when Paused, Not counted and a new day's hours are shown.
 - Saving, opening a day that this or an earlier version saved, two tabs at once, and a tab that has missed another's save.
-- Reading the phone's clock and time zone, the drill, the focus and the layout.
+- Reading the phone's clock and time zone, the drill, the focus and the layout, including whether a control stays under her thumb.
 
 **Checked at run time.** A saved notebook is checked as it's read, for times within the day, hours in order, at most one hearing, no hearing on call, and cases numbered from 1 with no repeats. If it fails, the page says so and opens with new lists, and the next save keeps the old text in the browser as `notebook.unread`. Arithmetic that isn't proved safe has a guard, which stops that tap or view if it fails.
 
@@ -102,7 +102,7 @@ These are proved too:
 - A case that starts before the court rises is above the rule, even if it won't finish.
 - Tabs share both lists. A tap or an Undo goes to the list that its tab was showing, and is judged by what was last saved. It's refused, and the tab catches up, if it could change a case or take back a tap that she hasn't seen. A panel closes if another tab switches or replaces its list, or undoes a tap from before it opened.
 - On any other date, even an earlier one, the clerk's own list stops at 23:59, and goes on if its date comes back. An empty list moves to the new date by itself, and keeps only its hours.
-- On another date, the page offers to carry over the cases that weren't ended or put off, with their unspent strokes and without their notices or the times that were given. Undo can't reverse that, starting empty or **Start again**, so each asks first.
+- On another date, the page offers to carry over the cases that weren't ended or put off, numbered afresh from 1, with their unspent strokes and without their notices or the times that were given. Undo can't reverse that, starting empty or **Start again**, so each asks first.
 
 ## The code
 
