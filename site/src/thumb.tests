@@ -1,0 +1,31 @@
+// Helpers that touch a place on the screen, as a thumb does, whatever has come to be there.
+import test_tabs { BrowserTab, css, wait }
+
+pub data Spot { x: F64, y: F64 }
+
+pub fn middle_of(tab: BrowserTab, target: Str) -> Spot {
+  box = tab.bounding_box(target)
+  Spot { x: box.x + box.width / 2.0, y: box.y + box.height / 2.0 }
+}
+
+pub fn has_dialog(tab: BrowserTab) -> Bool { tab.count(css("dialog")) > 0 }
+
+pub fn touch(tab: BrowserTab, spot: Spot) {
+  surface = css(if has_dialog(tab) { "dialog" } else { "html" })
+  box = tab.bounding_box(surface)
+  tab.finger_down(surface, spot.x - box.x, spot.y - box.y)
+  tab.finger_up()
+}
+
+// Each touch is at the middle of where the target was at the first one.
+pub fn touch_run(tab: BrowserTab, target: Str, touches: Int, apart: Duration = 600ms) {
+  spot = middle_of(tab, target)
+  for i in 0..touches {
+    if i > 0 { wait(apart) }
+    touch(tab, spot)
+  }
+}
+
+pub fn scroll_down(tab: BrowserTab, pixels: F64) { tab.scroll_by(css(".clock"), 0.0, pixels) }
+
+pub fn scroll_to_end(tab: BrowserTab) { scroll_down(tab, 10_000.0) }
