@@ -1,11 +1,15 @@
 // A run of touches on a case's Stroke gives that case one stroke for each, and does nothing else.
 import json
+import random
 import test_tabs { BrowserTab, css, open_tab, wait }
 import time { Date }
-import ./reading { change_case, choose, clock, confirm, open_case, own_list, score, strokes }
+import ./reading {
+  change_case, choose, clock, confirm, last_tap, miss, open_case, own_list, press_court_button,
+  score, skip, strokes,
+}
 import ./rules/hours { at }
 import ./rules/notebook { LocalTime, Notebook }
-import ./thumb { has_dialog, scroll_to_end, touch_run }
+import ./thumb { has_dialog, middle_of, scroll_down, scroll_to_end, touch, touch_run }
 
 with test_tabs
 
@@ -76,4 +80,78 @@ test "in a case's panel on a short screen, every touch is a stroke as the tally 
   open_case(tab, 1)
   touch_run(tab, "Stroke +5 min", 6)
   expect strokes(tab, 1) == "39 unspent"
+}
+
+fn is_in_reach(tab: BrowserTab, number: Int) -> Bool {
+  (top, dock) = (tab.bounding_box(css(".pinned")), tab.bounding_box(css(".dock")))
+  top.y + top.height < middle_of(tab, stroke(number)).y < dock.y
+}
+
+// The browser scrolls by whole pixels, and a row's height has a fraction.
+fn expect_run_to_stay_put(tab: BrowserTab, number: Int, touches: Int) {
+  spot = middle_of(tab, stroke(number))
+  for _ in 0..touches {
+    touch(tab, spot)
+    wait(600ms)
+    now_at = middle_of(tab, stroke(number))
+    expect now_at.x == spot.x and (now_at.y - spot.y).abs() < 1.0
+    expect last_tap(tab) == "No. {number} stroke added"
+  }
+}
+
+test "on any list, screen and scroll, each Stroke in reach stays put and adds just its strokes" {
+  set_time_limit(120s)
+  var rng = random.new(u64(each(0..4)))
+  var estimates = List.filled_by(5, _ => Size(2 + rng.below(8)))
+  tab = at_half_past_eleven(estimates)
+  (width, height) = [(320, 568), (360, 640), (390, 664), (390, 844)][rng.below(4)]
+  tab.resize(width, height)
+  change_case(tab, 2 + rng.below(4), ["12:45", "14:30", "15:00"][rng.below(3)])
+  for scroll in [10_000.0, F64(rng.below(200)), 0.0] {
+    for number in 1..=5 {
+      scroll_down(tab, -10_000.0)
+      scroll_down(tab, scroll)
+      if not is_in_reach(tab, number) { continue }
+      expect_run_to_stay_put(tab, number, 2)
+      estimates[number - 1] += 2
+    }
+  }
+
+  for i, count in estimates { expect tab.count(css("#case-{i + 1} .stroke")) == count }
+}
+
+type Upheaval = hours_shown | warning_shown | missed_end | missed_ready | clock_running
+
+// In each of these, something above No. 4's row is about to come or go.
+fn just_before(upheaval: Upheaval) -> BrowserTab {
+  if upheaval == :hours_shown { return carried_over([3, 2, 4, 1]) }
+  tab = open_tab("/")
+  match upheaval {
+    :warning_shown => {
+      tab.store(:unsent, "notebook", "damaged")
+      tab.reload()
+    }
+    :missed_end => miss(tab, () => press_court_button(tab, "End No. 2"))
+    :missed_ready => {
+      change_case(tab, 3, "Hold as not ready")
+      miss(tab, () => change_case(tab, 3, "Mark ready"))
+    }
+    else => {
+      // No. 3 is passed over until the hearing overruns to noon, and then goes ahead of No. 4.
+      change_case(tab, 3, "12:00")
+      skip(tab, 15)
+      tab.click("Run")
+      wait(3.5s)
+    }
+  }
+
+  tab
+}
+
+test "Stroke stays put whatever comes or goes above it" {
+  set_time_limit(120s)
+  tab = just_before(Upheaval.all[each(0..Upheaval.all.size)])
+  tab.resize(390, 844)
+  scroll_down(tab, each(0.0, 60.0))
+  expect_run_to_stay_put(tab, 4, 4)
 }

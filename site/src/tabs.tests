@@ -1,7 +1,7 @@
 // Several tabs share one notebook, and one of them may be behind the others.
 import test_tabs { BrowserTab, css, open_tab, wait }
 import ./reading {
-  add_case, change_case, choose, clock, confirm, last_tap, offer, open_case, own_list,
+  add_case, change_case, choose, clock, confirm, last_tap, miss, offer, open_case, own_list,
   press_court_button, put_on_call, rows, set_hours, skip, standing, strokes,
 }
 
@@ -19,15 +19,6 @@ test "two tabs add to the same record" {
   for tab in [first, second] {
     expect (clock(tab), strokes(tab, 3)) == ("11:44", "9 unspent")
   }
-}
-
-// Leaves the tab as if another had taken these steps while it was frozen, and it hadn't heard.
-fn miss(tab: BrowserTab, steps: fn()) {
-  before = tab.stored(:unsent, "notebook")
-  steps()
-  after = tab.stored(:unsent, "notebook")
-  tab.store(:unsent, "notebook", before)
-  tab.store(:unsent, "notebook", after, is_heard: false)
 }
 
 test "a tab that still shows yesterday's list can't wipe the one that's been started today" {
