@@ -48,7 +48,6 @@ h1, h2 {
   display: flex;
   flex-direction: column;
   width: min(100%, 34rem);
-  min-height: 100dvh;
   background: var(--paper);
   box-shadow: 0 0 0 2px var(--ink);
 }

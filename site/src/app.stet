@@ -16,6 +16,7 @@ import ./views/order_panel { OrderPanel }
 import ./views/own_list_notice { OwnListNotice }
 import ./views/panels { Panel }
 import ./views/record { Record }
+import ./views/row_hold
 import ./views/score { Score }
 
 const config = site.Config { base: "./" }
@@ -27,14 +28,14 @@ claim before Notebook.restart_practice { dialog.confirm returned true }
 
 view Page() {
   <div class="light spread" class.left-handed={desk.is_left_handed}>
-    <main class="tally-sheet">
+    <main class="tally-sheet" style.min-height="max(100dvh, {row_hold.least_height}px)">
       <header class="masthead">
         <h1>"Courtroom Minutes Tally"</h1>
         <p>
           if desk.is_practicing { "Practice" } else { {locale.date(desk.own_date, :month_and_day)} }
         </p>
       </header>
-      <div class="pinned"><Score/><Gauge/></div>
+      <div class="pinned" style.margin-bottom="{row_hold.room_above}px"><Score/><Gauge/></div>
       <OwnListNotice/>
       <CaseList/>
       <Dock/>

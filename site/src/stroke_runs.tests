@@ -9,7 +9,7 @@ import ./reading {
 }
 import ./rules/hours { at }
 import ./rules/notebook { LocalTime, Notebook }
-import ./thumb { has_dialog, middle_of, scroll_down, scroll_to_end, touch, touch_run }
+import ./thumb { has_dialog, middle_of, scroll_to, scroll_to_end, touch, touch_run }
 
 with test_tabs
 
@@ -87,14 +87,17 @@ fn is_in_reach(tab: BrowserTab, number: Int) -> Bool {
   top.y + top.height < middle_of(tab, stroke(number)).y < dock.y
 }
 
-// The browser scrolls by whole pixels, and a row's height has a fraction.
+// This watches the Stroke's line, since the Stroke itself sinks for a moment after a touch. The
+// browser scrolls by whole pixels, and a row's height has a fraction.
 fn expect_run_to_stay_put(tab: BrowserTab, number: Int, touches: Int) {
-  spot = middle_of(tab, stroke(number))
+  wait(1s)
+  line = css("#case-{number} .workings")
+  (spot, was_at) = (middle_of(tab, stroke(number)), tab.bounding_box(line))
   for _ in 0..touches {
     touch(tab, spot)
     wait(600ms)
-    now_at = middle_of(tab, stroke(number))
-    expect now_at.x == spot.x and (now_at.y - spot.y).abs() < 1.0
+    now_at = tab.bounding_box(line)
+    expect now_at.x == was_at.x and (now_at.y - was_at.y).abs() < 1.0
     expect last_tap(tab) == "No. {number} stroke added"
   }
 }
@@ -109,8 +112,7 @@ test "on any list, screen and scroll, each Stroke in reach stays put and adds ju
   change_case(tab, 2 + rng.below(4), ["12:45", "14:30", "15:00"][rng.below(3)])
   for scroll in [10_000.0, F64(rng.below(200)), 0.0] {
     for number in 1..=5 {
-      scroll_down(tab, -10_000.0)
-      scroll_down(tab, scroll)
+      scroll_to(tab, scroll)
       if not is_in_reach(tab, number) { continue }
       expect_run_to_stay_put(tab, number, 2)
       estimates[number - 1] += 2
@@ -141,7 +143,7 @@ fn just_before(upheaval: Upheaval) -> BrowserTab {
       change_case(tab, 3, "12:00")
       skip(tab, 15)
       tab.click("Run")
-      wait(3.5s)
+      wait(2.5s)
     }
   }
 
@@ -152,6 +154,32 @@ test "Stroke stays put whatever comes or goes above it" {
   set_time_limit(120s)
   tab = just_before(Upheaval.all[each(0..Upheaval.all.size)])
   tab.resize(390, 844)
-  scroll_down(tab, each(0.0, 60.0))
+  scroll_to(tab, each(0.0, 60.0))
   expect_run_to_stay_put(tab, 4, 4)
+}
+
+test "she can scroll away from a row that's held, and it isn't brought back" {
+  tab = open_tab("/")
+  tab.resize(390, 844)
+  tab.click("Run")
+  tab.tap(stroke(3))
+  scroll_to(tab, 200.0)
+  wait(1.5s)
+  expect clock(tab) == "11:41" and tab.bounding_box(css("html")).y == -200.0
+}
+
+test "the blank room that held a row goes at the next tap of another kind" {
+  tab = just_before(:warning_shown)
+  tab.resize(390, 844)
+  scroll_to(tab, 0.0)
+  tab.tap(stroke(3))
+  wait(5s)
+  expect room_above(tab) > 50.0
+  tab.tap("Undo")
+  expect room_above(tab) < 1.0
+}
+
+fn room_above(tab: BrowserTab) -> F64 {
+  score_box = tab.bounding_box(css(".pinned"))
+  tab.bounding_box(css(".case-list")).y - score_box.y - score_box.height
 }

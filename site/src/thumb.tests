@@ -26,6 +26,9 @@ pub fn touch_run(tab: BrowserTab, target: Str, touches: Int, apart: Duration = 6
   }
 }
 
-pub fn scroll_down(tab: BrowserTab, pixels: F64) { tab.scroll_by(css(".clock"), 0.0, pixels) }
+// Scrolls to this many pixels below the page's top.
+pub fn scroll_to(tab: BrowserTab, top: F64) {
+  tab.scroll_by(css(".clock"), 0.0, top + tab.bounding_box(css("html")).y)
+}
 
-pub fn scroll_to_end(tab: BrowserTab) { scroll_down(tab, 10_000.0) }
+pub fn scroll_to_end(tab: BrowserTab) { scroll_to(tab, 10_000.0) }

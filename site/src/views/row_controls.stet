@@ -5,11 +5,17 @@ import ../rules/forecast { Slot }
 import ../wording { clock_time }
 import ./panels
 import ./row_focus { focus_name, is_by_keyboard }
+import ./row_hold
 
 pub view RowControls(case: Case, slot: Slot?) {
   fn change_and_keep_place(change: Change, press: PointerEvent) {
     desk.change_case(case.number, change)
     if is_by_keyboard(press) { focus_name(case.number) }
+  }
+
+  fn add_stroke() {
+    row_hold.begin(case.number)
+    desk.change_case(case.number, :add_stroke)
   }
 
   <div class="place">
@@ -51,7 +57,7 @@ pub view RowControls(case: Case, slot: Slot?) {
   <button
     class="control yellow add"
     aria-label="Stroke +5 min, No. {case.number}"
-    on.click={desk.change_case(case.number, :add_stroke)}
+    on.click={add_stroke()}
   >
     "Stroke " <b>"+5" <small>" min"</small></b>
   </button>
