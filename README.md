@@ -91,7 +91,7 @@ These are proved too:
 - Send away offers the last quarter hour that's at least five minutes before the case is due, and leaves half an hour of sitting time.
 - A party on call is blue in the gauge, like one that's away.
 - Release is Menu's top item, so the others stay where they are as it comes and goes. On a short screen the items are 44 px high, so that all ten fit at 320 by 568. Below that, Menu scrolls.
-- A row's Stroke stays where it is on the screen when it's tapped, and for two seconds after, unless she scrolls or taps something else. The page scrolls to make up for whatever comes or goes. Where it can't, it leaves blank room above or below the list, until her next tap of another kind.
+- A row's Stroke stays where it is on the screen when it's tapped, and for two seconds after, unless she scrolls or taps something else. The page scrolls to make up for whatever comes or goes. Where it can't, it leaves blank room above or below the list, until her next tap of another kind. In a panel, the tally shrinks to stay on one line, so that Stroke stays put there too.
 - The score has a fixed height, and its figures shrink to make room for the two lines. On a phone 320 px wide, that holds the idle line and about ten names. A longer reminder lies over the top of whatever is below it.
 - A stroke is spent once all five of its minutes have been sat. Due times go by the exact minute, so the score can be up to four minutes gloomier for each part-heard case.
 - A saved day's taps are made again by today's rules, which also decide how much of an overrun a Stroke inks in. If one can no longer be made, such as rubbing out a stroke that now counts as spent, **Record of taps** marks it "Not counted". Undo takes it off the record like any other.

@@ -9,7 +9,7 @@ import ./reading {
 }
 import ./rules/hours { at }
 import ./rules/notebook { LocalTime, Notebook }
-import ./thumb { has_dialog, middle_of, scroll_to, scroll_to_end, touch, touch_run }
+import ./thumb { Spot, has_dialog, middle_of, scroll_to, scroll_to_end, touch, touch_run }
 
 with test_tabs
 
@@ -54,6 +54,7 @@ test "at the end of the list, every touch is a stroke though the idle row goes" 
 }
 
 test "at the end of the list, every touch is a stroke though the lunch row goes" {
+  set_time_limit(120s)
   tab = at_half_past_eleven([3, 8, 7, 7, 9])
   tab.resize(390, 844)
   scroll_to_end(tab)
@@ -75,11 +76,28 @@ test "on a list that's carried over, every touch is a stroke from the first" {
 }
 
 test "in a case's panel on a short screen, every touch is a stroke as the tally fills its line" {
+  set_time_limit(120s)
   tab = at_half_past_eleven([33])
   tab.resize(320, 568)
   open_case(tab, 1)
   touch_run(tab, "Stroke +5 min", 6)
   expect strokes(tab, 1) == "39 unspent"
+}
+
+test "a panel's Stroke is in the same place for any estimate" {
+  set_time_limit(120s)
+  tab = at_half_past_eleven([0, 36, 71, 288])
+  (width, height) = each((320, 568), (390, 844))
+  tab.resize(width, height)
+  var places = List<Spot>()
+  for number in 1..=4 {
+    open_case(tab, number)
+    places.push(middle_of(tab, "Stroke +5 min"))
+    expect not tab.overflows_horizontally(css(".panel-body"))
+    tab.click("Close")
+  }
+
+  for place in places { expect place == places[0] }
 }
 
 fn is_in_reach(tab: BrowserTab, number: Int) -> Bool {

@@ -2,6 +2,10 @@
 
 svg { width: 36px; height: 29px; overflow: visible }
 
+/* The gates shrink to fit, since a second line would push the controls from under her thumb. */
+.one-line { flex-wrap: nowrap; gap: 0 }
+.one-line svg { flex: 0 1 40px; min-width: 0 }
+
 line { stroke: var(--ink); stroke-width: 3.4; stroke-linecap: round }
 
 .spent, .struck { stroke: var(--faint); stroke-width: 2 }

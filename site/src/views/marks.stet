@@ -26,10 +26,10 @@ fn spoken(tally: Tally) -> Text {
   text
 }
 
-pub view Marks(tally: Tally, short: Int = 0) {
+pub view Marks(tally: Tally, short: Int = 0, is_one_line: Bool = false) {
   live marks = marks_of(tally, short)
 
-  <span class="marks" role="img" aria-label={spoken(tally)}>
+  <span class="marks" class.one-line={is_one_line} role="img" aria-label={spoken(tally)}>
     for gate in 0..@marks.size.ceil_div(5) {
       <svg viewBox="0 0 40 32">
         for position in gate * 5..min(gate * 5 + 5, @marks.size) {
