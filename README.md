@@ -19,7 +19,7 @@ The page opens on a made-up list with a practice clock, and a seven-step drill t
 - **Sitting hours** are the whole day's. Setting them recounts every hearing of that day, whether it's on or has stopped. That can give strokes back or spend more, but never adds or removes one, and Undo reverses it. A day has one lunch, so those fields can't serve for a second break.
 - No strokes are spent outside the hours. A hearing that's on then has **Paused / Set hours** in place of "In court", which opens Sitting hours and records no tap.
 - **Menu** adds cases, changes the order and the hours, and moves the controls for a left hand. It also leads to your own list, which runs on the real clock. Both lists are kept in the browser.
-- A new day on your own list keeps the last one's hours. Until its first tap, it shows all four times above the list, with **Change hours**. So does a list that's started again, or has had every tap undone.
+- A new day on your own list keeps the last one's hours. Until its first tap that isn't a Stroke, it shows all four times above the list, with **Change hours**. So does a list that's started again, or has had every tap undone.
 
 ### On call
 

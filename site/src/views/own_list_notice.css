@@ -1,7 +1,5 @@
 .notice { padding: 1.2rem var(--edge) 1.5rem; border-bottom: var(--line) }
 
-/* The list moves up when this goes. It's half a row high, so a second tap can't land on the next
-   case's Stroke. */
 .kept-hours {
   display: flex;
   align-items: center;

@@ -6,14 +6,16 @@ import ../desk
 import ../wording { clock_time }
 import ./panels
 
-live awaits_first_tap = not desk.is_practicing and desk.day.record.is_empty()
+// They stay through any Strokes, which would otherwise leave a blank where they had been.
+live shows_kept_hours =
+  not desk.is_practicing and desk.day.record.all(entry => entry.tap is :on_case(_, :add_stroke))
 
 pub view OwnListNotice() {
   if desk.is_save_unreadable { <UnreadableSave/> }
   if desk.is_from_another_day {
     <NewDay/>
   } else {
-    if @awaits_first_tap { <KeptHours/> }
+    if @shows_kept_hours { <KeptHours/> }
     if desk.list.cases.is_empty() { <EmptyList/> }
   }
 }
@@ -85,12 +87,12 @@ view EmptyList() {
     <h2>"Nothing is listed yet"</h2>
     <p class="hint">
       "This list runs on the real clock, and is kept only in this browser."
-      if not @awaits_first_tap {
+      if not @shows_kept_hours {
         " The court sits from {clock_time(desk.hours.opens)} to {clock_time(desk.hours.rises)}."
       }
     </p>
     <div class="controls">
-      if not @awaits_first_tap {
+      if not @shows_kept_hours {
         <button class="control" on.click={panels.open(:hours)}><b>"Change hours"</b></button>
       }
       <button class="control yellow" on.click={panels.open(:add_case)}><b>"Add a case"</b></button>

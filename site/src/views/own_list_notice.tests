@@ -15,7 +15,7 @@ fn morning_after_a_late_lunch(estimates: [Int]) -> BrowserTab {
   open_tab("/")
 }
 
-test "a day that's carried over shows the hours that it kept, until its first tap" {
+test "a day that's carried over shows the hours that it kept, until a tap that isn't a Stroke" {
   tab = morning_after_a_late_lunch([3])
   tab.click("Carry over 1 case")
   confirm(tab, "Carry over")
@@ -23,6 +23,8 @@ test "a day that's carried over shows the hours that it kept, until its first ta
   expect hours_shown(tab) == with_late_lunch and tab.is_visible("Change hours")
   expect score(tab) == "15 owed, 315 left, To spare 300"
   tab.click("Stroke +5 min, No. 1")
+  expect hours_shown(tab) == with_late_lunch
+  tab.click("Send away till 09:45, No. 1")
   expect hours_shown(tab).is_empty() and not tab.is_visible("Change hours")
   tab.click("Undo")
   expect hours_shown(tab) == with_late_lunch
@@ -57,13 +59,13 @@ test "the hours aren't shown on the practice list, or on an untouched list whose
   expect hours_shown(open_tab("/")).is_empty()
 }
 
-test "as the hours go, the next case's Stroke doesn't move under the thumb" {
+test "the hours fit a phone, and the day's first Stroke moves no row's Stroke" {
   tab = morning_after_a_late_lunch([3, 3])
   tab.resize(each(320, 390), 780)
   tab.click("Carry over 2 cases")
   confirm(tab, "Carry over")
   expect not tab.overflows_horizontally(css("html"))
-  tapped = tab.bounding_box("Stroke +5 min, No. 1")
+  places = tab.bounding_boxes(css(".add"))
   tab.click("Stroke +5 min, No. 1")
-  expect not tab.bounding_box("Stroke +5 min, No. 2").overlaps(tapped)
+  expect tab.bounding_boxes(css(".add")) == places
 }
