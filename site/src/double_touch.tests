@@ -1,7 +1,7 @@
 // The first of two touches can put another control under her thumb, which she never meant to press.
 import test_tabs { BrowserTab, css, open_tab, role, wait }
-import ./reading { last_tap, open_case, own_list, score }
-import ./thumb { has_dialog, middle_of, scroll_to_end, touch, touch_run }
+import ./reading { change_case, choose, last_tap, open_case, own_list, score }
+import ./thumb { Spot, has_dialog, middle_of, scroll_to_end, touch, touch_run }
 
 with test_tabs
 
@@ -50,4 +50,101 @@ test "quick touches on one control all count" {
   expect score(tab) == "300 owed, 230 left, Over by 70"
   touch_run(tab, "Undo", 4, apart: 250ms)
   expect score(tab) == "280 owed, 230 left, Over by 50"
+}
+
+type Scene = list | menu | case_panel | rename | add_case | order | question
+
+// Shows the scene on a fresh practice list, and returns a selector for the things to touch in it.
+fn show(tab: BrowserTab, scene: Scene) -> Text {
+  tab.store(:unsent, "notebook", none)
+  tab.reload()
+  match scene {
+    :list => return ":is(#case-3, #case-4) :is(.heading, .place button)"
+    :menu => {
+      tab.click("Menu")
+      return "[role=menuitem], .clock, button.court"
+    }
+    :case_panel => open_case(tab, 5)
+    :rename => change_case(tab, 5, "Rename")
+    :add_case => choose(tab, "Add a case")
+    :order => choose(tab, "Change the order")
+    :question => choose(tab, "Start again")
+  }
+
+  // The masthead is behind the backdrop.
+  "dialog button:not(:disabled, .yellow, :has(+ .yellow), li *), .masthead"
+}
+
+// All that a touch could change.
+fn state_of(tab: BrowserTab) -> (Text, Text?, Int) {
+  (tab.screen(), tab.stored(:unsent, "notebook"), tab.count(css("input:focus")))
+}
+
+test "wherever a touch takes its control away, a second one there does nothing" {
+  set_time_limit(300s)
+  scene = Scene.all[each(0..Scene.all.size)]
+  tab = open_phone()
+  for box in tab.bounding_boxes(css(show(tab, scene))) {
+    spot = Spot { x: box.x + box.width * 0.6, y: box.y + box.height / 2.0 }
+    _ = show(tab, scene)
+    wait(1s)
+    touch(tab, spot)
+    wait(800ms)
+    after_one = state_of(tab)
+    touch(tab, spot)
+    expect state_of(tab) == after_one
+  }
+}
+
+test "a touch on the next control counts just when it's a second later, or over 20 px away" {
+  set_time_limit(120s)
+  (pause, across, down, counts) = each(
+    (999ms, 20.0, 0.0, false),
+    (1s, 20.0, 0.0, true),
+    (600ms, 21.0, 0.0, true),
+    (600ms, 16.0, 12.0, false),
+    (600ms, 16.0, 13.0, true),
+  )
+
+  tab = open_phone()
+  box = tab.bounding_box("Stroke +5 min, No. 4")
+  first = Spot { x: box.x.round() + 4.0, y: box.y.round() + 15.0 }
+  touch(tab, first)
+  wait(pause)
+  touch(tab, Spot { x: first.x - across, y: first.y + down })
+  expect last_tap(tab) == if counts { "No. 4 told 12:15" } else { "No. 4 stroke added" }
+}
+
+test "the second runs from the last touch that counted, and not from one that did nothing" {
+  tab = open_phone()
+  open_case(tab, 5)
+  touch_run(tab, "16:00", 3)
+  expect away(tab) == ["4", "5"]
+}
+
+test "a touch that misses every control doesn't stop the next one" {
+  tab = open_phone()
+  top = tab.bounding_box(css("#case-2 .heading")).y
+  touch(tab, Spot { x: 100.0, y: top - 18.0 })
+  expect not has_dialog(tab)
+  wait(600ms)
+  touch(tab, Spot { x: 100.0, y: top + 1.0 })
+  expect has_dialog(tab)
+}
+
+test "the mouse and the keyboard can follow a touch at once" {
+  tab = open_phone()
+  open_case(tab, 5)
+  spot = middle_of(tab, "16:00")
+  touch(tab, spot)
+  wait(600ms)
+  if each(true, false) {
+    tab.point_at(css("html"), spot.x, spot.y - tab.bounding_box(css("html")).y)
+    tab.pointer_down()
+    tab.pointer_up()
+  } else {
+    tab.press_in("Send away till 12:15, No. 4", "enter")
+  }
+
+  expect away(tab) == ["4", "5"]
 }
