@@ -97,6 +97,7 @@ These are proved too:
 - A saved day's taps are made again by today's rules, which also decide how much of an overrun a Stroke inks in. If one can no longer be made, such as rubbing out a stroke that now counts as spent, **Record of taps** marks it "Not counted". Undo takes it off the record like any other.
 - An overrun is drawn in broken red strokes, and owes nothing. The next Stroke inks those in, and adds one to spend.
 - An estimate of more than 24 hours is refused.
+- A touch does nothing if it comes less than a second after the last touch that counted, is within 20 px of it, and lands on a different control. What's outside a panel, a question or Menu is a control too, since it closes them. Runs of touches on one control all count, and the mouse and the keyboard aren't affected. The page can't know what she meant, so a slower second touch presses whatever has come under her thumb, and a quick one that she did mean has to be made again.
 - A double click on the main button (Call, End or Ring) counts once, and so do touches that are less than half a second apart.
 - By keyboard, the focus goes to a case's name after its Send away, Ring or Mark ready, and when a panel that was opened from its row closes. A touch or a click doesn't move it.
 - A half-entered case is kept if its form closes, until the page is reloaded. Closing Rename or Sitting hours cancels it.

@@ -9,6 +9,7 @@ import ./views/case_form { AddCasePanel, RenamePanel }
 import ./views/case_list { CaseList }
 import ./views/case_panel { CasePanel }
 import ./views/dock { Dock }
+import ./views/double_touch { DoubleTouchGuard }
 import ./views/gauge { Gauge }
 import ./views/hours_panel { HoursPanel }
 import ./views/manual { Manual }
@@ -42,6 +43,7 @@ view Page() {
     </main>
     <aside class="facing-page before"><h2>"Instructions"</h2><div><Manual/></div></aside>
     <aside class="facing-page after"><h2>"Record of taps"</h2><div><Record/></div></aside>
+    <DoubleTouchGuard/>
     <OpenPanel/>
     <dialog.ConfirmDialog/>
     <toasts.ToastList/>

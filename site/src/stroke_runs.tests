@@ -140,9 +140,15 @@ test "on any list, screen and scroll, each Stroke in reach stays put and adds ju
   for i, count in estimates { expect tab.count(css("#case-{i + 1} .stroke")) == count }
 }
 
-type Upheaval = hours_shown | warning_shown | missed_end | missed_ready | clock_running
+type Upheaval =
+  | hours_shown
+  | warning_shown
+  | missed_end
+  | missed_ready
+  | missed_time
+  | clock_running
 
-// In each of these, something above No. 4's row is about to come or go.
+// In each of these, something above No. 4's row is about to come or go, or the row is to move.
 fn just_before(upheaval: Upheaval) -> BrowserTab {
   if upheaval == :hours_shown { return carried_over([3, 2, 4, 1]) }
   tab = open_tab("/")
@@ -156,6 +162,7 @@ fn just_before(upheaval: Upheaval) -> BrowserTab {
       change_case(tab, 3, "Hold as not ready")
       miss(tab, () => change_case(tab, 3, "Mark ready"))
     }
+    :missed_time => miss(tab, () => change_case(tab, 4, "16:15"))
     else => {
       // No. 3 is passed over until the hearing overruns to noon, and then goes ahead of No. 4.
       change_case(tab, 3, "12:00")

@@ -55,6 +55,7 @@ pub view RowControls(case: Case, slot: Slot?) {
     }
   </div>
   <button
+    id="case-{case.number}-stroke"
     class="control yellow add"
     aria-label="Stroke +5 min, No. {case.number}"
     on.click={add_stroke()}

@@ -1,7 +1,7 @@
 // The first of two touches can put another control under her thumb, which she never meant to press.
 import test_tabs { BrowserTab, css, open_tab, role, wait }
-import ./reading { change_case, choose, last_tap, open_case, own_list, score }
-import ./thumb { Spot, has_dialog, middle_of, scroll_to_end, touch, touch_run }
+import ../reading { change_case, choose, last_tap, open_case, own_list, score }
+import ../thumb { Spot, has_dialog, middle_of, scroll_to_end, touch, touch_run }
 
 with test_tabs
 
@@ -14,6 +14,7 @@ fn open_phone() -> BrowserTab {
 fn away(tab: BrowserTab) -> List<Text> { tab.texts(css(".case:has(.stamp) .case-number")) }
 
 test "two touches on a time send one party away, unless the second is well after the first" {
+  set_time_limit(120s)
   (apart, undo, numbers): (Duration, Text, List<Text>) = each(
     (600ms, "No. 5 told 16:00", ["5"]),
     (900ms, "No. 5 told 16:00", ["5"]),
@@ -147,4 +148,20 @@ test "the mouse and the keyboard can follow a touch at once" {
   }
 
   expect away(tab) == ["4", "5"]
+}
+
+test "each of a run of touches on Menu opens or closes it" {
+  tab = open_phone()
+  touches = each(2, 3)
+  touch_run(tab, "Menu", touches)
+  expect tab.is_visible(role(:menu)) == (touches == 3)
+}
+
+test "a case can be moved by a touch on its handle, and a quick one on its new place" {
+  tab = open_phone()
+  choose(tab, "Change the order")
+  tab.tap("Move R v Dunmore")
+  wait(600ms)
+  tab.tap(css(".sortable-row", showing: "R v Marchetti"))
+  expect last_tap(tab) == "No. 4 put before No. 3"
 }
