@@ -1,6 +1,7 @@
 // A tab that's left open over an update may find a save that it can't read.
+import random
 import test_tabs { BrowserTab, css, open_tab, wait }
-import ./reading { choose, last_tap, own_list, score }
+import ./reading { change_case, choose, clock, confirm, last_tap, open_case, own_list, score }
 import ./thumb { middle_of, scroll_to, touch }
 
 with test_tabs
@@ -44,4 +45,114 @@ test "a tab that can't read a newer save says so where she can see it, and leave
 
   expect not tab.is_visible("Use my left hand")
   expect score(tab) == "170 owed, 230 left, To spare 60"
+}
+
+// Between them, these reach the save by each of the page's ways.
+type Errand =
+  | skip
+  | run
+  | give_time
+  | release
+  | add_case
+  | undo
+  | switch_hands
+  | switch_drill
+  | switch_lists
+  | start_again
+
+// Takes each step but the last, and returns the control that makes the change.
+fn prepare(tab: BrowserTab, errand: Errand) -> Text {
+  match errand {
+    :skip => "Skip 5"
+    :run => "Run"
+    :undo => "Undo"
+    :give_time => {
+      open_case(tab, 5)
+      "16:00"
+    }
+    :add_case => {
+      choose(tab, "Add a case")
+      tab.type("Name", "R v Ash")
+      "Add to the list"
+    }
+    :start_again => {
+      choose(tab, "Start again")
+      css("dialog button", text: "Start again")
+    }
+    :release => in_menu(tab, "Release till 14:00")
+    :switch_hands => in_menu(tab, "Use my left hand")
+    :switch_drill => in_menu(tab, "Hide the drill")
+    :switch_lists => in_menu(tab, "Go to my own list")
+  }
+}
+
+fn in_menu(tab: BrowserTab, item: Text) -> Text {
+  tab.click("Menu")
+  item
+}
+
+test "whatever she's doing, a tab saves nothing until it can read the save again" {
+  set_time_limit(120s)
+  tab = open_tab("/")
+  tab.click("Mark ready, No. 6")
+  good = save_of(tab)
+  control = prepare(tab, Errand.all[each(0..Errand.all.size)])
+  bad = each(newer(good), good[..200], "")
+  is_heard = each(false, true)
+  tab.store(:unsent, "notebook", bad, is_heard)
+  if not is_heard { tab.click(control) }
+  wait(3s)
+  expect tab.is_visible(warning) and save_of(tab) == bad
+  expect tab.stored_keys(:unsent) == ["notebook"]
+  expect score(tab) == "310 owed, 230 left, Over by 80"
+
+  tab.store(:unsent, "notebook", good)
+  expect not tab.is_visible(warning)
+  wait(1s)
+  tab.click(control)
+  wait(1.5s)
+  expect save_of(tab) != good
+}
+
+test "through any run of saves, taps and reloads, only a save that it opened on is started afresh" {
+  set_time_limit(120s)
+  var rng = random.new(u64(each(0..10)))
+  tab = open_tab("/")
+  tab.click("Skip 5")
+  good = save_of(tab)
+  var is_lost = false
+  for step in 0..30 {
+    match rng.below(5) {
+      0 => {
+        tab.store(:unsent, "notebook", "damaged {step}", is_heard: rng.below(2) == 0)
+        is_lost = true
+      }
+      1 => {
+        tab.store(:unsent, "notebook", good + " ".repeat(step))
+        is_lost = false
+      }
+      2 => {
+        tab.reload()
+        is_lost = false
+      }
+      else => {
+        before = save_of(tab)
+        if not tab.is_visible(warning) { tab.click("Skip 5") }
+        expect (save_of(tab) == before) == is_lost and tab.is_visible(warning) == is_lost
+      }
+    }
+  }
+}
+
+test "a practice clock that's running saves nothing, and goes on when the save can be read" {
+  tab = open_tab("/")
+  tab.click("Run")
+  wait(2.5s)
+  good = save_of(tab)
+  tab.store(:unsent, "notebook", newer(good), is_heard: each(false, true))
+  wait(5s)
+  expect save_of(tab) == newer(good) and clock(tab) == "11:42" and tab.is_visible(warning)
+  tab.store(:unsent, "notebook", good, is_heard: each(false, true))
+  wait(2s)
+  expect clock(tab) == "11:44" and not tab.is_visible(warning)
 }
