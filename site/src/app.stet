@@ -14,6 +14,7 @@ import ./views/gauge { Gauge }
 import ./views/hours_panel { HoursPanel }
 import ./views/manual { Manual }
 import ./views/order_panel { OrderPanel }
+import ./views/out_of_date { OutOfDate }
 import ./views/own_list_notice { OwnListNotice }
 import ./views/panels { Panel }
 import ./views/record { Record }
@@ -26,6 +27,9 @@ const config = site.Config { base: "./" }
 claim before Notebook.clear_own_list { dialog.confirm returned true }
 claim before Notebook.move_to_today { dialog.confirm returned true }
 claim before Notebook.restart_practice { dialog.confirm returned true }
+
+// No control or timer saves anything until it has checked what it would write over.
+claim before Storage.set { desk.check_save returned true }
 
 view Page() {
   <div class="light spread" class.left-handed={desk.is_left_handed}>
@@ -46,6 +50,7 @@ view Page() {
     <DoubleTouchGuard/>
     <OpenPanel/>
     <dialog.ConfirmDialog/>
+    <OutOfDate/>
     <toasts.ToastList/>
   </div>
 }

@@ -1,4 +1,5 @@
 // The clerk's desk: what's saved, the day that's showing, and every way to change them.
+import json
 import locale
 import storage
 import time
@@ -12,17 +13,27 @@ import ./rules/reminder { to_ring_now }
 import ./rules/running_order { RunningOrder }
 import ./wording { explain }
 
+const save_key = "notebook"
+
 var blank_notebook = Notebook(local_time())
 
 // A phone often kills its browser, and this area doesn't lose the latest taps when it does.
-live saved = storage.slot("notebook", @blank_notebook, area: :unsent)
+live saved = storage.slot(save_key, @blank_notebook, area: :unsent)
+
+// The last save that this tab could read, or else the one that it opened on.
+var known_save = Storage.get(:unsent, save_key)
+
+// The save has since changed to something that this tab can't read.
+pub var is_out_of_date = false
+
+live other_tabs = storage.watch(save_key, on.outside_change: check_save())
 
 var phone_time = local_time()
 
 // The passing of real time isn't saved until the next tap, so an idle tab never writes.
 live notebook = at_time(@saved.value, @phone_time)
 
-pub live is_save_unreadable = @saved.is_unreadable
+pub live is_save_unreadable = @saved.is_unreadable and not @is_out_of_date
 pub live is_practicing = @notebook.is_practicing
 pub live is_left_handed = @notebook.is_left_handed
 pub live is_drill_hidden = @notebook.is_drill_hidden
@@ -57,9 +68,23 @@ task watch_the_clock {
   }
 }
 
+// Looks at the save afresh, and returns whether this tab may write over it.
+pub fn check_save() -> ignorable Bool {
+  save = Storage.get(:unsent, save_key)
+  if save != @known_save and save is some(text) and json.try_decode<Notebook>(text) is none {
+    @is_out_of_date = true
+    return false
+  }
+
+  if @is_out_of_date { @saved.read_again() }
+  (@known_save, @is_out_of_date) = (save, false)
+  true
+}
+
 // This reads the clock afresh, since a phone that has just woken may not have ticked yet. It
 // returns false, and tells the clerk why, if the change is refused.
 fn write(make_change: pure fn(edit Notebook, LocalTime) fails Refusal) -> ignorable Bool {
+  if not check_save() { return false }
   time_now = local_time()
   @phone_time = time_now
   @saved.change(it => {
@@ -70,6 +95,7 @@ fn write(make_change: pure fn(edit Notebook, LocalTime) fails Refusal) -> ignora
     return false
   }
 
+  @known_save = Storage.get(:unsent, save_key)
   true
 }
 

@@ -1,8 +1,8 @@
 // A tab that's left open over an update may find a save that it can't read.
 import random
 import test_tabs { BrowserTab, css, open_tab, wait }
-import ./reading { change_case, choose, clock, confirm, last_tap, open_case, own_list, score }
-import ./thumb { middle_of, scroll_to, touch }
+import ../reading { change_case, choose, clock, confirm, last_tap, open_case, own_list, score }
+import ../thumb { middle_of, scroll_to, touch }
 
 with test_tabs
 
@@ -21,7 +21,7 @@ fn newer(save: Str) -> Text {
 }
 
 fn expect_warning_in_view(tab: BrowserTab, height: F64) {
-  box = tab.bounding_box(css("*", text: warning))
+  box = tab.bounding_box(css("p", text: warning))
   expect box.y >= 0.0 and box.y + box.height <= height
 }
 
@@ -155,4 +155,52 @@ test "a practice clock that's running saves nothing, and goes on when the save c
   tab.store(:unsent, "notebook", good, is_heard: each(false, true))
   wait(2s)
   expect clock(tab) == "11:44" and not tab.is_visible(warning)
+}
+
+test "the warning is above an open panel, outlasts Escape, and leaves the panel as it was" {
+  tab = open_tab("/")
+  tab.resize(320, 568)
+  tab.click("Skip 5")
+  good = save_of(tab)
+  change_case(tab, 3, "Rename")
+  tab.type("Name", "R v Ash")
+  tab.store(:unsent, "notebook", newer(good))
+  for _ in 0..3 { tab.press("escape") }
+
+  tab.click(css("p", text: warning))
+  expect_warning_in_view(tab, 568.0)
+  expect not tab.is_visible("What was saved here can’t be read")
+  tab.store(:unsent, "notebook", good)
+  tab.click("Save")
+  expect tab.texts(css("#case-3 .title b")) == ["R v Ash"]
+}
+
+test "a tap that saves nothing also brings up the warning, in a tab that hasn't heard" {
+  tab = open_tab("/")
+  tab.store(:unsent, "notebook", "damaged", is_heard: false)
+  tab.click(each("Menu", css("#case-3 .heading")))
+  expect tab.is_visible(warning) and tab.count(css("dialog, .main-menu")) == 1
+}
+
+test "a page that opened on an unreadable save is out of date once that has changed" {
+  tab = open_tab("/")
+  tab.store(:unsent, "notebook", "damaged")
+  tab.reload()
+  expect not tab.is_visible(warning)
+  has_saved = each(false, true)
+  if has_saved { tab.click("Skip 5") }
+  tab.store(:unsent, "notebook", if has_saved { "damaged" } else { "damaged further" })
+  expect tab.is_visible(warning)
+}
+
+test "a change that couldn't be saved isn't written later, over a save that can't be read" {
+  tab = open_tab("/")
+  tab.set_storage_full(true)
+  tab.click("Mark ready, No. 6")
+  tab.set_storage_full(false)
+  tab.store(:unsent, "notebook", "damaged", is_heard: each(false, true))
+  wait(2m)
+  tab.hide()
+  tab.reload()
+  expect save_of(tab) == "damaged"
 }
