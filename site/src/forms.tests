@@ -1,0 +1,49 @@
+// Saving a form never takes back a change that the form didn't show.
+import test_tabs { BrowserTab, css, open_tab }
+import ./reading { change_case, choose, last_tap, miss, score, set_hours, strokes }
+
+with test_tabs
+
+const list_has_changed = "The list has changed in another tab, so nothing was done. Look again."
+
+fn title(tab: BrowserTab, number: Int) -> List<Text> { tab.texts(css("#case-{number} .title > *")) }
+
+fn rename(tab: BrowserTab, number: Int, field: Str, text: Str) {
+  change_case(tab, number, "Rename")
+  tab.type(field, text)
+  tab.click("Save")
+}
+
+test "Set hours is refused if another tab has changed the hours, and works when it's opened again" {
+  (tab, other) = (open_tab("/"), open_tab("/"))
+  choose(tab, "Sitting hours")
+  set_hours(other, [("Lunch ends", "14:30")])
+  tab.type("Court rises", "17:00")
+  tab.click("Set hours")
+  for either in [tab, other] { expect score(either) == "280 owed, 200 left, Over by 80" }
+
+  expect tab.is_visible(list_has_changed) and tab.count(css("dialog")) == 0
+  set_hours(tab, [("Court rises", "17:00")])
+  for either in [tab, other] { expect score(either) == "280 owed, 230 left, Over by 50" }
+}
+
+test "Rename is refused if another tab has renamed that case" {
+  (tab, other) = (open_tab("/"), open_tab("/"))
+  change_case(tab, 3, "Rename")
+  rename(other, 3, "Name", "R v Marchant")
+  tab.type("Matter", "Bail")
+  tab.click("Save")
+  expect title(tab, 3) == ["R v Marchant", "Sentence"]
+  expect tab.is_visible(list_has_changed) and tab.count(css("dialog")) == 0
+}
+
+test "Rename isn't stopped by a stroke on that case, or by renaming another" {
+  (tab, other) = (open_tab("/"), open_tab("/"))
+  change_case(tab, 3, "Rename")
+  other.click("Stroke +5 min, No. 3")
+  rename(other, 4, "Name", "R v Dunne")
+  tab.type("Matter", "Bail")
+  tab.click("Save")
+  expect (title(tab, 3), strokes(tab, 3)) == (["R v Marchetti", "Bail"], "7 unspent")
+  expect title(tab, 4)[0] == "R v Dunne"
+}
