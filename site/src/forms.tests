@@ -47,3 +47,51 @@ test "Rename isn't stopped by a stroke on that case, or by renaming another" {
   expect (title(tab, 3), strokes(tab, 3)) == (["R v Marchetti", "Bail"], "7 unspent")
   expect title(tab, 4)[0] == "R v Dunne"
 }
+
+// Each field of the two forms, with something new to put in it.
+table Field    | label: Str     | text: Str | is_hours: Bool {
+  opens        | "Court sits"   | "09:30"   | true
+  rises        | "Court rises"  | "17:00"   | true
+  lunch_starts | "Lunch starts" | "12:45"   | true
+  lunch_ends   | "Lunch ends"   | "14:30"   | true
+  case_name    | "Name"         | "R v Ash" | false
+  matter       | "Matter"       | "Bail"    | false
+}
+
+fn open_form(tab: BrowserTab, field: Field) {
+  if field.is_hours { choose(tab, "Sitting hours") } else { change_case(tab, 3, "Rename") }
+}
+
+fn save_form(tab: BrowserTab, field: Field) {
+  tab.type(field.label, field.text)
+  tab.click(if field.is_hours { "Set hours" } else { "Save" })
+}
+
+test "whichever field another tab changes, that change stands, and only its own form is refused" {
+  set_time_limit(120s)
+  (theirs, hers) = (Field.all[each(0..Field.all.size)], each(Field.rises, Field.matter))
+  (tab, other) = (open_tab("/"), open_tab("/"))
+  open_form(tab, hers)
+  open_form(other, theirs)
+  if each(false, true) {
+    miss(tab, () => save_form(other, theirs))
+  } else {
+    save_form(other, theirs)
+  }
+
+  save_form(tab, hers)
+  is_refused = theirs.is_hours == hers.is_hours
+  expect tab.is_visible(list_has_changed) == is_refused and tab.count(css("dialog")) == 0
+  expect tab.count(css(".record li")) == if is_refused { 1 } else { 2 }
+  open_form(tab, theirs)
+  expect tab.value(theirs.label) == theirs.text
+}
+
+test "a change that has been put back doesn't stop a form" {
+  (tab, other) = (open_tab("/"), open_tab("/"))
+  choose(tab, "Sitting hours")
+  set_hours(other, [("Lunch ends", "14:30")])
+  if each(false, true) { other.click("Undo") } else { set_hours(other, [("Lunch ends", "14:00")]) }
+  save_form(tab, :rises)
+  expect last_tap(tab) == "Hours set, rising at 17:00"
+}

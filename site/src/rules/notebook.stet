@@ -2,7 +2,7 @@
 // so trying something out never touches a real list.
 import json { Json }
 import time { Date }
-import ./cases { Refusal, could_ring_for, is_ring_time }
+import ./cases { Case, Refusal, could_ring_for, is_ring_time }
 import ./court_list { CourtList, Release, Tap, accepts }
 import ./day { Day, Entry }
 import ./hours { Minute, last_minute, usual_hours }
@@ -62,6 +62,17 @@ spec fn is_as_she_saw(day: Day, seen: Day) -> Bool {
   day.opening == seen.opening and day.record == seen.record
 }
 
+spec fn replaces_only_what_was_shown(earlier: CourtList, later: CourtList, shown: CourtList) -> Bool {
+  (later.hours == earlier.hours or shown.hours == earlier.hours)
+    and every case in earlier.cases { has_name_of(later, case) or has_name_of(shown, case) }
+}
+
+spec fn has_name_of(list: CourtList, case: Case) -> Bool {
+  any listed in list.cases {
+    listed.number == case.number and listed.name == case.name and listed.matter == case.matter
+  }
+}
+
 // `seen` is the day that was on her screen, which another tab may have changed since.
 pub fn Notebook.tap(edit self, tap: Tap, seen: Day) {
   spec day = showing(old self)
@@ -70,6 +81,9 @@ pub fn Notebook.tap(edit self, tap: Tap, seen: Day) {
   claim if succeeds {
     only_records(old self, self, day.record + [Entry { time: day.now, tap }])
   }
+
+  // No tap replaces hours, a name or a matter that she wasn't shown.
+  claim if succeeds { replaces_only_what_was_shown(day.list(), showing(self).list(), seen.list()) }
 
   if not @open_day().goes_on_from(seen) { fail Refusal.list_has_changed }
   @day_to_change().tap(tap)
