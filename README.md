@@ -103,6 +103,7 @@ These are proved too:
 - A half-entered case is kept if its form closes, until the page is reloaded. Closing Rename or Sitting hours cancels it.
 - A case that starts before the court rises is above the rule, even if it won't finish.
 - Tabs share both lists. A tap or an Undo goes to the list that its tab was showing, and is judged by what was last saved. It's refused, and the tab catches up, if it could change a case or take back a tap that she hasn't seen. A panel closes if another tab switches or replaces its list, or undoes a tap from before it opened.
+- **Set hours** is refused if the saved hours aren't those that its form opened with, and Rename's **Save** if that case's name or matter isn't, whether or not her tab has heard of the change. The form closes, no tap is recorded, and she's told that the list has changed. Other taps in another tab don't stop either form.
 - If the save changes to something that an open tab can't read, as after an update, that tab refuses every tap and saves nothing, even with the practice clock running. It says "This tab is out of date. Reload it before you go on." in front of everything else. A tab that hasn't heard of the change finds out at its next tap. That ends if the save becomes readable again, and any open panel is as she left it.
 - On any other date, even an earlier one, the clerk's own list stops at 23:59, and goes on if its date comes back. An empty list moves to the new date by itself, and keeps only its hours.
 - On another date, the page offers to carry over the cases that weren't ended or put off, numbered afresh from 1, with their unspent strokes and without their notices or the times that were given. Undo can't reverse that, starting empty or **Start again**, so each asks first.

@@ -114,6 +114,9 @@ pub fn tap(tap: Tap) -> ignorable Bool { write_on_open_day((it, seen) => it.tap(
 
 pub fn change_case(number: Int, change: Change) -> ignorable Bool { tap(:on_case(number, change)) }
 
+// A form goes on showing the day that it opened on, whatever this tab has heard of since.
+pub fn save_form(tap: Tap, opened_on: Day) { write_on_open_day((it, _) => it.tap(tap, opened_on)) }
+
 // The time on the screen may have just passed, so this gives the time of the tap itself.
 pub fn ask_back(number: Int) -> Bool {
   write_on_open_day((it, seen) => it.tap(:on_case(number, :send_away(it.open_day().now)), seen))

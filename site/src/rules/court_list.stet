@@ -122,6 +122,12 @@ pub fn CourtList.apply(edit self, tap: Tap, now: Minute) {
     }
   }
 
+  // No tap changes a case's name or matter, unless it renames that case.
+  claim every earlier in old @cases {
+    has_name_of(self, earlier)
+      or (tap is :on_case(number, :rename(_, _)) and number == earlier.number)
+  }
+
   match tap {
     :on_case(number, change) => @change_case(number, change, now)
     :add_case(name, matter, strokes) => {
@@ -184,6 +190,12 @@ pub spec fn accepts(list: CourtList, tap: Tap, now: Minute) -> Bool {
 // Its parties are waiting their turn, and as things stand have to be here before this time.
 pub spec fn is_kept_waiting(case: Case, until: Minute) -> Bool {
   case.stage == :waiting and case.notice is none and not (case.told is some(time) and time >= until)
+}
+
+pub spec fn has_name_of(list: CourtList, case: Case) -> Bool {
+  any listed in list.cases {
+    listed.number == case.number and listed.name == case.name and listed.matter == case.matter
+  }
 }
 
 spec fn is_listed(list: CourtList, number: Int) -> Bool {

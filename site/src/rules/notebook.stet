@@ -2,8 +2,8 @@
 // so trying something out never touches a real list.
 import json { Json }
 import time { Date }
-import ./cases { Case, Refusal, could_ring_for, is_ring_time }
-import ./court_list { CourtList, Release, Tap, accepts }
+import ./cases { Refusal, could_ring_for, is_ring_time }
+import ./court_list { CourtList, Release, Tap, accepts, has_name_of }
 import ./day { Day, Entry }
 import ./hours { Minute, last_minute, usual_hours }
 import ./practice { practice_day }
@@ -62,31 +62,70 @@ spec fn is_as_she_saw(day: Day, seen: Day) -> Bool {
   day.opening == seen.opening and day.record == seen.record
 }
 
-spec fn replaces_only_what_was_shown(earlier: CourtList, later: CourtList, shown: CourtList) -> Bool {
+spec fn replaces_only_what_was_shown(
+  earlier: CourtList,
+  later: CourtList,
+  shown: CourtList,
+) -> Bool {
   (later.hours == earlier.hours or shown.hours == earlier.hours)
     and every case in earlier.cases { has_name_of(later, case) or has_name_of(shown, case) }
 }
 
-spec fn has_name_of(list: CourtList, case: Case) -> Bool {
-  any listed in list.cases {
-    listed.number == case.number and listed.name == case.name and listed.matter == case.matter
+// What the form that makes this tap showed her is still what's saved. Other taps have no form.
+spec fn is_form_current(tap: Tap, saved: CourtList, shown: CourtList) -> Bool {
+  match tap {
+    :set_hours(_) => saved.hours == shown.hours
+    :on_case(number, :rename(_, _)) => every case in saved.cases {
+      if case.number == number { has_name_of(shown, case) }
+    }
+    else => true
   }
 }
 
-// `seen` is the day that was on her screen, which another tab may have changed since.
+// `seen` is the day that was on her screen, or that her form opened on. Another tab may have
+// changed it since.
 pub fn Notebook.tap(edit self, tap: Tap, seen: Day) {
   spec day = showing(old self)
-  claim succeeds == (has_all_she_saw(day, seen) and accepts(day.list(), tap, day.now))
+  claim succeeds
+    == (has_all_she_saw(day, seen)
+      and accepts(day.list(), tap, day.now)
+      and is_form_current(tap, day.list(), seen.list()))
   claim if fails { identical(self, old self) }
   claim if succeeds {
     only_records(old self, self, day.record + [Entry { time: day.now, tap }])
   }
 
   // No tap replaces hours, a name or a matter that she wasn't shown.
-  claim if succeeds { replaces_only_what_was_shown(day.list(), showing(self).list(), seen.list()) }
+  claim if succeeds and showing(self).list() returns later {
+    replaces_only_what_was_shown(day.list(), later, seen.list())
+  }
 
-  if not @open_day().goes_on_from(seen) { fail Refusal.list_has_changed }
+  saved = @open_day()
+  if not saved.goes_on_from(seen) or is_from_stale_form(tap, saved, seen) {
+    fail Refusal.list_has_changed
+  }
+
+  proof current_form_loses_nothing(tap, saved.list(), seen.list(), saved.now)
   @day_to_change().tap(tap)
+}
+
+proof fn current_form_loses_nothing(tap: Tap, saved: CourtList, shown: CourtList, now: Minute) {
+  claim if is_form_current(tap, saved, shown) and saved.after(tap, now) is some(later) {
+    replaces_only_what_was_shown(saved, later, shown)
+  }
+}
+
+// A form saves all of its fields, even those that she left alone.
+fn is_from_stale_form(tap: Tap, saved: Day, seen: Day) -> Bool {
+  match tap {
+    :set_hours(_) => saved.list().hours != seen.list().hours
+    :on_case(number, :rename(_, _)) => {
+      (some(case), some(shown)) =
+        (saved.list().find(number), seen.list().find(number)) else return true
+      case.name != shown.name or case.matter != shown.matter
+    }
+    else => false
+  }
 }
 
 // The time that they're given comes from the saved day and its clock, and not from her screen.

@@ -1,7 +1,7 @@
 // The forms that add a case and correct its name.
 import unicode
 import ../desk
-import ../rules/cases { Tally }
+import ../rules/cases { Change, Tally }
 import ./estimate { Estimate }
 import ./panels { Panel }
 
@@ -39,11 +39,13 @@ pub view AddCasePanel() {
 }
 
 pub view RenamePanel(number: Int) {
+  var opened_on = desk.day
   var name = desk.list.find(number)?.name else ""
   var matter = desk.list.find(number)?.matter else ""
 
   fn save() {
-    desk.change_case(number, :rename(unicode.trim(@name), unicode.trim(@matter)))
+    renaming = Change.rename(unicode.trim(@name), unicode.trim(@matter))
+    desk.save_form(:on_case(number, renaming), @opened_on)
     panels.close()
   }
 

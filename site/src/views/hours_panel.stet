@@ -4,6 +4,7 @@ import ../rules/hours { Hours, minute_of, time_of }
 import ./panels { Panel }
 
 pub view HoursPanel() {
+  var opened_on = desk.day
   var opens: TimeOfDay? = time_of(desk.hours.opens)
   var rises: TimeOfDay? = time_of(desk.hours.rises)
   var lunch_starts: TimeOfDay? = time_of(desk.hours.lunch_starts)
@@ -12,7 +13,7 @@ pub view HoursPanel() {
   live entered = read_hours(@opens, @lunch_starts, @lunch_ends, @rises)
 
   fn save() {
-    desk.tap(:set_hours(@entered else return))
+    desk.save_form(:set_hours(@entered else return), @opened_on)
     panels.close()
   }
 
