@@ -45,7 +45,7 @@ Release is for "Anyone we won't reach before lunch isn't needed till two".
 
 ## The rules, and what's proved
 
-These are proved of every answer that the code in site/src/rules gives. Drawing and saving those answers is only tested, and REVIEWS.md lists the known bugs.
+These are proved of every answer that the code in site/src/rules gives. Drawing and saving those answers is only tested.
 
 | Rule | What's proved | Where |
 |-|-|-|
@@ -59,7 +59,7 @@ These are proved of every answer that the code in site/src/rules gives. Drawing 
 
 These are proved too:
 
-- **Taps.** In a tab that's up to date, each is accepted exactly when it makes sense. For instance, a case can be called just when it's waiting, its party is neither away nor on call, and the court is free. A tap that's refused changes nothing. A tap on a case leaves the others alone, renaming changes neither its strokes nor its time, and moving it changes only the order. The court hears at most one case at a time, and no two cases share a number. A saved tap is left uncounted just when today's rules would have refused it.
+- **Taps.** In a tab that's up to date, each is accepted exactly when it makes sense, apart from a form that the rule for forms refuses. For instance, a case can be called just when it's waiting, its party is neither away nor on call, and the court is free. A tap that's refused changes nothing. A tap on a case leaves the others alone, renaming changes neither its strokes nor its time, and moving it changes only the order. The court hears at most one case at a time, and no two cases share a number. A saved tap is left uncounted just when today's rules would have refused it.
 - **The forecast.** It has each ready case once, with no overlaps. The hearing that's on comes first, and then always a party that can start soonest, as soon as they can. Each gets the time that it has to go, or else all that's left, and the rest is what won't fit. The heavy rule falls after the last case that's on, or is due before the court rises. Usually several could start then, and taking them in the list's order is only tested.
 - **The red line.** Won't fit is the time that the forecast's cases have to go, less what it gives them, and idle is the rest of the sitting time until the last of them is over. If the score has time to spare while any minute won't fit, the line is called for.
 - **Send away** offers a party that's waiting, and is neither away nor on call, the last quarter hour that's at least ten minutes off, is at least five minutes before their turn, and leaves at least half an hour of sitting time, whenever there is one.
@@ -67,8 +67,12 @@ These are proved too:
 - **The reminder** picks from the forecast, in its order, just the parties that it's time to ring. It's never too late to ring any of them, and the time that they'd be given is no later than they're due.
 - **Release** is till the end of lunch, and names just the cases that are described above, lowest first. There's one to offer just when lunch is yet to end, the court sits when it does, and there's such a case. It's then accepted as one tap, unless her tab hasn't shown one of those cases, or the rule below for a tab that's behind refuses it.
 - **The two lists.** A tap or an Undo on one leaves the other alone, and the practice clock leaves the clerk's own alone. Her list follows the phone's clock just when it has the phone's date, and otherwise stands at 23:59. The clock never takes a case or a tap from a list that has cases. Carrying over keeps just the cases and strokes that are described below, and does nothing to a list that's already today's.
-- **A tab that's behind.** A tap is accepted only if the saved day began with the same list as the one on her screen, and has every tap that she saw. Undo, and Start again on her own list, go through just when it has those taps and no more. So Undo takes back the last tap that she saw. No claim stops her other taps from replacing a time, a name or hours that another tab has set, or Start today empty and Carry over from discarding that tab's taps.
-- **Start again, Start today empty and Carry over** only happen after she has said yes to a question. These claims are in app.stet, and cover every control on the page, but not what the question says. They rely on Stet's experimental model of pages.
+- **A tab that's behind.** A tap is accepted only if the saved day began with the same list as the one on her screen, and has every tap that she saw. Undo, and Start again on her own list, go through just when it has those taps and no more. So Undo takes back the last tap that she saw. No claim stops her other taps from replacing a time that another tab has set, or Start today empty and Carry over from discarding that tab's taps.
+- **Forms.** No tap replaces hours, a name or a matter that differ from those of the day that she was shown. Set hours and Rename are refused just when what they'd replace does differ, or by the rule above. That each form is judged by the day that it opened on is only tested.
+- **Start again, Start today empty and Carry over** only happen after she has said yes to a question. The claims don't cover what the question says.
+- **Nothing is saved** until the tab has checked the save, and that check has said yes. That the check says no to a save that the tab has stopped being able to read is only tested.
+
+Those last two are claims in app.stet, and cover every control and timer on the page. They rely on Stet's experimental model of pages.
 
 **Only tested.** Apart from those last claims, the proofs stop at the rules, and don't cover desk.stet or the views.
 
@@ -79,8 +83,9 @@ These are proved too:
 - That the forecast follows the list's order. The forecast, the red line's figures and the time that each case was heard are compared with models that sit through the day a minute at a time.
 - Where the rows for lunch and idle time fall, the minutes of an overrun, the times in a case's panel, and the reason that's given for a refusal.
 - That the red line is left out unless both figures are above zero, and when Paused, Not counted and a new day's hours are shown.
-- Saving, opening a day that this or an earlier version saved, two tabs at once, and a tab that has missed another's save.
-- Reading the phone's clock and time zone, the drill, the focus and the layout, including whether a control stays under her thumb.
+- Saving, opening a day that this or an earlier version saved, two tabs at once, a tab that has missed another's save, and the warning in one that's out of date.
+- Reading the phone's clock and time zone, the drill, the focus and the layout.
+- That Stroke stays under her thumb, which is tried on drawn lists, screens and scrolls, and that a second touch on another control does nothing, which is tried in the list, Menu, the panels and a question.
 
 **Checked at run time.** A saved notebook is checked as it's read, for times within the day, hours in order, at most one hearing, no hearing on call, and cases numbered from 1 with no repeats. If it fails as the page opens, the page says so and starts with new lists, and the next save keeps the old text in the browser as `notebook.unread`. Arithmetic that isn't proved safe has a guard, which stops that tap or view if it fails.
 
@@ -110,7 +115,7 @@ These are proved too:
 
 ## The code
 
-site/src/rules has the rules, with no vars or views. desk.stet holds the state and saves it, and site/src/views draws it.
+site/src/rules has the rules, with no vars or views. desk.stet holds the state and saves it, and site/src/views draws it. There, row_hold.stet keeps Stroke in place, and double_touch.stet hears every touch first, so a new kind of control that isn't a button or a field has to be named in it.
 
 It uses Stet's look, icons, dialog, menus, toasts and extra/sortable. It leaves out these parts:
 

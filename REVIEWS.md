@@ -1,5 +1,7 @@
 # Reviews
 
+Bugs 1 to 4 are fixed. So are the slow double taps on a time, on Mark ready and on Start again, and the panel's Stroke that dropped. The owner has left the other questions as built. The reviews are as they were written.
+
 ## 2027-01-08, at ab65c5e
 
 I tried the built page in Chromium, with a mouse, a keyboard and emulated touch, from 320 px wide upward. Nothing was tried on a real phone.
