@@ -1,5 +1,6 @@
 import test_tabs { css, open_tab }
-import ./reading { choose, last_tap, notes, rows, score, skip, standing, strokes }
+import ./helpers/reading { last_tap, notes, rows, score, standing, strokes }
+import ./helpers/steps { choose, skip }
 
 with test_tabs
 

@@ -1,7 +1,8 @@
 // A hectic day: taps in any order, with the brief's rules read back from the page after each.
 import random
 import test_tabs { BrowserTab, css, open_tab }
-import ./reading { clock, last_tap, put_on_call, rows, skip, standing }
+import ./helpers/reading { clock, last_tap, rows, standing }
+import ./helpers/steps { put_on_call, skip }
 
 with test_tabs
 

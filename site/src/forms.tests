@@ -1,6 +1,8 @@
 // Saving a form never takes back a change that the form didn't show.
 import test_tabs { BrowserTab, css, open_tab }
-import ./reading { change_case, choose, last_tap, miss, score, set_hours, strokes }
+import ./helpers/reading { last_tap, score, strokes }
+import ./helpers/saves { miss }
+import ./helpers/steps { change_case, choose, set_hours }
 
 with test_tabs
 

@@ -1,7 +1,6 @@
 import test_tabs { css, open_tab, wait }
-import ./reading {
-  clock, court_button, notes, press_court_button, rows, score, skip, standing, strokes,
-}
+import ./helpers/reading { clock, court_button, notes, rows, score, standing, strokes }
+import ./helpers/steps { press_court_button, skip }
 
 with test_tabs
 

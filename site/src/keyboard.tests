@@ -1,5 +1,5 @@
 import test_tabs { css, open_tab }
-import ./reading { put_on_call, set_hours }
+import ./helpers/steps { put_on_call, set_hours }
 
 with test_tabs
 

@@ -1,5 +1,6 @@
 import test_tabs { BrowserTab, css, open_tab, role }
-import ./reading { choose, last_tap, open_case, put_on_call }
+import ./helpers/reading { last_tap }
+import ./helpers/steps { choose, open_case, put_on_call }
 
 with test_tabs
 

@@ -1,8 +1,8 @@
 // Going on call, and coming off it without being rung.
 import test_tabs { css, open_tab }
-import ./reading {
-  change_case, choose, last_tap, notes, offer, open_case, press_court_button, put_on_call, rows,
-  score, set_hours, standing,
+import ./helpers/reading { last_tap, notes, offer, rows, score, standing }
+import ./helpers/steps {
+  change_case, choose, open_case, press_court_button, put_on_call, set_hours,
 }
 
 with test_tabs

@@ -1,9 +1,8 @@
 // A test's clock starts just after 09:00 UTC on March 1.
 import test_tabs { BrowserTab, css, open_blank_tab, open_tab, role, wait }
-import ./reading {
-  choose, clock, confirm, court_button, last_tap, open_case, own_list, press_court_button, rows,
-  score, skip, standing, strokes,
-}
+import ./helpers/opening { own_list }
+import ./helpers/reading { clock, court_button, last_tap, rows, score, standing, strokes }
+import ./helpers/steps { choose, confirm, open_case, press_court_button, skip }
 
 with test_tabs
 

@@ -1,8 +1,9 @@
 // Releasing the afternoon's cases till after lunch.
 import test_tabs { BrowserTab, css, open_tab, role, wait }
-import ./reading {
-  add_case, change_case, choose, last_tap, offer, own_list, press_court_button, put_on_call, score,
-  set_hours, skip, standing,
+import ./helpers/opening { own_list }
+import ./helpers/reading { last_tap, offer, score, standing }
+import ./helpers/steps {
+  add_case, change_case, choose, press_court_button, put_on_call, set_hours, skip,
 }
 
 with test_tabs

@@ -1,9 +1,8 @@
 // Ringing a party that's on call, and the reminder to. A test's clock starts just after 09:00.
 import test_tabs { BrowserTab, css, open_tab, wait }
-import ./reading {
-  change_case, choose, clock, confirm, court_button, last_tap, notes, offer, own_list,
-  press_court_button, put_on_call, rows, score, skip, standing,
-}
+import ./helpers/opening { own_list }
+import ./helpers/reading { clock, court_button, last_tap, notes, offer, rows, score, standing }
+import ./helpers/steps { change_case, choose, confirm, press_court_button, put_on_call, skip }
 
 with test_tabs
 

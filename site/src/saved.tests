@@ -1,7 +1,8 @@
 // The list is replayed from the saved taps, so a change to a rule can alter a day that's already on
 // someone's phone, even if it still reads. This is such a day, with a tap of every kind.
 import test_tabs { BrowserTab, css, open_tab }
-import ./reading { choose, clock, last_tap, notes, open_case, rows, score, set_hours, strokes }
+import ./helpers/reading { clock, last_tap, notes, rows, score, strokes }
+import ./helpers/steps { choose, open_case, set_hours }
 
 with test_tabs
 

@@ -3,13 +3,13 @@ import json
 import random
 import test_tabs { BrowserTab, css, open_tab, wait }
 import time { Date }
-import ./reading {
-  change_case, choose, clock, confirm, last_tap, miss, open_case, own_list, press_court_button,
-  score, skip, strokes,
-}
+import ./helpers/opening { own_list }
+import ./helpers/reading { clock, has_dialog, last_tap, score, strokes }
+import ./helpers/saves { miss }
+import ./helpers/steps { change_case, choose, confirm, open_case, press_court_button, skip }
+import ./helpers/thumb { Spot, middle_of, scroll_to, scroll_to_end, touch, touch_run }
 import ./rules/hours { at }
 import ./rules/notebook { LocalTime, Notebook }
-import ./thumb { Spot, has_dialog, middle_of, scroll_to, scroll_to_end, touch, touch_run }
 
 with test_tabs
 

@@ -1,8 +1,11 @@
 // Several tabs share one notebook, and one of them may be behind the others.
-import test_tabs { BrowserTab, css, open_tab, wait }
-import ./reading {
-  add_case, change_case, choose, clock, confirm, last_tap, miss, offer, open_case, own_list,
-  press_court_button, put_on_call, rows, set_hours, skip, standing, strokes,
+import test_tabs { css, open_tab, wait }
+import ./helpers/opening { own_list }
+import ./helpers/reading { clock, last_tap, offer, rows, standing, strokes }
+import ./helpers/saves { miss }
+import ./helpers/steps {
+  add_case, change_case, choose, confirm, open_case, press_court_button, put_on_call, set_hours,
+  skip,
 }
 
 with test_tabs

@@ -1,5 +1,6 @@
 import test_tabs { BrowserTab, css, open_tab }
-import ../reading { choose, notes, open_case, rows, score, strokes }
+import ../helpers/reading { notes, rows, score, strokes }
+import ../helpers/steps { choose, open_case }
 
 with test_tabs
 

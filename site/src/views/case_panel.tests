@@ -1,8 +1,7 @@
 import test_tabs { css, open_tab }
-import ../reading {
-  court_button, notes, open_case, own_list, press_court_button, rows, score, skip, standing,
-  strokes,
-}
+import ../helpers/opening { own_list }
+import ../helpers/reading { court_button, notes, rows, score, standing, strokes }
+import ../helpers/steps { open_case, press_court_button, skip }
 
 with test_tabs
 

@@ -1,7 +1,9 @@
 // The first of two touches can put another control under her thumb, which she never meant to press.
 import test_tabs { BrowserTab, css, open_tab, role, wait }
-import ../reading { change_case, choose, last_tap, open_case, own_list, score }
-import ../thumb { Spot, has_dialog, middle_of, scroll_to_end, touch, touch_run }
+import ../helpers/opening { own_list }
+import ../helpers/reading { has_dialog, last_tap, score }
+import ../helpers/steps { change_case, choose, open_case }
+import ../helpers/thumb { Spot, middle_of, scroll_to_end, touch, touch_run }
 
 with test_tabs
 

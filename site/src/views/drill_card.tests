@@ -1,5 +1,6 @@
 import test_tabs { BrowserTab, css, open_tab }
-import ../reading { choose, last_tap, open_case, press_court_button, put_on_call, skip, standing }
+import ../helpers/reading { last_tap, standing }
+import ../helpers/steps { choose, open_case, press_court_button, put_on_call, skip }
 
 with test_tabs
 

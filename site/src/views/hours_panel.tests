@@ -1,7 +1,6 @@
 import test_tabs { css, open_tab }
-import ../reading {
-  change_case, choose, clock, notes, press_court_button, score, set_hours, skip, standing, strokes,
-}
+import ../helpers/reading { clock, notes, score, standing, strokes }
+import ../helpers/steps { change_case, choose, press_court_button, set_hours, skip }
 
 with test_tabs
 

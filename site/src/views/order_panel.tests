@@ -1,5 +1,6 @@
 import test_tabs { css, open_tab }
-import ../reading { choose, last_tap, rows, score }
+import ../helpers/reading { last_tap, rows, score }
+import ../helpers/steps { choose }
 
 test "moving a case up brings its time forward" with test_tabs {
   tab = open_tab("/")

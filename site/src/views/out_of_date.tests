@@ -1,8 +1,10 @@
 // A tab that's left open over an update may find a save that it can't read.
 import random
 import test_tabs { BrowserTab, css, open_tab, wait }
-import ../reading { change_case, choose, clock, confirm, last_tap, open_case, own_list, score }
-import ../thumb { middle_of, scroll_to, touch }
+import ../helpers/opening { own_list }
+import ../helpers/reading { clock, score }
+import ../helpers/steps { change_case, choose, open_case }
+import ../helpers/thumb { middle_of, scroll_to, touch }
 
 with test_tabs
 

@@ -1,5 +1,7 @@
 import test_tabs { BrowserTab, css, open_tab, wait }
-import ../reading { choose, confirm, own_list, score, set_hours }
+import ../helpers/opening { own_list }
+import ../helpers/reading { score }
+import ../helpers/steps { choose, confirm, set_hours }
 
 with test_tabs
 

@@ -1,7 +1,7 @@
 import test_tabs { BrowserTab, css, open_tab, wait }
-import ../reading {
-  change_case, clock, last_tap, own_list, press_court_button, score, set_hours, skip,
-}
+import ../helpers/opening { own_list }
+import ../helpers/reading { clock, last_tap, score }
+import ../helpers/steps { change_case, press_court_button, set_hours, skip }
 
 with test_tabs
 

@@ -1,5 +1,7 @@
 import test_tabs { BrowserTab, css, open_tab }
-import ../reading { change_case, open_case, own_list, rows, score }
+import ../helpers/opening { own_list }
+import ../helpers/reading { rows, score }
+import ../helpers/steps { change_case, open_case }
 
 with test_tabs
 

@@ -1,5 +1,6 @@
 // Helpers that touch a place on the screen, as a thumb does, whatever has come to be there.
 import test_tabs { BrowserTab, css, wait }
+import ./reading { has_dialog }
 
 pub data Spot { x: F64, y: F64 }
 
@@ -7,8 +8,6 @@ pub fn middle_of(tab: BrowserTab, target: Str) -> Spot {
   box = tab.bounding_box(target)
   Spot { x: box.x + box.width / 2.0, y: box.y + box.height / 2.0 }
 }
-
-pub fn has_dialog(tab: BrowserTab) -> Bool { tab.count(css("dialog")) > 0 }
 
 pub fn touch(tab: BrowserTab, spot: Spot) {
   surface = css(if has_dialog(tab) { "dialog" } else { "html" })
