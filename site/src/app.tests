@@ -1,4 +1,5 @@
 import test_tabs { css, open_tab }
+import ./helpers/opening { open_phone }
 import ./helpers/reading { last_tap, notes, rows, score, standing, strokes }
 import ./helpers/steps { choose, skip }
 
@@ -69,8 +70,7 @@ test "Undo names the last tap, and takes the taps back one at a time" {
 }
 
 test "on a phone, the menu opens the record and the instructions" {
-  tab = open_tab("/")
-  tab.resize(390, 800)
+  tab = open_phone(390, 800)
   tab.click("Send away till 12:15, No. 4")
   skip(tab, 5)
   tab.click("Mark ready, No. 6")

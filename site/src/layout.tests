@@ -1,17 +1,12 @@
-import test_tabs { BrowserTab, css, open_tab, role }
+import test_tabs { css, role }
+import ./helpers/opening { open_phone }
 import ./helpers/reading { last_tap }
 import ./helpers/steps { choose, open_case, put_on_call }
 
 with test_tabs
 
-fn open_phone(width: Int = 390) -> BrowserTab {
-  tab = open_tab("/")
-  tab.resize(width, 780)
-  tab
-}
-
 test "a long name fits a small phone, and every control is big enough for a thumb" {
-  tab = open_phone(width: 320)
+  tab = open_phone(320, 780)
   open_case(tab, 3)
   tab.click("Rename")
   tab.type("Name", "W".repeat(60))
@@ -25,7 +20,7 @@ test "a long name fits a small phone, and every control is big enough for a thum
 
 test "Stroke stays under the thumb while its tally grows past lunch and the end of the day" {
   set_time_limit(120s)
-  tab = open_phone()
+  tab = open_phone(390, 780)
   button = "Stroke +5 min, No. 3"
   place = tab.bounding_box(button)
   for _ in 0..40 { tab.click(button) }
@@ -36,8 +31,7 @@ test "Stroke stays under the thumb while its tally grows past lunch and the end 
 
 test "the whole menu fits a small phone, with Release, for either hand" {
   set_time_limit(120s)
-  tab = open_tab("/")
-  tab.resize(320, 568)
+  tab = open_phone(320, 568)
   if each(false, true) { choose(tab, "Use my left hand") }
   tab.click("Menu")
   (menu, items) = (tab.bounding_box(css(".main-menu")), tab.bounding_boxes(role(:menuitem)))
@@ -57,7 +51,7 @@ test "the whole menu fits a small phone, with Release, for either hand" {
 }
 
 test "using the menu doesn't scroll the list" {
-  tab = open_phone()
+  tab = open_phone(390, 780)
   place = tab.bounding_box(css("#case-3"))
   choose(tab, "Sitting hours")
   tab.click("Close")
@@ -65,7 +59,7 @@ test "using the menu doesn't scroll the list" {
 }
 
 test "the controls move to the left for a left hand, and stay there" {
-  tab = open_phone()
+  tab = open_phone(390, 780)
   controls = ["Stroke +5 min, No. 3", css("button.court")]
   for control in controls { expect tab.bounding_box(control).x > 190.0 }
 
@@ -75,7 +69,7 @@ test "the controls move to the left for a left hand, and stay there" {
 }
 
 test "a party on call fits a phone, in its row and in its panel" {
-  tab = open_phone(width: each(320, 390))
+  tab = open_phone(each(320, 390), 780)
   put_on_call(tab, 5, 20)
   for part in ["html", "#case-5 .on-call", "#case-5 .notes", ".score > :first-child"] {
     expect not tab.overflows_horizontally(css(part))

@@ -1,8 +1,8 @@
-// A test's clock starts just after 09:00 UTC on March 1.
-import test_tabs { BrowserTab, css, open_blank_tab, open_tab, role, wait }
-import ./helpers/opening { own_list }
+// Her own list, its clock and the change of day. A test starts just after 09:00 UTC on March 1.
+import test_tabs { BrowserTab, css, open_tab, role, wait }
+import ./helpers/opening { open_in_time_zone, own_list, reopen_after }
 import ./helpers/reading { clock, court_button, last_tap, rows, score, standing, strokes }
-import ./helpers/steps { choose, confirm, open_case, press_court_button, skip }
+import ./helpers/steps { carry_over, choose, confirm, open_case, press_court_button, skip }
 
 with test_tabs
 
@@ -13,16 +13,12 @@ test "the clerk's own list follows the real clock" {
   wait(1h + 1s)
   press_court_button(tab, "Call No. 1")
   expect standing(tab, 1) == "On since 10:00"
-  tab.close()
-  wait(12m)
-  reopened = open_tab("/")
+  reopened = reopen_after(tab, 12m)
   expect (clock(reopened), score(reopened)) == ("10:12", "20 owed, 318 left, To spare 298")
 }
 
 test "Undo doesn't rewind the real clock" {
-  own_list([6]).close()
-  wait(1h)
-  tab = open_tab("/")
+  tab = reopen_after(own_list([6]), 1h)
   for label in ["Call No. 1", "End No. 1"] { press_court_button(tab, label) }
 
   wait(5m + 1s)
@@ -31,18 +27,14 @@ test "Undo doesn't rewind the real clock" {
 }
 
 test "Call waits for the court to sit, in the morning and after lunch" {
-  own_list([6]).close()
-  wait(each(59m, 4h + 59m))
-  tab = open_tab("/")
+  tab = reopen_after(own_list([6]), each(59m, 4h + 59m))
   expect tab.is_disabled(css("button.court"))
   wait(61s)
   expect tab.is_enabled(css("button.court"))
 }
 
 test "a tap is timed by the phone's clock, even if the page hasn't ticked yet" {
-  own_list([3]).close()
-  wait(59.5s)
-  tab = open_tab("/")
+  tab = reopen_after(own_list([3]), 59.5s)
   wait(0.7s)
   expect clock(tab) == "09:00"
   tab.click("Stroke +5 min, No. 1")
@@ -55,9 +47,7 @@ fn panel_as_the_minute_turns() -> BrowserTab {
   first = own_list([3])
   open_case(first, 1)
   first.click("15:00")
-  first.close()
-  wait(59.5s)
-  tab = open_tab("/")
+  tab = reopen_after(first, 59.5s)
   open_case(tab, 1)
   wait(0.7s)
   expect clock(tab) == "09:00"
@@ -87,9 +77,7 @@ test "nothing that a case's panel offers is refused because the minute has turne
 }
 
 test "the clock is in the phone's own time zone" {
-  tab = open_blank_tab()
-  tab.set_time_zone("Asia/Kolkata")
-  tab.visit("/")
+  tab = open_in_time_zone("Asia/Kolkata")
   choose(tab, "Go to my own list")
   expect (clock(tab), score(tab)) == ("14:30", "0 owed, 120 left, To spare 120")
 }
@@ -149,38 +137,29 @@ test "the next morning, unheard cases carry over without yesterday's times" {
     yesterday.click(label)
   }
 
-  yesterday.close()
-  wait(24h)
-  tab = open_tab("/")
+  tab = reopen_after(yesterday, 24h)
   expect tab.is_visible("This is the list for Mar 1") and standing(tab, 2) == "Not reached"
-  tab.click("Carry over 1 case")
-  confirm(tab, "Carry over")
+  carry_over(tab, cases: 1)
   expect rows(tab, ".case-list") == ["1 Due 10:00"] and tab.texts(css(".title b")) == ["Case 2"]
   expect score(tab) == "15 owed, 330 left, To spare 315" and tab.is_visible("Mar 2")
 }
 
 test "the list stops if the phone's date goes back" {
   own_list([3]).close()
-  tab = open_blank_tab()
-  tab.set_time_zone("Pacific/Honolulu")
-  tab.visit("/")
+  tab = open_in_time_zone("Pacific/Honolulu")
   expect tab.is_visible("This is the list for Mar 1")
   expect (clock(tab), score(tab)) == ("23:59", "15 owed, 0 left, Over by 15")
 }
 
 test "the list stops at midnight on a page that's left open" {
-  own_list([3]).close()
-  wait(14h + 58m)
-  tab = open_tab("/")
+  tab = reopen_after(own_list([3]), 14h + 58m)
   expect clock(tab) == "23:58" and not tab.is_visible("This is the list for Mar 1")
   wait(3m)
   expect clock(tab) == "23:59" and tab.is_visible("This is the list for Mar 1")
 }
 
 test "an empty list moves to the new day by itself" {
-  own_list([]).close()
-  wait(24h)
-  tab = open_tab("/")
+  tab = reopen_after(own_list([]), 24h)
   expect tab.is_visible("Nothing is listed yet") and tab.is_visible("Mar 2")
 }
 
@@ -188,9 +167,7 @@ test "a case can be added just as an empty list moves to the new day" {
   yesterday = own_list([])
   for label in ["Change hours", "Set hours"] { yesterday.click(label) }
 
-  yesterday.close()
-  wait(14h + 59m + 59.5s)
-  tab = open_tab("/")
+  tab = reopen_after(yesterday, 14h + 59m + 59.5s)
   tab.click("Add a case")
   tab.type("Name", "R v Ash")
   wait(0.7s)
@@ -204,9 +181,7 @@ test "a new day can start empty, and keeps the court's hours" {
   choose(yesterday, "Sitting hours")
   yesterday.type("Court rises", "16:00")
   yesterday.click("Set hours")
-  yesterday.close()
-  wait(24h)
-  tab = open_tab("/")
+  tab = reopen_after(yesterday, 24h)
   tab.click("Start today empty")
   confirm(tab, "Start empty")
   expect score(tab) == "0 owed, 300 left, To spare 300" and tab.is_disabled("Undo")
@@ -217,9 +192,7 @@ test "moving to another date asks first, so a slip doesn't lose the times that w
   open_case(first, 1)
   first.click("15:00")
   first.close()
-  tab = open_blank_tab()
-  tab.set_time_zone("Pacific/Honolulu")
-  tab.visit("/")
+  tab = open_in_time_zone("Pacific/Honolulu")
   tab.click(each("Start today empty", "Carry over 1 case"))
   tab.press("escape")
   expect tab.is_visible("This is the list for Mar 1") and last_tap(tab) == "No. 1 told 15:00"

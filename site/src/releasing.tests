@@ -1,6 +1,6 @@
 // Releasing the afternoon's cases till after lunch.
 import test_tabs { BrowserTab, css, open_tab, role, wait }
-import ./helpers/opening { own_list }
+import ./helpers/opening { own_list, reopen_after }
 import ./helpers/reading { last_tap, offer, score, standing }
 import ./helpers/steps {
   add_case, change_case, choose, press_court_button, put_on_call, set_hours, skip,
@@ -122,9 +122,7 @@ test "it isn't offered if the court doesn't sit after lunch, or there's no lunch
 }
 
 test "it's refused if lunch has just ended, though Menu still shows it" {
-  own_list([1]).close()
-  wait(4h + 59m + 59.5s)
-  tab = open_tab("/")
+  tab = reopen_after(own_list([1]), 4h + 59m + 59.5s)
   wait(0.7s)
   release(tab)
   expect tab.is_visible("There’s nobody to release.") and last_tap(tab) == "Case 1 added"

@@ -1,8 +1,8 @@
 // Ringing a party that's on call, and the reminder to. A test's clock starts just after 09:00.
 import test_tabs { BrowserTab, css, open_tab, wait }
-import ./helpers/opening { own_list }
+import ./helpers/opening { open_phone, own_list, reopen_after }
 import ./helpers/reading { clock, court_button, last_tap, notes, offer, rows, score, standing }
-import ./helpers/steps { change_case, choose, confirm, press_court_button, put_on_call, skip }
+import ./helpers/steps { carry_over, change_case, choose, press_court_button, put_on_call, skip }
 
 with test_tabs
 
@@ -17,13 +17,6 @@ fn one_case_on_call() -> BrowserTab {
   tab = own_list([6])
   put_on_call(tab, 1, 30)
   tab
-}
-
-// The page is closed for the wait, so that the test needn't run each tick of its clock.
-fn reopen_after(edit tab: BrowserTab, time: Duration) {
-  tab.close()
-  wait(time)
-  tab = open_tab("/")
 }
 
 test "ringing gives a party their notice from the tap, and Undo doesn't rewind it" {
@@ -72,36 +65,33 @@ test "a case has no Ring until it's ready" {
 test "the main button rings the next case, whose notice runs through lunch" {
   var tab = one_case_on_call()
   expect (standing(tab, 1), court_button(tab)) == ("Due 10:00", "Ring No. 1: For 10:00")
-  reopen_after(edit tab, 40m)
+  tab = reopen_after(tab, 40m)
   expect standing(tab, 1) == "Due 10:10"
-  reopen_after(edit tab, 3h)
+  tab = reopen_after(tab, 3h)
   expect (clock(tab), row(tab, 1)) == ("12:40", "Due 14:00, On call Ring for 14:00")
-  reopen_after(edit tab, 1h)
+  tab = reopen_after(tab, 1h)
   press_court_button(tab, "Ring No. 1")
   expect (offer(tab, 1), court_button(tab)) == ("Away till 14:10", "Call No. 1: Not before 14:10")
 }
 
 test "a party that's never rung ends up too late, and is carried over without their notice" {
-  var tab = one_case_on_call()
-  reopen_after(edit tab, 6h + 59m)
+  var tab = reopen_after(one_case_on_call(), 6h + 59m)
   expect row(tab, 1) == "Due 16:29, Ring now for 16:29"
-  reopen_after(edit tab, 1m)
+  tab = reopen_after(tab, 1m)
   expect row(tab, 1) == "Not reached, On call Too late" and reminder(tab) is none
   expect tab.count(css(".place button")) == 0 and tab.is_disabled(css("button.court"))
-  reopen_after(edit tab, 17h)
-  tab.click("Carry over 1 case")
-  confirm(tab, "Carry over")
+  tab = reopen_after(tab, 17h)
+  carry_over(tab, cases: 1)
   expect (notes(tab, 1), offer(tab, 1)) == ("30 min", "Send away till 09:45")
 }
 
 test "a Ring is timed by the tap, even if the page hasn't ticked yet" {
-  var tab = one_case_on_call()
   (later, shown, outcome) = each(
     (1h, "10:30", "No. 1 rung, told 10:31"),
     (6h + 59m, "16:29", "It’s too late to ring them today."),
   )
 
-  reopen_after(edit tab, later + 59.5s)
+  tab = reopen_after(one_case_on_call(), later + 59.5s)
   wait(0.7s)
   expect offer(tab, 1).ends_with(shown)
   tab.click(css(each("button.on-call", "button.court")))
@@ -111,7 +101,7 @@ test "a Ring is timed by the tap, even if the page hasn't ticked yet" {
 test "a double click on End doesn't ring the next case" {
   var tab = own_list([1, 1])
   put_on_call(tab, 2, 10)
-  reopen_after(edit tab, 1h)
+  tab = reopen_after(tab, 1h)
   press_court_button(tab, "Call No. 1")
   tab.double_click(css("button.court"))
   expect (last_tap(tab), court_button(tab)) == ("No. 1 ended", "Ring No. 2: For 10:10")
@@ -147,17 +137,15 @@ test "the reminder names the soonest due first, and a party that isn't rung lose
 }
 
 test "the reminder comes by itself, before the court opens and during lunch" {
-  var tab = one_case_on_call()
   (later, before, after) = each((24m, "09:24", "09:25"), (4h + 24m, "13:24", "13:25"))
-  reopen_after(edit tab, later)
+  tab = reopen_after(one_case_on_call(), later)
   expect clock(tab) == before and reminder(tab) is none
   wait(61s)
   expect clock(tab) == after and reminder(tab) == "Ring now: No. 1"
 }
 
 test "both lines can be read on a small phone" {
-  var tab = one_case_on_call()
-  reopen_after(edit tab, 6h + 45m)
+  tab = reopen_after(one_case_on_call(), 6h + 45m)
   tab.resize(320, 568)
   expect standing(tab, 1) == "Due 16:15"
   expect tab.texts(css(".scoreboard p")) == ["30 min idle, 15 min won’t fit", "Ring now: No. 1"]
@@ -181,7 +169,7 @@ test "a long reminder wraps, and neither moves the rows nor covers them" {
   for i, notice in [10, 10, 20, 20, 30, 30, 30] { put_on_call(tab, i + 3, notice) }
 
   change_case(tab, 10, "16:15")
-  reopen_after(edit tab, 1h)
+  tab = reopen_after(tab, 1h)
   tab.resize(320, 568)
   top = tab.bounding_box(css(".pinned")).height
   expect reminder(tab) == "Ring now: No. 3, No. 4, No. 5, No. 6, No. 7, No. 8"
@@ -196,9 +184,8 @@ test "a long reminder wraps, and neither moves the rows nor covers them" {
 }
 
 test "no Stroke moves as the reminder goes" {
-  tab = open_tab("/")
   (width, height) = each((320, 568), (390, 780))
-  tab.resize(width, height)
+  tab = open_phone(width, height)
   put_on_call(tab, 4, 30)
   expect standing(tab, 4) == "Due 12:25" and reminder(tab) == "Ring now: No. 4"
   tab.click("Stroke +5 min, No. 3")

@@ -1,19 +1,14 @@
 // The list is replayed from the saved taps, so a change to a rule can alter a day that's already on
 // someone's phone, even if it still reads. This is such a day, with a tap of every kind.
-import test_tabs { BrowserTab, css, open_tab }
+import test_tabs { css, open_tab }
+import ./helpers/opening { open_with }
 import ./helpers/reading { clock, last_tap, notes, rows, score, strokes }
+import ./helpers/saves { unread_save }
 import ./helpers/steps { choose, open_case, set_hours }
 
 with test_tabs
 
 const saved_notebook: Str = embed "saved_notebook.json"
-
-fn open_with(notebook: Str) -> BrowserTab {
-  tab = open_tab("/")
-  tab.store(:unsent, "notebook", notebook)
-  tab.reload()
-  tab
-}
 
 test "a day that's already saved opens as it was left" {
   tab = open_with(saved_notebook)
@@ -108,7 +103,7 @@ test "the clerk is told if her save can't be read, and its text is kept" {
   tab = open_with(damaged)
   expect tab.is_visible(warning)
   tab.click("Stroke +5 min, No. 3")
-  expect not tab.is_visible(warning) and tab.stored(:unsent, "notebook.unread") == damaged
+  expect not tab.is_visible(warning) and unread_save(tab) == damaged
 }
 
 test "whichever line of a save is lost, the page shows that day or says that it can't" {

@@ -3,10 +3,10 @@ import json
 import random
 import test_tabs { BrowserTab, css, open_tab, wait }
 import time { Date }
-import ./helpers/opening { own_list }
+import ./helpers/opening { open_phone, own_list, reopen_after }
 import ./helpers/reading { clock, has_dialog, last_tap, score, strokes }
-import ./helpers/saves { miss }
-import ./helpers/steps { change_case, choose, confirm, open_case, press_court_button, skip }
+import ./helpers/saves { miss, put_save, reload_with }
+import ./helpers/steps { carry_over, change_case, choose, open_case, press_court_button, skip }
 import ./helpers/thumb { Spot, middle_of, scroll_to, scroll_to_end, touch, touch_run }
 import ./rules/hours { at }
 import ./rules/notebook { LocalTime, Notebook }
@@ -17,8 +17,7 @@ fn stroke(number: Int) -> Text { "Stroke +5 min, No. {number}" }
 
 // The list is put straight in the save, since entering it is slow in Chromium.
 fn at_half_past_eleven(estimates: [Size]) -> BrowserTab {
-  open_tab("/").close()
-  wait(2h + 30m)
+  tab = reopen_after(open_tab("/"), 2h + 30m)
   today = Date.parse("2027-03-01") else panic("that isn't a date")
   var notebook = Notebook(LocalTime { date: today, minute: at(11, 30) })
   notebook.is_practicing = false
@@ -26,18 +25,14 @@ fn at_half_past_eleven(estimates: [Size]) -> BrowserTab {
     notebook.tap(:add_case("Case {i + 1}", "", count), notebook.open_day())
   }
 
-  tab = open_tab("/")
-  tab.store(:unsent, "notebook", json.encode(notebook))
+  put_save(tab, json.encode(notebook))
   expect clock(tab) == "11:30"
   tab
 }
 
 fn carried_over(estimates: [Int]) -> BrowserTab {
-  own_list(estimates).close()
-  wait(24h)
-  tab = open_tab("/")
-  tab.click("Carry over {estimates.size} cases")
-  confirm(tab, "Carry over")
+  tab = reopen_after(own_list(estimates), 24h)
+  carry_over(tab, cases: estimates.size)
   tab
 }
 
@@ -153,10 +148,7 @@ fn just_before(upheaval: Upheaval) -> BrowserTab {
   if upheaval == :hours_shown { return carried_over([3, 2, 4, 1]) }
   tab = open_tab("/")
   match upheaval {
-    :warning_shown => {
-      tab.store(:unsent, "notebook", "damaged")
-      tab.reload()
-    }
+    :warning_shown => reload_with(tab, "damaged")
     :missed_end => miss(tab, () => press_court_button(tab, "End No. 2"))
     :missed_ready => {
       change_case(tab, 3, "Hold as not ready")
@@ -184,8 +176,7 @@ test "Stroke stays put whatever comes or goes above it" {
 }
 
 test "she can scroll away from a row that's held, and it isn't brought back" {
-  tab = open_tab("/")
-  tab.resize(390, 844)
+  tab = open_phone()
   tab.click("Run")
   tab.tap(stroke(3))
   scroll_to(tab, 200.0)

@@ -1,11 +1,11 @@
 // Several tabs share one notebook, and one of them may be behind the others.
 import test_tabs { css, open_tab, wait }
-import ./helpers/opening { own_list }
+import ./helpers/opening { own_list, reopen_after }
 import ./helpers/reading { clock, last_tap, offer, rows, standing, strokes }
 import ./helpers/saves { miss }
 import ./helpers/steps {
-  add_case, change_case, choose, confirm, open_case, press_court_button, put_on_call, set_hours,
-  skip,
+  add_case, carry_over, change_case, choose, confirm, open_case, press_court_button, put_on_call,
+  set_hours, skip,
 }
 
 with test_tabs
@@ -25,12 +25,9 @@ test "two tabs add to the same record" {
 }
 
 test "a tab that still shows yesterday's list can't wipe the one that's been started today" {
-  own_list([3]).close()
-  wait(24h)
-  tab = open_tab("/")
+  tab = reopen_after(own_list([3]), 24h)
   miss(tab, () => {
-    tab.click("Carry over 1 case")
-    confirm(tab, "Carry over")
+    carry_over(tab, cases: 1)
     open_case(tab, 1)
     tab.click("15:00")
   })
@@ -86,13 +83,8 @@ test "a tap on yesterday's No. 2 doesn't land on the case that has that number t
   yesterday = own_list([1, 2, 3])
   open_case(yesterday, 1)
   yesterday.click("Put off to another day")
-  yesterday.close()
-  wait(24h)
-  tab = open_tab("/")
-  miss(tab, () => {
-    tab.click("Carry over 2 cases")
-    confirm(tab, "Carry over")
-  })
+  tab = reopen_after(yesterday, 24h)
+  miss(tab, () => carry_over(tab, cases: 2))
 
   tab.click("Stroke +5 min, No. 2")
   expect (strokes(tab, 1), strokes(tab, 2)) == ("2 unspent", "3 unspent")

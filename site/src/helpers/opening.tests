@@ -1,19 +1,37 @@
 // Helpers that open the page, ready for a test. A test's clock starts just after 09:00 on March 1.
-import test_tabs { BrowserTab, open_tab }
-import ./steps { choose }
+import test_tabs { BrowserTab, open_blank_tab, open_tab, wait }
+import ./saves { reload_with }
+import ./steps { start_own_list }
+
+pub fn open_phone(width: Int = 390, height: Int = 844) -> BrowserTab {
+  tab = open_tab("/")
+  tab.resize(width, height)
+  tab
+}
+
+pub fn open_in_time_zone(zone: Str) -> BrowserTab {
+  tab = open_blank_tab()
+  tab.set_time_zone(zone)
+  tab.visit("/")
+  tab
+}
 
 // Opens the clerk's own list, with a case for each of these estimates.
 pub fn own_list(estimates: [Int]) -> BrowserTab {
   tab = open_tab("/")
-  choose(tab, "Go to my own list")
-  tab.click("Add a case")
-  for i, count in estimates {
-    tab.type("Name", "Case {i + 1}")
-    for _ in 0..count { tab.click("Stroke +5 min") }
+  start_own_list(tab, estimates)
+  tab
+}
 
-    tab.click("Add to the list")
-  }
+// The page is closed for the wait, so that the test needn't run each tick of its clock.
+pub fn reopen_after(tab: BrowserTab, time: Duration) -> BrowserTab {
+  tab.close()
+  wait(time)
+  open_tab("/")
+}
 
-  tab.click("Close")
+pub fn open_with(save: Str) -> BrowserTab {
+  tab = open_tab("/")
+  reload_with(tab, save)
   tab
 }

@@ -43,3 +43,22 @@ pub fn set_hours(tab: BrowserTab, times: [(Str, Str)]) {
 }
 
 pub fn confirm(tab: BrowserTab, answer: Str) { tab.click(css("dialog button", text: answer)) }
+
+// Goes to the clerk's own list, and adds a case for each of these estimates.
+pub fn start_own_list(tab: BrowserTab, estimates: [Int]) {
+  choose(tab, "Go to my own list")
+  tab.click("Add a case")
+  for i, count in estimates {
+    tab.type("Name", "Case {i + 1}")
+    for _ in 0..count { tab.click("Stroke +5 min") }
+
+    tab.click("Add to the list")
+  }
+
+  tab.click("Close")
+}
+
+pub fn carry_over(tab: BrowserTab, cases: Int) {
+  tab.click("Carry over {cases.with_noun("case", "cases")}")
+  confirm(tab, "Carry over")
+}

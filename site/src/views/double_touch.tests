@@ -1,17 +1,12 @@
 // The first of two touches can put another control under her thumb, which she never meant to press.
-import test_tabs { BrowserTab, css, open_tab, role, wait }
-import ../helpers/opening { own_list }
+import test_tabs { BrowserTab, css, role, wait }
+import ../helpers/opening { open_phone, own_list }
 import ../helpers/reading { has_dialog, last_tap, score }
+import ../helpers/saves { find_save, reload_with }
 import ../helpers/steps { change_case, choose, open_case }
 import ../helpers/thumb { Spot, middle_of, scroll_to_end, touch, touch_run }
 
 with test_tabs
-
-fn open_phone() -> BrowserTab {
-  tab = open_tab("/")
-  tab.resize(390, 844)
-  tab
-}
 
 fn away(tab: BrowserTab) -> List<Text> { tab.texts(css(".case:has(.stamp) .case-number")) }
 
@@ -59,8 +54,7 @@ type Scene = list | menu | case_panel | rename | add_case | order | question
 
 // Shows the scene on a fresh practice list, and returns a selector for the things to touch in it.
 fn show(tab: BrowserTab, scene: Scene) -> Text {
-  tab.store(:unsent, "notebook", none)
-  tab.reload()
+  reload_with(tab, none)
   match scene {
     :list => return ":is(#case-3, #case-4) :is(.heading, .place button)"
     :menu => {
@@ -80,7 +74,7 @@ fn show(tab: BrowserTab, scene: Scene) -> Text {
 
 // All that a touch could change.
 fn state_of(tab: BrowserTab) -> (Text, Text?, Int) {
-  (tab.screen(), tab.stored(:unsent, "notebook"), tab.count(css("input:focus")))
+  (tab.screen(), find_save(tab), tab.count(css("input:focus")))
 }
 
 test "wherever a touch takes its control away, a second one there does nothing" {

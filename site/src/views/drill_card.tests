@@ -1,4 +1,5 @@
 import test_tabs { BrowserTab, css, open_tab }
+import ../helpers/opening { open_phone }
 import ../helpers/reading { last_tap, standing }
 import ../helpers/steps { choose, open_case, press_court_button, put_on_call, skip }
 
@@ -39,8 +40,7 @@ test "the drill doesn't ask for a button that has gone" {
 }
 
 test "the drill stays hidden over a reload, and hiding it isn't a tap" {
-  tab = open_tab("/")
-  tab.resize(320, 568)
+  tab = open_phone(320, 568)
   choose(tab, "Hide the drill")
   tab.reload()
   expect instruction(tab) == ""

@@ -1,18 +1,15 @@
 // A tab that's left open over an update may find a save that it can't read.
 import random
 import test_tabs { BrowserTab, css, open_tab, wait }
-import ../helpers/opening { own_list }
+import ../helpers/opening { open_phone, open_with, reopen_after }
 import ../helpers/reading { clock, score }
-import ../helpers/steps { change_case, choose, open_case }
+import ../helpers/saves { put_save, save_key, save_of }
+import ../helpers/steps { change_case, choose, open_case, start_own_list }
 import ../helpers/thumb { middle_of, scroll_to, touch }
 
 with test_tabs
 
 const warning = "This tab is out of date. Reload it before you go on."
-
-fn save_of(tab: BrowserTab) -> Text {
-  tab.stored(:unsent, "notebook") else panic("there's no save")
-}
 
 // What a newer page might save: her own list, with a new kind of tap and then a time for No. 6.
 fn newer(save: Str) -> Text {
@@ -29,14 +26,13 @@ fn expect_warning_in_view(tab: BrowserTab, height: F64) {
 
 test "a tab that can't read a newer save says so where she can see it, and leaves the save alone" {
   set_time_limit(120s)
-  open_tab("/").close()
-  wait(2h + 40m)
-  tab = own_list([18, 4, 3, 3, 3, 3])
+  tab = reopen_after(open_tab("/"), 2h + 40m)
+  start_own_list(tab, [18, 4, 3, 3, 3, 3])
   tab.resize(390, 664)
   scroll_to(tab, 250.0)
   spots = ["Stroke +5 min, No. 3", "Undo", "Menu"].map(control => middle_of(tab, control))
   (save, is_heard) = (newer(save_of(tab)), each(false, true))
-  tab.store(:unsent, "notebook", save, is_heard)
+  put_save(tab, save, is_heard)
   expect tab.is_visible(warning) == is_heard
   for spot in spots {
     wait(1s)
@@ -101,14 +97,14 @@ test "whatever she's doing, a tab saves nothing until it can read the save again
   control = prepare(tab, Errand.all[each(0..Errand.all.size)])
   bad = each(newer(good), good[..200], "")
   is_heard = each(false, true)
-  tab.store(:unsent, "notebook", bad, is_heard)
+  put_save(tab, bad, is_heard)
   if not is_heard { tab.click(control) }
   wait(3s)
   expect tab.is_visible(warning) and save_of(tab) == bad
-  expect tab.stored_keys(:unsent) == ["notebook"]
+  expect tab.stored_keys(:unsent) == [save_key]
   expect score(tab) == "310 owed, 230 left, Over by 80"
 
-  tab.store(:unsent, "notebook", good)
+  put_save(tab, good)
   expect not tab.is_visible(warning)
   wait(1s)
   tab.click(control)
@@ -126,11 +122,11 @@ test "through any run of saves, taps and reloads, only a save that it opened on 
   for step in 0..30 {
     match rng.below(5) {
       0 => {
-        tab.store(:unsent, "notebook", "damaged {step}", is_heard: rng.below(2) == 0)
+        put_save(tab, "damaged {step}", is_heard: rng.below(2) == 0)
         is_lost = true
       }
       1 => {
-        tab.store(:unsent, "notebook", good + " ".repeat(step))
+        put_save(tab, good + " ".repeat(step))
         is_lost = false
       }
       2 => {
@@ -151,47 +147,44 @@ test "a practice clock that's running saves nothing, and goes on when the save c
   tab.click("Run")
   wait(2.5s)
   good = save_of(tab)
-  tab.store(:unsent, "notebook", newer(good), is_heard: each(false, true))
+  put_save(tab, newer(good), is_heard: each(false, true))
   wait(5s)
   expect save_of(tab) == newer(good) and clock(tab) == "11:42" and tab.is_visible(warning)
-  tab.store(:unsent, "notebook", good, is_heard: each(false, true))
+  put_save(tab, good, is_heard: each(false, true))
   wait(2s)
   expect clock(tab) == "11:44" and not tab.is_visible(warning)
 }
 
 test "the warning is above an open panel, outlasts Escape, and leaves the panel as it was" {
-  tab = open_tab("/")
-  tab.resize(320, 568)
+  tab = open_phone(320, 568)
   tab.click("Skip 5")
   good = save_of(tab)
   change_case(tab, 3, "Rename")
   tab.type("Name", "R v Ash")
-  tab.store(:unsent, "notebook", newer(good))
+  put_save(tab, newer(good))
   for _ in 0..3 { tab.press("escape") }
 
   tab.click(css("p", text: warning))
   expect_warning_in_view(tab, 568.0)
   expect not tab.is_visible("What was saved here can’t be read")
-  tab.store(:unsent, "notebook", good)
+  put_save(tab, good)
   tab.click("Save")
   expect tab.texts(css("#case-3 .title b")) == ["R v Ash"]
 }
 
 test "a tap that saves nothing also brings up the warning, in a tab that hasn't heard" {
   tab = open_tab("/")
-  tab.store(:unsent, "notebook", "damaged", is_heard: false)
+  put_save(tab, "damaged", is_heard: false)
   tab.click(each("Menu", css("#case-3 .heading")))
   expect tab.is_visible(warning) and tab.count(css("dialog, .main-menu")) == 1
 }
 
 test "a page that opened on an unreadable save is out of date once that has changed" {
-  tab = open_tab("/")
-  tab.store(:unsent, "notebook", "damaged")
-  tab.reload()
+  tab = open_with("damaged")
   expect not tab.is_visible(warning)
   has_saved = each(false, true)
   if has_saved { tab.click("Skip 5") }
-  tab.store(:unsent, "notebook", if has_saved { "damaged" } else { "damaged further" })
+  put_save(tab, if has_saved { "damaged" } else { "damaged further" })
   expect tab.is_visible(warning)
 }
 
@@ -200,7 +193,7 @@ test "a change that couldn't be saved isn't written later, over a save that can'
   tab.set_storage_full(true)
   tab.click("Mark ready, No. 6")
   tab.set_storage_full(false)
-  tab.store(:unsent, "notebook", "damaged", is_heard: each(false, true))
+  put_save(tab, "damaged", is_heard: each(false, true))
   wait(2m)
   tab.hide()
   tab.reload()

@@ -1,7 +1,7 @@
-import test_tabs { BrowserTab, css, open_tab, wait }
-import ../helpers/opening { own_list }
+import test_tabs { BrowserTab, css }
+import ../helpers/opening { own_list, reopen_after }
 import ../helpers/reading { score }
-import ../helpers/steps { choose, confirm, set_hours }
+import ../helpers/steps { carry_over, choose, confirm, set_hours }
 
 with test_tabs
 
@@ -12,15 +12,12 @@ fn hours_shown(tab: BrowserTab) -> List<Text> { tab.texts(css(".kept-hours span"
 fn morning_after_a_late_lunch(estimates: [Int]) -> BrowserTab {
   yesterday = own_list(estimates)
   set_hours(yesterday, [("Lunch ends", "14:15")])
-  yesterday.close()
-  wait(24h)
-  open_tab("/")
+  reopen_after(yesterday, 24h)
 }
 
 test "a day that's carried over shows the hours that it kept, until a tap that isn't a Stroke" {
   tab = morning_after_a_late_lunch([3])
-  tab.click("Carry over 1 case")
-  confirm(tab, "Carry over")
+  carry_over(tab, cases: 1)
   tab.reload()
   expect hours_shown(tab) == with_late_lunch and tab.is_visible("Change hours")
   expect score(tab) == "15 owed, 315 left, To spare 300"
@@ -50,22 +47,18 @@ test "a day that starts empty shows them too, and they can be changed there" {
 
 test "the hours aren't shown on the practice list, or on an untouched list whose day has gone" {
   tab = morning_after_a_late_lunch([3])
-  tab.click("Carry over 1 case")
-  confirm(tab, "Carry over")
+  carry_over(tab, cases: 1)
   choose(tab, "Go to the practice list")
   expect hours_shown(tab).is_empty()
   choose(tab, "Go to my own list")
   expect hours_shown(tab) == with_late_lunch
-  tab.close()
-  wait(24h)
-  expect hours_shown(open_tab("/")).is_empty()
+  expect hours_shown(reopen_after(tab, 24h)).is_empty()
 }
 
 test "the hours fit a phone, and the day's first Stroke moves no row's Stroke" {
   tab = morning_after_a_late_lunch([3, 3])
   tab.resize(each(320, 390), 780)
-  tab.click("Carry over 2 cases")
-  confirm(tab, "Carry over")
+  carry_over(tab, cases: 2)
   expect not tab.overflows_horizontally(css("html"))
   places = tab.bounding_boxes(css(".add"))
   tab.click("Stroke +5 min, No. 1")

@@ -1,5 +1,5 @@
-import test_tabs { BrowserTab, css, open_tab, wait }
-import ../helpers/opening { own_list }
+import test_tabs { BrowserTab, css, open_tab }
+import ../helpers/opening { own_list, reopen_after }
 import ../helpers/reading { clock, last_tap, score }
 import ../helpers/steps { change_case, press_court_button, set_hours, skip }
 
@@ -57,12 +57,8 @@ test "when the court sits on, Paused leads to the hours, and records no tap itse
 }
 
 test "a hearing that was left on overnight is paused" {
-  own_list([12]).close()
-  wait(7h + 10m)
-  evening = open_tab("/")
+  evening = reopen_after(own_list([12]), 7h + 10m)
   press_court_button(evening, "Call No. 1")
-  evening.close()
-  wait(19h)
-  tab = open_tab("/")
+  tab = reopen_after(evening, 19h)
   expect tab.is_visible(paused) and score(tab) == "40 owed, 0 left, Over by 40"
 }
