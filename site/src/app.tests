@@ -1,6 +1,6 @@
 import test_tabs { css, open_tab }
 import ./helpers/opening { open_phone }
-import ./helpers/reading { last_tap, notes, rows, score, standing, strokes }
+import ./helpers/reading { last_tap, notes, offer, record, rows, score, standing, strokes }
 import ./helpers/steps { choose, skip }
 
 with test_tabs
@@ -51,9 +51,9 @@ test "a case's strokes only count once it's ready" {
 
 test "one tap sends a party away, and their minutes are still owed" {
   tab = open_tab("/")
-  expect tab.texts(css("#case-3 .place")) == ["Stay close"]
+  expect offer(tab, 3) == "Stay close"
   tab.click("Send away till 12:15, No. 4")
-  expect tab.texts(css("#case-4 .place")) == ["Away till 12:15"]
+  expect offer(tab, 4) == "Away till 12:15"
   expect (score(tab), standing(tab, 4)) == ("280 owed, 230 left, Over by 50", "Due 12:25")
 }
 
@@ -75,7 +75,7 @@ test "on a phone, the menu opens the record and the instructions" {
   skip(tab, 5)
   tab.click("Mark ready, No. 6")
   choose(tab, "Record of taps")
-  expect tab.texts(css(".record li")) == ["11:45 No. 6 ready", "11:40 No. 4 told 12:15"]
+  expect record(tab) == ["11:45 No. 6 ready", "11:40 No. 4 told 12:15"]
   tab.click("Close")
   expect not tab.is_visible("Procedure")
   choose(tab, "Instructions")

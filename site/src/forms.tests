@@ -1,14 +1,10 @@
 // Saving a form never takes back a change that the form didn't show.
-import test_tabs { BrowserTab, css, open_tab }
-import ./helpers/reading { last_tap, score, strokes }
+import test_tabs { BrowserTab, open_tab }
+import ./helpers/reading { has_dialog, last_tap, list_has_changed, record, score, strokes, title }
 import ./helpers/saves { miss }
 import ./helpers/steps { change_case, choose, set_hours }
 
 with test_tabs
-
-const list_has_changed = "The list has changed in another tab, so nothing was done. Look again."
-
-fn title(tab: BrowserTab, number: Int) -> List<Text> { tab.texts(css("#case-{number} .title > *")) }
 
 fn rename(tab: BrowserTab, number: Int, field: Str, text: Str) {
   change_case(tab, number, "Rename")
@@ -24,7 +20,7 @@ test "Set hours is refused if another tab has changed the hours, and works when 
   tab.click("Set hours")
   for either in [tab, other] { expect score(either) == "280 owed, 200 left, Over by 80" }
 
-  expect tab.is_visible(list_has_changed) and tab.count(css("dialog")) == 0
+  expect tab.is_visible(list_has_changed) and not has_dialog(tab)
   set_hours(tab, [("Court rises", "17:00")])
   for either in [tab, other] { expect score(either) == "280 owed, 230 left, Over by 50" }
 }
@@ -36,7 +32,7 @@ test "Rename is refused if another tab has renamed that case" {
   tab.type("Matter", "Bail")
   tab.click("Save")
   expect title(tab, 3) == ["R v Marchant", "Sentence"]
-  expect tab.is_visible(list_has_changed) and tab.count(css("dialog")) == 0
+  expect tab.is_visible(list_has_changed) and not has_dialog(tab)
 }
 
 test "Rename isn't stopped by a stroke on that case, or by renaming another" {
@@ -83,8 +79,8 @@ test "whichever field another tab changes, that change stands, and only its own 
 
   save_form(tab, hers)
   is_refused = theirs.is_hours == hers.is_hours
-  expect tab.is_visible(list_has_changed) == is_refused and tab.count(css("dialog")) == 0
-  expect tab.count(css(".record li")) == if is_refused { 1 } else { 2 }
+  expect tab.is_visible(list_has_changed) == is_refused and not has_dialog(tab)
+  expect record(tab).size == if is_refused { 1 } else { 2 }
   open_form(tab, theirs)
   expect tab.value(theirs.label) == theirs.text
 }

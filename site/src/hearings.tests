@@ -1,5 +1,5 @@
 import test_tabs { css, open_tab, wait }
-import ./helpers/reading { clock, court_button, notes, rows, score, standing, strokes }
+import ./helpers/reading { clock, court_button, notes, record, rows, score, standing, strokes }
 import ./helpers/steps { press_court_button, skip }
 
 with test_tabs
@@ -54,12 +54,12 @@ test "a finger's double tap on Call doesn't end the case either" {
 test "a second touch on End or Call counts just when it comes half a second or more later" {
   tab = open_tab("/")
   if each(false, true) { press_court_button(tab, "End No. 2") }
-  taps_before = tab.count(css(".record li"))
+  taps_before = record(tab).size
   (pause, taps) = each((0ms, 1), (80ms, 1), (499ms, 1), (500ms, 2), (3s, 2))
   tab.tap(css("button.court"))
   wait(pause)
   tab.tap(css("button.court"))
-  expect tab.count(css(".record li")) == taps_before + taps
+  expect record(tab).size == taps_before + taps
 }
 
 test "when the court races ahead, it passes over a party that was sent away" {

@@ -1,7 +1,7 @@
 // Releasing the afternoon's cases till after lunch.
 import test_tabs { BrowserTab, css, open_tab, role, wait }
 import ./helpers/opening { own_list, reopen_after }
-import ./helpers/reading { last_tap, offer, score, standing }
+import ./helpers/reading { away, last_tap, offer, record, score, standing }
 import ./helpers/steps {
   add_case, change_case, choose, press_court_button, put_on_call, set_hours, skip,
 }
@@ -18,27 +18,19 @@ fn menu_offer(tab: BrowserTab) -> Text? {
   items.first_where(item => item.starts_with("Release"))
 }
 
-// The numbers of the rows that are stamped with this time.
-fn away_till(tab: BrowserTab, time: Str) -> List<Int> {
-  numbers = tab.texts(css(".case:has(.stamp) .case-number")).filter_map(text => text.to_int())
-  numbers.filter(number => offer(tab, number) == "Away till {time}")
-}
-
-fn last_in_record(tab: BrowserTab) -> Text { tab.texts(css(".record li"))[0] }
-
 test "one tap releases the cases after lunch, outlasts a reload, and is undone by one Undo" {
   tab = open_tab("/")
   expect menu_offer(tab) == "Release till 14:00"
   release(tab)
-  expect away_till(tab, "14:00") == [7, 8, 9, 10, 11]
+  expect away(tab) == "7, 8, 9, 10, 11 till 14:00"
   expect (offer(tab, 5), score(tab)) == ("Send away till 12:30", "280 owed, 230 left, Over by 50")
-  expect last_in_record(tab) == "11:40 5 released till 14:00: No. 7, No. 8, No. 9, No. 10, No. 11"
+  expect record(tab)[0] == "11:40 5 released till 14:00: No. 7, No. 8, No. 9, No. 10, No. 11"
   expect menu_offer(tab) is none
   tab.reload()
   skip(tab, 10)
-  expect away_till(tab, "14:00") == [7, 8, 9, 10, 11] and last_tap(tab) == "5 released till 14:00"
+  expect away(tab) == "7, 8, 9, 10, 11 till 14:00" and last_tap(tab) == "5 released till 14:00"
   tab.click("Undo")
-  expect (tab.count(css(".stamp")), offer(tab, 7)) == (0, "Send away till 14:15")
+  expect (away(tab), offer(tab, 7)) == ("nobody", "Send away till 14:15")
 }
 
 test "a case that's later pushed past lunch takes another release" {
@@ -46,7 +38,7 @@ test "a case that's later pushed past lunch takes another release" {
   for _ in 0..3 { tab.click("Stroke +5 min, No. 3") }
 
   release(tab)
-  expect standing(tab, 5) == "Due 12:55" and away_till(tab, "14:00") == [7, 8, 9, 10, 11]
+  expect standing(tab, 5) == "Due 12:55" and away(tab) == "7, 8, 9, 10, 11 till 14:00"
   tab.click("Stroke +5 min, No. 3")
   expect (standing(tab, 5), offer(tab, 5)) == ("Due 14:00", "Send away till 13:45")
   release(tab)
@@ -61,7 +53,7 @@ test "they stay away when the morning collapses, and each can be asked back" {
   expect standing(tab, 7) == "Due 14:00"
   expect tab.texts(css(".shortfall")) == ["35 min idle, 30 min won’t fit"]
   change_case(tab, 10, "Ask them back now")
-  expect standing(tab, 10) == "Due 12:25" and away_till(tab, "14:00") == [7, 8, 9, 11]
+  expect standing(tab, 10) == "Due 12:25" and away(tab) == "7, 8, 9, 11 till 14:00"
 }
 
 test "a party on call is left alone, and an earlier time is replaced until Undo" {
@@ -80,7 +72,7 @@ test "a party that has that time or a later one keeps it, and isn't counted" {
   change_case(tab, 7, "14:00")
   change_case(tab, 9, "15:00")
   release(tab)
-  expect last_in_record(tab) == "11:40 3 released till 14:00: No. 8, No. 10, No. 11"
+  expect record(tab)[0] == "11:40 3 released till 14:00: No. 8, No. 10, No. 11"
   expect (offer(tab, 7), offer(tab, 9)) == ("Away till 14:00", "Away till 15:00")
 }
 
@@ -92,17 +84,17 @@ test "a case that's marked ready or added afterward takes another release" {
   expect (standing(tab, 6), offer(tab, 6)) == ("Due 14:20", "Send away till 14:15")
   expect offer(tab, 12) == "Send away till 16:00"
   release(tab)
-  expect last_in_record(tab) == "11:40 2 released till 14:00: No. 6, No. 12"
+  expect record(tab)[0] == "11:40 2 released till 14:00: No. 6, No. 12"
 }
 
 test "it goes by the lunch that's set, and new hours don't change what it did" {
   tab = open_tab("/")
   set_hours(tab, [("Lunch starts", "12:30"), ("Lunch ends", "13:20")])
   choose(tab, "Release till 13:20")
-  expect away_till(tab, "13:20") == [5, 7, 8, 9, 10, 11]
+  expect away(tab) == "5, 7, 8, 9, 10, 11 till 13:20"
   set_hours(tab, [("Lunch starts", "13:00"), ("Lunch ends", "14:00")])
   tab.reload()
-  expect away_till(tab, "13:20") == [5, 7, 8, 9, 10, 11] and standing(tab, 5) == "Due 14:00"
+  expect away(tab) == "5, 7, 8, 9, 10, 11 till 13:20" and standing(tab, 5) == "Due 14:00"
 }
 
 test "during lunch it releases everyone who's waiting, and it goes when lunch ends" {

@@ -1,7 +1,9 @@
 // Ringing a party that's on call, and the reminder to. A test's clock starts just after 09:00.
 import test_tabs { BrowserTab, css, open_tab, wait }
 import ./helpers/opening { open_phone, own_list, reopen_after }
-import ./helpers/reading { clock, court_button, last_tap, notes, offer, rows, score, standing }
+import ./helpers/reading {
+  clock, court_button, last_tap, notes, offer, reminder, rows, score, standing,
+}
 import ./helpers/steps { carry_over, change_case, choose, press_court_button, put_on_call, skip }
 
 with test_tabs
@@ -10,8 +12,6 @@ fn ring(tab: BrowserTab, number: Int) { tab.click(css("#case-{number} button.on-
 
 // Such as "Due 12:40, Away till 12:15".
 fn row(tab: BrowserTab, number: Int) -> Text { "{standing(tab, number)}, {offer(tab, number)}" }
-
-fn reminder(tab: BrowserTab) -> Text? { tab.texts(css(".reminder")).first() }
 
 fn one_case_on_call() -> BrowserTab {
   tab = own_list([6])

@@ -2,7 +2,7 @@
 // someone's phone, even if it still reads. This is such a day, with a tap of every kind.
 import test_tabs { css, open_tab }
 import ./helpers/opening { open_with }
-import ./helpers/reading { clock, last_tap, notes, rows, score, strokes }
+import ./helpers/reading { away, clock, last_tap, notes, rows, score, strokes, title }
 import ./helpers/saves { unread_save }
 import ./helpers/steps { choose, open_case, set_hours }
 
@@ -18,7 +18,7 @@ test "a day that's already saved opens as it was left" {
     "6 Another day",
   ]
   expect (strokes(tab, 2), strokes(tab, 3)) == ("2 spent, 5 unspent", "2 spent, 3 unspent")
-  expect tab.texts(css("#case-3 .title > *")) == ["R v Cedar", "Sentence"]
+  expect title(tab, 3) == ["R v Cedar", "Sentence"]
   expect last_tap(tab) == "Hours set, rising at 16:00"
 }
 
@@ -27,7 +27,7 @@ const saved_before_spells: Str = embed "saved_before_spells.json"
 
 test "a day that was saved before cases kept their spells opens, and is recounted" {
   tab = open_with(saved_before_spells)
-  expect (tab.count(css(".case")), tab.texts(css(".stamp"))) == (11, ["Away till 15:00"])
+  expect (tab.count(css(".case")), away(tab)) == (11, "8 till 15:00")
   expect (strokes(tab, 8), score(tab)) == ("12 spent, 1 overrun", "205 owed, 135 left, Over by 70")
   expect notes(tab, 1) == "Took 90 min"
   set_hours(tab, [("Court sits", "10:20")])

@@ -4,7 +4,7 @@ import random
 import test_tabs { BrowserTab, css, open_tab, wait }
 import time { Date }
 import ./helpers/opening { open_phone, own_list, reopen_after }
-import ./helpers/reading { clock, has_dialog, last_tap, score, strokes }
+import ./helpers/reading { away, clock, has_dialog, hours_shown, last_tap, score, strokes }
 import ./helpers/saves { miss, put_save, reload_with }
 import ./helpers/steps { carry_over, change_case, choose, open_case, press_court_button, skip }
 import ./helpers/thumb { Spot, middle_of, scroll_to, scroll_to_end, touch, touch_run }
@@ -45,7 +45,7 @@ test "at the end of the list, every touch is a stroke though the idle row goes" 
   scroll_to_end(tab)
   touch_run(tab, stroke(4), 5, apart: each(600ms, 250ms))
   expect (strokes(tab, 4), score(tab)) == ("12 unspent", "205 owed, 240 left, To spare 35")
-  expect tab.texts(css(".case:has(.stamp) .case-number")) == ["5"] and not has_dialog(tab)
+  expect away(tab) == "5 till 15:00" and not has_dialog(tab)
 }
 
 test "at the end of the list, every touch is a stroke though the lunch row goes" {
@@ -64,10 +64,10 @@ test "on a list that's carried over, every touch is a stroke from the first" {
   tab = carried_over([3, 2, 4])
   tab.resize(width, height)
   if each(false, true) { choose(tab, "Use my left hand") }
-  expect tab.texts(css(".kept-hours span")) == ["Court sits 10:00 to 16:30", "Lunch 13:00 to 14:00"]
+  expect hours_shown(tab) == ["Court sits 10:00 to 16:30", "Lunch 13:00 to 14:00"]
   touch_run(tab, stroke(2), 4)
   expect (strokes(tab, 2), score(tab)) == ("6 unspent", "65 owed, 330 left, To spare 265")
-  expect tab.count(css(".stamp")) == 0 and not has_dialog(tab)
+  expect away(tab) == "nobody" and not has_dialog(tab)
 }
 
 test "in a case's panel on a short screen, every touch is a stroke as the tally fills its line" {

@@ -1,7 +1,9 @@
 // Several tabs share one notebook, and one of them may be behind the others.
 import test_tabs { css, open_tab, wait }
 import ./helpers/opening { own_list, reopen_after }
-import ./helpers/reading { clock, last_tap, offer, rows, standing, strokes }
+import ./helpers/reading {
+  away, clock, last_tap, list_has_changed, offer, record, rows, standing, strokes,
+}
 import ./helpers/saves { miss }
 import ./helpers/steps {
   add_case, carry_over, change_case, choose, confirm, open_case, press_court_button, put_on_call,
@@ -63,8 +65,6 @@ test "a tab that has missed a Send away can't call that party, and says why" {
   expect tab.is_visible("They’re away until the time that you gave them.")
   expect standing(tab, 3) == "Due 16:15"
 }
-
-const list_has_changed = "The list has changed in another tab, so nothing was done. Look again."
 
 test "Undo doesn't take back a tap that its tab has missed" {
   tab = own_list([1, 1])
@@ -205,7 +205,7 @@ test "a release in one tab can be undone in another" {
   choose(first, release)
   expect (offer(second, 7), last_tap(second)) == ("Away till 14:00", "5 released till 14:00")
   second.click("Undo")
-  expect first.count(css(".stamp")) == 0
+  expect away(first) == "nobody"
 }
 
 test "a tab that has missed a release has nobody to release, and records no tap" {
@@ -213,7 +213,7 @@ test "a tab that has missed a release has nobody to release, and records no tap"
   miss(tab, () => choose(tab, release))
   choose(tab, release)
   expect tab.is_visible("There’s nobody to release.")
-  expect (offer(tab, 7), tab.count(css(".record li"))) == ("Away till 14:00", 1)
+  expect (offer(tab, 7), record(tab).size) == ("Away till 14:00", 1)
 }
 
 test "a release leaves a party that's due before lunch by a tap that its tab has missed" {

@@ -1,5 +1,5 @@
 import test_tabs { BrowserTab, css, open_tab }
-import ../helpers/reading { notes, rows, score, strokes }
+import ../helpers/reading { notes, rows, score, strokes, title }
 import ../helpers/steps { choose, open_case }
 
 with test_tabs
@@ -16,7 +16,7 @@ test "cases are added one after another, at the end of the list" {
   tab.press_in("Name", "enter")
   tab.click("Close")
   expect rows(tab, ".not-reached")[2..] == ["12 Not reached", "13 Not reached"]
-  expect tab.texts(css("#case-12 .title > *")) == ["R v Ash", "Warrant"]
+  expect title(tab, 12) == ["R v Ash", "Warrant"]
   expect (notes(tab, 13), score(tab)) == ("No estimate", "290 owed, 230 left, Over by 60")
 }
 
@@ -69,7 +69,7 @@ test "a case can be renamed" {
   tab.click("Rename")
   tab.type("Name", "R v Marchetta")
   tab.click("Save")
-  expect tab.texts(css("#case-3 .title > *")) == ["R v Marchetta", "Sentence"]
+  expect title(tab, 3) == ["R v Marchetta", "Sentence"]
 }
 
 test "renaming the hearing that's on leaves its strokes and the score alone" {
@@ -78,7 +78,7 @@ test "renaming the hearing that's on leaves its strokes and the score alone" {
   tab.click("Rename")
   tab.type("Matter", "Bail variation")
   tab.click("Save")
-  expect tab.texts(css("#case-2 .title > *")) == ["R v Okonedo", "Bail variation"]
+  expect title(tab, 2) == ["R v Okonedo", "Bail variation"]
   expect (strokes(tab, 2), score(tab)) == ("2 spent, 3 unspent", "280 owed, 230 left, Over by 50")
 }
 

@@ -1,6 +1,6 @@
 import test_tabs { css, open_tab }
 import ../helpers/opening { own_list }
-import ../helpers/reading { court_button, notes, rows, score, standing, strokes }
+import ../helpers/reading { away, court_button, notes, rows, score, standing, strokes }
 import ../helpers/steps { open_case, press_court_button, skip }
 
 with test_tabs
@@ -43,9 +43,9 @@ test "another time can be typed, but not one that has passed" {
   expect tab.is_visible("That time has already passed.")
   tab.type("Another time", "12:10")
   tab.click("Give this time")
-  expect standing(tab, 3) == "Due 12:10" and tab.texts(css(".stamp")) == ["Away till 12:10"]
+  expect standing(tab, 3) == "Due 12:10" and away(tab) == "3 till 12:10"
   skip(tab, 30)
-  expect notes(tab, 3) == "30 min · told 12:10" and tab.count(css(".stamp")) == 0
+  expect notes(tab, 3) == "30 min · told 12:10" and away(tab) == "nobody"
 }
 
 test "a party is shown as due at the very minute that they were given" {
@@ -54,7 +54,7 @@ test "a party is shown as due at the very minute that they were given" {
   open_case(tab, 1)
   tab.type("Another time", time)
   tab.click("Give this time")
-  expect (standing(tab, 1), tab.texts(css(".stamp"))) == ("Due {time}", ["Away till {time}"])
+  expect (standing(tab, 1), away(tab)) == ("Due {time}", "1 till {time}")
   expect court_button(tab) == "Call No. 1: Not before {time}"
 }
 

@@ -1,27 +1,25 @@
 // The first of two touches can put another control under her thumb, which she never meant to press.
 import test_tabs { BrowserTab, css, role, wait }
 import ../helpers/opening { open_phone, own_list }
-import ../helpers/reading { has_dialog, last_tap, score }
+import ../helpers/reading { away, has_dialog, last_tap, score }
 import ../helpers/saves { find_save, reload_with }
 import ../helpers/steps { change_case, choose, open_case }
 import ../helpers/thumb { Spot, middle_of, scroll_to_end, touch, touch_run }
 
 with test_tabs
 
-fn away(tab: BrowserTab) -> List<Text> { tab.texts(css(".case:has(.stamp) .case-number")) }
-
 test "two touches on a time send one party away, unless the second is well after the first" {
   set_time_limit(120s)
-  (apart, undo, numbers): (Duration, Text, List<Text>) = each(
-    (600ms, "No. 5 told 16:00", ["5"]),
-    (900ms, "No. 5 told 16:00", ["5"]),
-    (1.5s, "No. 4 told 12:15", ["4", "5"]),
+  (apart, undo, sent): (Duration, Text, Text) = each(
+    (600ms, "No. 5 told 16:00", "5 till 16:00"),
+    (900ms, "No. 5 told 16:00", "5 till 16:00"),
+    (1.5s, "No. 4 told 12:15", "4 till 12:15; 5 till 16:00"),
   )
 
   tab = open_phone()
   open_case(tab, 5)
   touch_run(tab, "16:00", 2, apart)
-  expect (last_tap(tab), away(tab)) == (undo, numbers)
+  expect (last_tap(tab), away(tab)) == (undo, sent)
 }
 
 test "two touches on Mark ready send nobody away" {
@@ -29,7 +27,7 @@ test "two touches on Mark ready send nobody away" {
   scroll_to_end(tab)
   touch_run(tab, "Mark ready, No. 6", 2)
   expect (last_tap(tab), score(tab)) == ("No. 6 ready", "310 owed, 230 left, Over by 80")
-  expect away(tab).is_empty()
+  expect away(tab) == "nobody"
 }
 
 test "two touches on Start again don't answer its question" {
@@ -116,7 +114,7 @@ test "the second runs from the last touch that counted, and not from one that di
   tab = open_phone()
   open_case(tab, 5)
   touch_run(tab, "16:00", 3)
-  expect away(tab) == ["4", "5"]
+  expect away(tab) == "4 till 12:15; 5 till 16:00"
 }
 
 test "a touch that misses every control doesn't stop the next one" {
@@ -143,7 +141,7 @@ test "the mouse and the keyboard can follow a touch at once" {
     tab.press_in("Send away till 12:15, No. 4", "enter")
   }
 
-  expect away(tab) == ["4", "5"]
+  expect away(tab) == "4 till 12:15; 5 till 16:00"
 }
 
 test "each of a run of touches on Menu opens or closes it" {

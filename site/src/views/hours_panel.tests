@@ -1,5 +1,5 @@
 import test_tabs { css, open_tab }
-import ../helpers/reading { clock, notes, score, standing, strokes }
+import ../helpers/reading { clock, notes, offer, score, standing, strokes }
 import ../helpers/steps { change_case, choose, press_court_button, set_hours, skip }
 
 with test_tabs
@@ -101,5 +101,5 @@ test "nobody is asked back for a lunch that the court doesn't return from" {
   choose(tab, "Sitting hours")
   tab.type("Court rises", "14:00")
   tab.click("Set hours")
-  expect tab.texts(css("#case-9 .place")) == ["Send away till 12:30"]
+  expect offer(tab, 9) == "Send away till 12:30"
 }

@@ -1,13 +1,11 @@
 import test_tabs { BrowserTab, css }
 import ../helpers/opening { own_list, reopen_after }
-import ../helpers/reading { score }
+import ../helpers/reading { hours_shown, score }
 import ../helpers/steps { carry_over, choose, confirm, set_hours }
 
 with test_tabs
 
 const with_late_lunch: List<Text> = ["Court sits 10:00 to 16:30", "Lunch 13:00 to 14:15"]
-
-fn hours_shown(tab: BrowserTab) -> List<Text> { tab.texts(css(".kept-hours span")) }
 
 fn morning_after_a_late_lunch(estimates: [Int]) -> BrowserTab {
   yesterday = own_list(estimates)

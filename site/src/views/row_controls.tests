@@ -1,13 +1,11 @@
-import test_tabs { BrowserTab, css, open_tab }
+import test_tabs { css, open_tab }
 import ../helpers/opening { own_list, reopen_after }
-import ../helpers/reading { clock, last_tap, score }
+import ../helpers/reading { clock, last_tap, offer, score }
 import ../helpers/steps { change_case, press_court_button, set_hours, skip }
 
 with test_tabs
 
 const paused = "Paused / Set hours"
-
-fn place(tab: BrowserTab, number: Int) -> Text { tab.texts(css("#case-{number} .place"))[0] }
 
 test "a hearing is paused over lunch" {
   tab = open_tab("/")
@@ -21,7 +19,7 @@ test "a hearing is paused over lunch" {
     (5, "14:00 In court"),
   ] {
     skip(tab, minutes)
-    expect "{clock(tab)} {place(tab, 8)}" == shown
+    expect "{clock(tab)} {offer(tab, 8)}" == shown
   }
 }
 
@@ -52,7 +50,7 @@ test "when the court sits on, Paused leads to the hours, and records no tap itse
   tab.click(paused)
   tab.type("Court rises", "17:15")
   tab.click("Set hours")
-  expect (tab.count(css("#case-8 .spent")), place(tab, 8)) == (10, "In court")
+  expect (tab.count(css("#case-8 .spent")), offer(tab, 8)) == (10, "In court")
   expect score(tab) == "215 owed, 15 left, Over by 200"
 }
 
