@@ -1,5 +1,5 @@
 import test_tabs { css, open_tab, wait }
-import ./helpers/reading { clock, court_button, notes, record, rows, score, standing, strokes }
+import ./helpers/reading { clock, court_button, notes, rows, score, standing, strokes }
 import ./helpers/steps { press_court_button, skip }
 
 with test_tabs
@@ -33,33 +33,6 @@ test "ending early strikes off the remainder, and the next case can be called" {
   expect (strokes(tab, 2), score(tab)) == ("2 spent, 3 struck", "265 owed, 230 left, Over by 35")
   press_court_button(tab, "Call No. 3")
   expect rows(tab, ".reached")[..2] == ["3 On since 11:40", "4 Due 12:10"]
-}
-
-test "a double tap on Call doesn't end the case too" {
-  tab = open_tab("/")
-  press_court_button(tab, "End No. 2")
-  tab.double_click(css("button.court"))
-  expect court_button(tab) == "End No. 3: Strike off 6 strokes"
-}
-
-test "a finger's double tap on Call doesn't end the case either" {
-  tab = open_tab("/")
-  press_court_button(tab, "End No. 2")
-  tab.tap(css("button.court"))
-  wait(150ms)
-  tab.tap(css("button.court"))
-  expect court_button(tab) == "End No. 3: Strike off 6 strokes"
-}
-
-test "a second touch on End or Call counts just when it comes half a second or more later" {
-  tab = open_tab("/")
-  if each(false, true) { press_court_button(tab, "End No. 2") }
-  taps_before = record(tab).size
-  (pause, taps) = each((0ms, 1), (80ms, 1), (499ms, 1), (500ms, 2), (3s, 2))
-  tab.tap(css("button.court"))
-  wait(pause)
-  tab.tap(css("button.court"))
-  expect record(tab).size == taps_before + taps
 }
 
 test "when the court races ahead, it passes over a party that was sent away" {

@@ -18,17 +18,6 @@ test "a long name fits a small phone, and every control is big enough for a thum
   expect not tab.overflows_horizontally(css(".panel-body"))
 }
 
-test "Stroke stays under the thumb while its tally grows past lunch and the end of the day" {
-  set_time_limit(120s)
-  tab = open_phone(390, 780)
-  button = "Stroke +5 min, No. 3"
-  place = tab.bounding_box(button)
-  for _ in 0..40 { tab.click(button) }
-
-  expect tab.count(css("#case-3 .stroke.short")) == 3
-  expect tab.bounding_box(button) == place
-}
-
 test "the whole menu fits a small phone, with Release, for either hand" {
   set_time_limit(120s)
   tab = open_phone(320, 568)

@@ -1,6 +1,6 @@
 // Ringing a party that's on call, and the reminder to. A test's clock starts just after 09:00.
 import test_tabs { BrowserTab, css, open_tab, wait }
-import ./helpers/opening { open_phone, own_list, reopen_after }
+import ./helpers/opening { own_list, reopen_after }
 import ./helpers/reading {
   clock, court_button, last_tap, notes, offer, reminder, rows, score, standing,
 }
@@ -98,16 +98,7 @@ test "a Ring is timed by the tap, even if the page hasn't ticked yet" {
   expect tab.is_visible(outcome)
 }
 
-test "a double click on End doesn't ring the next case" {
-  var tab = own_list([1, 1])
-  put_on_call(tab, 2, 10)
-  tab = reopen_after(tab, 1h)
-  press_court_button(tab, "Call No. 1")
-  tab.double_click(css("button.court"))
-  expect (last_tap(tab), court_button(tab)) == ("No. 1 ended", "Ring No. 2: For 10:10")
-}
-
-test "each new action is one line of the record, which outlasts a reload" {
+test "going on call, a Ring and They’re here are each a line of the record, after a reload too" {
   tab = open_tab("/")
   put_on_call(tab, 5, 20)
   ring(tab, 5)
@@ -181,18 +172,4 @@ test "a long reminder wraps, and neither moves the rows nor covers them" {
   }
 
   expect reminder(tab) is none
-}
-
-test "no Stroke moves as the reminder goes" {
-  (width, height) = each((320, 568), (390, 780))
-  tab = open_phone(width, height)
-  put_on_call(tab, 4, 30)
-  expect standing(tab, 4) == "Due 12:25" and reminder(tab) == "Ring now: No. 4"
-  tab.click("Stroke +5 min, No. 3")
-  expect standing(tab, 4) == "Due 12:30" and reminder(tab) == "Ring now: No. 4"
-  strokes = css(":is(#case-3, #case-4, #case-5) .add")
-  places = tab.bounding_boxes(strokes)
-  tab.click("Stroke +5 min, No. 3")
-  expect standing(tab, 4) == "Due 12:35" and reminder(tab) is none
-  expect tab.bounding_boxes(strokes) == places
 }

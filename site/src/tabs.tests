@@ -1,4 +1,5 @@
-// Several tabs share one notebook, and one of them may be behind the others.
+// Several tabs share one notebook, and one of them may be behind the others. forms.tests has what
+// that does to a form.
 import test_tabs { css, open_tab, wait }
 import ./helpers/opening { own_list, reopen_after }
 import ./helpers/reading {
@@ -99,16 +100,6 @@ test "Start again doesn't clear taps that its tab has missed" {
   expect last_tap(tab) == "No. 1 stroke added" and tab.is_visible(list_has_changed)
 }
 
-test "a form that was opened on the practice list can't rename a real case" {
-  tab = own_list([1, 1, 1])
-  choose(tab, "Go to the practice list")
-  open_case(tab, 3)
-  tab.click("Rename")
-  expect tab.is_visible("Save")
-  choose(open_tab("/"), "Go to my own list")
-  expect not tab.is_visible("Save")
-}
-
 test "the menu does what it says in a tab that has missed the same choice" {
   tab = open_tab("/")
   (item, opposite) = each(
@@ -128,17 +119,6 @@ test "a tap is added to those that its tab has missed" {
   miss(tab, () => tab.click("Stroke +5 min, No. 1"))
   tab.click("Stroke +5 min, No. 2")
   expect (strokes(tab, 1), strokes(tab, 2)) == ("2 unspent", "2 unspent")
-}
-
-test "a form stays open while another tab adds taps and moves the clock" {
-  (tab, other) = (open_tab("/"), open_tab("/"))
-  open_case(tab, 3)
-  tab.click("Rename")
-  tab.type("Name", "R v Ash")
-  for label in ["Stroke +5 min, No. 3", "Skip 5"] { other.click(label) }
-
-  tab.click("Save")
-  expect (tab.texts(css("#case-3 .title b")), strokes(tab, 3)) == (["R v Ash"], "7 unspent")
 }
 
 test "a Ring goes by the notice and the clock that its tab has missed" {

@@ -1,7 +1,7 @@
 // Helpers that open the page, ready for a test. A test's clock starts just after 09:00 on March 1.
 import test_tabs { BrowserTab, open_blank_tab, open_tab, wait }
 import ./saves { reload_with }
-import ./steps { start_own_list }
+import ./steps { set_hours, start_own_list }
 
 pub fn open_phone(width: Int = 390, height: Int = 844) -> BrowserTab {
   tab = open_tab("/")
@@ -28,6 +28,12 @@ pub fn reopen_after(tab: BrowserTab, time: Duration) -> BrowserTab {
   tab.close()
   wait(time)
   open_tab("/")
+}
+
+pub fn morning_after_a_late_lunch(estimates: [Int]) -> BrowserTab {
+  yesterday = own_list(estimates)
+  set_hours(yesterday, [("Lunch ends", "14:15")])
+  reopen_after(yesterday, 24h)
 }
 
 pub fn open_with(save: Str) -> BrowserTab {

@@ -1,9 +1,9 @@
 // The first of two touches can put another control under her thumb, which she never meant to press.
-import test_tabs { BrowserTab, css, role, wait }
-import ../helpers/opening { open_phone, own_list }
-import ../helpers/reading { away, has_dialog, last_tap, score }
+import test_tabs { BrowserTab, css, open_tab, role, wait }
+import ../helpers/opening { open_phone, own_list, reopen_after }
+import ../helpers/reading { away, court_button, has_dialog, last_tap, record, score }
 import ../helpers/saves { find_save, reload_with }
-import ../helpers/steps { change_case, choose, open_case }
+import ../helpers/steps { change_case, choose, open_case, press_court_button, put_on_call }
 import ../helpers/thumb { Spot, middle_of, scroll_to_end, touch, touch_run }
 
 with test_tabs
@@ -158,4 +158,40 @@ test "a case can be moved by a touch on its handle, and a quick one on its new p
   wait(600ms)
   tab.tap(css(".sortable-row", showing: "R v Marchetti"))
   expect last_tap(tab) == "No. 4 put before No. 3"
+}
+
+test "a double tap on Call doesn't end the case too" {
+  tab = open_tab("/")
+  press_court_button(tab, "End No. 2")
+  tab.double_click(css("button.court"))
+  expect court_button(tab) == "End No. 3: Strike off 6 strokes"
+}
+
+test "a finger's double tap on Call doesn't end the case either" {
+  tab = open_tab("/")
+  press_court_button(tab, "End No. 2")
+  tab.tap(css("button.court"))
+  wait(150ms)
+  tab.tap(css("button.court"))
+  expect court_button(tab) == "End No. 3: Strike off 6 strokes"
+}
+
+test "a second touch on End or Call counts just when it comes half a second or more later" {
+  tab = open_tab("/")
+  if each(false, true) { press_court_button(tab, "End No. 2") }
+  taps_before = record(tab).size
+  (pause, taps) = each((0ms, 1), (80ms, 1), (499ms, 1), (500ms, 2), (3s, 2))
+  tab.tap(css("button.court"))
+  wait(pause)
+  tab.tap(css("button.court"))
+  expect record(tab).size == taps_before + taps
+}
+
+test "a double click on End doesn't ring the next case" {
+  var tab = own_list([1, 1])
+  put_on_call(tab, 2, 10)
+  tab = reopen_after(tab, 1h)
+  press_court_button(tab, "Call No. 1")
+  tab.double_click(css("button.court"))
+  expect (last_tap(tab), court_button(tab)) == ("No. 1 ended", "Ring No. 2: For 10:10")
 }

@@ -1,17 +1,11 @@
-import test_tabs { BrowserTab, css }
-import ../helpers/opening { own_list, reopen_after }
+import test_tabs
+import ../helpers/opening { morning_after_a_late_lunch, reopen_after }
 import ../helpers/reading { hours_shown, score }
-import ../helpers/steps { carry_over, choose, confirm, set_hours }
+import ../helpers/steps { carry_over, choose, confirm }
 
 with test_tabs
 
 const with_late_lunch: List<Text> = ["Court sits 10:00 to 16:30", "Lunch 13:00 to 14:15"]
-
-fn morning_after_a_late_lunch(estimates: [Int]) -> BrowserTab {
-  yesterday = own_list(estimates)
-  set_hours(yesterday, [("Lunch ends", "14:15")])
-  reopen_after(yesterday, 24h)
-}
 
 test "a day that's carried over shows the hours that it kept, until a tap that isn't a Stroke" {
   tab = morning_after_a_late_lunch([3])
@@ -51,14 +45,4 @@ test "the hours aren't shown on the practice list, or on an untouched list whose
   choose(tab, "Go to my own list")
   expect hours_shown(tab) == with_late_lunch
   expect hours_shown(reopen_after(tab, 24h)).is_empty()
-}
-
-test "the hours fit a phone, and the day's first Stroke moves no row's Stroke" {
-  tab = morning_after_a_late_lunch([3, 3])
-  tab.resize(each(320, 390), 780)
-  carry_over(tab, cases: 2)
-  expect not tab.overflows_horizontally(css("html"))
-  places = tab.bounding_boxes(css(".add"))
-  tab.click("Stroke +5 min, No. 1")
-  expect tab.bounding_boxes(css(".add")) == places
 }

@@ -1,12 +1,17 @@
-// A run of touches on a case's Stroke gives that case one stroke for each, and does nothing else.
+// Stroke stays under her thumb, so a run of touches gives its case one stroke for each, and does
+// nothing else.
 import json
 import random
 import test_tabs { BrowserTab, css, open_tab, wait }
 import time { Date }
-import ./helpers/opening { open_phone, own_list, reopen_after }
-import ./helpers/reading { away, clock, has_dialog, hours_shown, last_tap, score, strokes }
+import ./helpers/opening { morning_after_a_late_lunch, open_phone, own_list, reopen_after }
+import ./helpers/reading {
+  away, clock, has_dialog, hours_shown, last_tap, reminder, score, standing, strokes,
+}
 import ./helpers/saves { miss, put_save, reload_with }
-import ./helpers/steps { carry_over, change_case, choose, open_case, press_court_button, skip }
+import ./helpers/steps {
+  carry_over, change_case, choose, open_case, press_court_button, put_on_call, skip,
+}
 import ./helpers/thumb { Spot, middle_of, scroll_to, scroll_to_end, touch, touch_run }
 import ./rules/hours { at }
 import ./rules/notebook { LocalTime, Notebook }
@@ -68,6 +73,41 @@ test "on a list that's carried over, every touch is a stroke from the first" {
   touch_run(tab, stroke(2), 4)
   expect (strokes(tab, 2), score(tab)) == ("6 unspent", "65 owed, 330 left, To spare 265")
   expect away(tab) == "nobody" and not has_dialog(tab)
+}
+
+test "Stroke stays under the thumb while its tally grows past lunch and the end of the day" {
+  set_time_limit(120s)
+  tab = open_phone(390, 780)
+  button = "Stroke +5 min, No. 3"
+  place = tab.bounding_box(button)
+  for _ in 0..40 { tab.click(button) }
+
+  expect tab.count(css("#case-3 .stroke.short")) == 3
+  expect tab.bounding_box(button) == place
+}
+
+test "no Stroke moves as the reminder goes" {
+  (width, height) = each((320, 568), (390, 780))
+  tab = open_phone(width, height)
+  put_on_call(tab, 4, 30)
+  expect standing(tab, 4) == "Due 12:25" and reminder(tab) == "Ring now: No. 4"
+  tab.click("Stroke +5 min, No. 3")
+  expect standing(tab, 4) == "Due 12:30" and reminder(tab) == "Ring now: No. 4"
+  controls = css(":is(#case-3, #case-4, #case-5) .add")
+  places = tab.bounding_boxes(controls)
+  tab.click("Stroke +5 min, No. 3")
+  expect standing(tab, 4) == "Due 12:35" and reminder(tab) is none
+  expect tab.bounding_boxes(controls) == places
+}
+
+test "the hours fit a phone, and the day's first Stroke moves no row's Stroke" {
+  tab = morning_after_a_late_lunch([3, 3])
+  tab.resize(each(320, 390), 780)
+  carry_over(tab, cases: 2)
+  expect not tab.overflows_horizontally(css("html"))
+  places = tab.bounding_boxes(css(".add"))
+  tab.click("Stroke +5 min, No. 1")
+  expect tab.bounding_boxes(css(".add")) == places
 }
 
 test "in a case's panel on a short screen, every touch is a stroke as the tally fills its line" {

@@ -1,6 +1,7 @@
+// What new sitting hours do to the day. forms.tests has the form that sets them.
 import test_tabs { css, open_tab }
-import ../helpers/reading { clock, notes, offer, score, standing, strokes }
-import ../helpers/steps { change_case, choose, press_court_button, set_hours, skip }
+import ./helpers/reading { clock, notes, offer, score, standing, strokes }
+import ./helpers/steps { change_case, choose, press_court_button, set_hours, skip }
 
 with test_tabs
 
@@ -67,33 +68,6 @@ test "new hours recount every spell of a case that was heard twice" {
   recounted = (tab.texts(css("#case-8")), strokes(tab, 8), score(tab))
   tab.reload()
   expect (tab.texts(css("#case-8")), strokes(tab, 8), score(tab)) == recounted
-}
-
-test "lunch can be moved, and stays there when another of the times is changed" {
-  tab = open_tab("/")
-  for (field, entry) in [
-    ("Lunch starts", "12:40"), ("Court rises", "16:00"), ("Lunch ends", "13:40"),
-    ("Court sits", "09:30"),
-  ] {
-    choose(tab, "Sitting hours")
-    tab.type(field, entry)
-    tab.click("Set hours")
-  }
-
-  expect (score(tab), standing(tab, 5)) == ("280 owed, 200 left, Over by 80", "Due 13:40")
-  expect tab.texts(css("#case-4 + .gap")) == ["Lunch, 12:40 to 13:40"]
-  choose(tab, "Sitting hours")
-  expect tab.value("Court sits") == "09:30"
-}
-
-test "hours that are missing or out of order can't be set" {
-  tab = open_tab("/")
-  for (field, entry) in [("Court rises", "10:00"), ("Lunch ends", "12:59"), ("Court sits", "")] {
-    choose(tab, "Sitting hours")
-    tab.type(field, entry)
-    expect tab.is_disabled("Set hours")
-    tab.click("Close")
-  }
 }
 
 test "nobody is asked back for a lunch that the court doesn't return from" {
