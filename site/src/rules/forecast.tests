@@ -1,7 +1,6 @@
-import ./cases { Notice }
 import ./hours { at, usual_hours }
 import ./release { release_on_offer }
-import ./samples { list_of }
+import ./samples { Daytime, Party, list_of, list_with }
 
 fn due_times(list: CourtList, now: Minute) -> List<(Int, Int)> {
   forecast(list, now).map(slot => (slot.case.number, slot.due))
@@ -56,12 +55,9 @@ test "the time to offer is a quarter hour, at least five minutes before the case
   expect offers == [none, none, at(10, 15), at(10, 30), at(16, 0)]
 }
 
-type Estimate = Int where 1 <= it <= 20
-type Daytime = Int where 540 <= it <= 1020
-
 // This sits through the day a minute at a time, and calls the first party that's there. Those on
 // call are all rung at the start.
-fn sit_through(parties: [(Estimate, Daytime?, Notice?)], now: Minute) -> List<(Int, Int)> {
+fn sit_through(parties: [Party], now: Minute) -> List<(Int, Int)> {
   var called = List<(Int, Int)>(), to_go = 0
   for minute in now..at(16, 30) {
     if minute < at(10, 0) or at(13, 0) <= minute < at(14, 0) { continue }
@@ -79,28 +75,12 @@ fn sit_through(parties: [(Estimate, Daytime?, Notice?)], now: Minute) -> List<(I
   called
 }
 
-fn list_with(parties: [(Estimate, Daytime?, Notice?)]) -> CourtList {
-  var list = list_of(parties.map(party => party.0))
-  for i, (_, told, notice) in parties {
-    if told is some(time) { list.apply(:on_case(i + 1, :send_away(time)), 0) }
-    if notice is some(minutes) { list.apply(:on_case(i + 1, :go_on_call(minutes)), 0) }
-  }
-
-  list
-}
-
-test "the forecast agrees with sitting through the day" (
-  parties: List<(Estimate, Daytime?, Notice?)>,
-  now: Daytime,
-) {
+test "the forecast agrees with sitting through the day" (parties: List<Party>, now: Daytime) {
   reached = forecast(list_with(parties), now).filter(slot => slot.is_reached(usual_hours))
   expect reached.map(slot => (slot.case.number, slot.due)) == sit_through(parties, now)
 }
 
-test "giving a party the time on offer changes nobody's turn" (
-  parties: List<(Estimate, Daytime?, Notice?)>,
-  now: Daytime,
-) {
+test "giving a party the time on offer changes nobody's turn" (parties: List<Party>, now: Daytime) {
   var list = list_with(parties)
   expected = due_times(list, now)
   for slot in forecast(list, now) {
@@ -111,10 +91,7 @@ test "giving a party the time on offer changes nobody's turn" (
   expect due_times(list, now) == expected
 }
 
-test "ringing a party changes nobody's turn" (
-  parties: List<(Estimate, Daytime?, Notice?)>,
-  now: Daytime,
-) {
+test "ringing a party changes nobody's turn" (parties: List<Party>, now: Daytime) {
   var list = list_with(parties)
   expected = due_times(list, now)
   for slot in forecast(list, now) {
@@ -127,7 +104,7 @@ test "ringing a party changes nobody's turn" (
 }
 
 test "a release changes nobody's turn, and leaves nobody for a second one" (
-  parties: List<(Estimate, Daytime?, Notice?)>,
+  parties: List<Party>,
   now: Daytime,
 ) {
   var list = list_with(parties)

@@ -1,6 +1,6 @@
 import ./cases { Change, Notice }
 import ./hours { at }
-import ./samples { list_of }
+import ./samples { Daytime, Estimate, list_of, list_with }
 
 fn figures(list: CourtList, now: Minute) -> (Int, Int) {
   shortfall = Shortfall(forecast(list, now), list.hours, now)
@@ -24,9 +24,6 @@ test "what won't fit of a part-heard case is counted to the minute" {
   expect figures(list, at(10, 7)) == (312, 12)
 }
 
-type Estimate = Int where 1 <= it <= 20
-type Daytime = Int where 540 <= it <= 1020
-
 // This sits through the day a minute at a time, and works on whatever has turned up by then.
 fn sit_through(parties: [(Estimate, Daytime, Notice?)], now: Minute) -> (Int, Int) {
   asked = parties.sum(party => party.0 * 5)
@@ -42,15 +39,11 @@ fn sit_through(parties: [(Estimate, Daytime, Notice?)], now: Minute) -> (Int, In
   (idle, asked - heard)
 }
 
+// Every party is given a time, so that the court is often idle.
 test "both figures agree with sitting through the day" (
   parties: List<(Estimate, Daytime, Notice?)>,
   now: Daytime,
 ) {
-  var list = list_of(parties.map(party => party.0))
-  for i, (_, told, notice) in parties {
-    list.apply(:on_case(i + 1, :send_away(told)), 0)
-    if notice is some(minutes) { list.apply(:on_case(i + 1, :go_on_call(minutes)), 0) }
-  }
-
+  list = list_with(parties.map(((strokes, told, notice)) => (strokes, some(told), notice)))
   expect figures(list, now) == sit_through(parties, now)
 }
