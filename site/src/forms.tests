@@ -1,7 +1,7 @@
 // The forms that add a case, rename one and set the hours: first in one tab, and then while another
 // tab changes the list behind them.
 import test_tabs { BrowserTab, css, open_tab }
-import ./helpers/opening { own_list }
+import ./helpers/opening { open_phone, own_list }
 import ./helpers/reading {
   has_dialog, last_tap, list_has_changed, notes, record, rows, score, standing, strokes, title,
 }
@@ -141,6 +141,16 @@ test "a form stays open while another tab adds taps and moves the clock" {
 
   tab.click("Save")
   expect (tab.texts(css("#case-3 .title b")), strokes(tab, 3)) == (["R v Ash"], "7 unspent")
+}
+
+test "a form closes if another tab undoes a tap from before it opened" {
+  (tab, other) = (open_phone(), open_phone())
+  tab.click("Stroke +5 min, No. 3")
+  choose(tab, "Sitting hours")
+  tab.type("Court rises", "17:00")
+  other.click("Undo")
+  expect not has_dialog(tab) and last_tap(tab) == "Nothing to take back"
+  expect score(tab) == "280 owed, 230 left, Over by 50"
 }
 
 test "a form that was opened on the practice list can't rename a real case" {

@@ -1,4 +1,5 @@
 import test_tabs { css, open_tab, wait }
+import ./helpers/opening { own_list, reopen_after }
 import ./helpers/reading { clock, court_button, notes, rows, score, standing, strokes }
 import ./helpers/steps { press_court_button, skip }
 
@@ -33,6 +34,21 @@ test "ending early strikes off the remainder, and the next case can be called" {
   expect (strokes(tab, 2), score(tab)) == ("2 spent, 3 struck", "265 owed, 230 left, Over by 35")
   press_court_button(tab, "Call No. 3")
   expect rows(tab, ".reached")[..2] == ["3 On since 11:40", "4 Due 12:10"]
+}
+
+test "a case with no estimate overruns from its first minute, and can be ended" {
+  var tab = own_list([0])
+  expect notes(tab, 1) == "No estimate"
+  tab = reopen_after(tab, 1h)
+  press_court_button(tab, "Call No. 1")
+  tab = reopen_after(tab, 7m)
+  tab.resize(390, 844)
+  expect (clock(tab), notes(tab, 1)) == ("10:07", "Overrun by 7 min")
+  expect score(tab) == "0 owed, 323 left, To spare 323"
+  expect court_button(tab) == "End No. 1: No strokes left"
+  press_court_button(tab, "End No. 1")
+  expect (notes(tab, 1), court_button(tab)) == ("Took 7 min", "Call on: Nobody is due")
+  expect tab.is_disabled(css("button.court"))
 }
 
 test "when the court races ahead, it passes over a party that was sent away" {

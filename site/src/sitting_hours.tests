@@ -1,7 +1,8 @@
 // What new sitting hours do to the day. forms.tests has the form that sets them.
 import test_tabs { css, open_tab }
+import ./helpers/opening { open_phone }
 import ./helpers/reading { clock, notes, offer, score, standing, strokes }
-import ./helpers/steps { change_case, choose, press_court_button, set_hours, skip }
+import ./helpers/steps { change_case, choose, open_case, press_court_button, set_hours, skip }
 
 with test_tabs
 
@@ -76,4 +77,18 @@ test "nobody is asked back for a lunch that the court doesn't return from" {
   tab.type("Court rises", "14:00")
   tab.click("Set hours")
   expect offer(tab, 9) == "Send away till 12:30"
+}
+
+test "nobody is offered a time unless the court sits for half an hour" {
+  tab = open_phone()
+  waiting = [3, 4, 5, 7, 8, 9, 10, 11]
+  set_hours(tab, [("Court sits", "16:00")])
+  expect standing(tab, 3) == "Due 16:25"
+  for number in waiting { expect offer(tab, number) == "Send away till 16:00" }
+
+  set_hours(tab, [("Court sits", "16:01")])
+  for number in waiting { expect offer(tab, number) == "Stay close" }
+
+  open_case(tab, 3)
+  expect tab.texts(css(".times button")) == ["16:15"]
 }

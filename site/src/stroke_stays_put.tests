@@ -63,6 +63,19 @@ test "at the end of the list, every touch is a stroke though the lunch row goes"
   expect not has_dialog(tab)
 }
 
+test "every touch is a stroke though the clock takes the row across the heavy rule" {
+  set_time_limit(120s)
+  tab = open_phone()
+  skip(tab, 45)
+  expect (clock(tab), standing(tab, 9)) == ("12:25", "Due 16:25")
+  tab.scroll_by(css(".clock"), 0.0, middle_of(tab, css("#case-9")).y - 844.0 / 2.0)
+  tab.click("Run")
+  touch_run(tab, stroke(9), 12)
+  expect (standing(tab, 9), strokes(tab, 9)) == ("Not reached", "23 unspent")
+  expect (clock(tab), score(tab)) == ("12:31", "325 owed, 179 left, Over by 146")
+  expect away(tab) == "nobody" and not has_dialog(tab)
+}
+
 test "on a list that's carried over, every touch is a stroke from the first" {
   set_time_limit(120s)
   (width, height) = each((390, 844), (320, 568))

@@ -187,6 +187,23 @@ test "a second touch on End or Call counts just when it comes half a second or m
   expect record(tab).size == taps_before + taps
 }
 
+test "the main button's half second runs from its last touch, even one that did nothing" {
+  (apart, taps, owed): (Duration, List<Text>, Text) = each(
+    (300ms, ["11:40 No. 2 ended"], "265 owed, 230 left, Over by 35"),
+    (
+      600ms,
+      ["11:40 No. 3 ended", "11:40 No. 3 called on", "11:40 No. 2 ended"],
+      "235 owed, 230 left, Over by 5",
+    ),
+  )
+
+  tab = open_phone()
+  touch_run(tab, css("button.court"), 3, apart)
+  expect score(tab) == owed
+  choose(tab, "Record of taps")
+  expect record(tab) == taps
+}
+
 test "a double click on End doesn't ring the next case" {
   var tab = own_list([1, 1])
   put_on_call(tab, 2, 10)

@@ -1,7 +1,7 @@
-import test_tabs
-import ../helpers/opening { morning_after_a_late_lunch, reopen_after }
+import test_tabs { css }
+import ../helpers/opening { morning_after_a_late_lunch, own_list, reopen_after }
 import ../helpers/reading { hours_shown, score }
-import ../helpers/steps { carry_over, choose, confirm }
+import ../helpers/steps { carry_over, choose, confirm, set_hours }
 
 with test_tabs
 
@@ -45,4 +45,18 @@ test "the hours aren't shown on the practice list, or on an untouched list whose
   choose(tab, "Go to my own list")
   expect hours_shown(tab) == with_late_lunch
   expect hours_shown(reopen_after(tab, 24h)).is_empty()
+}
+
+test "an empty list gives the hours itself, just when they aren't shown above it" {
+  tab = own_list([])
+  tab.resize(390, 844)
+  (words, buttons) = (css(".notice .hint"), css(".notice button"))
+  hint = "This list runs on the real clock, and is kept only in this browser."
+  set_hours(tab, [("Court rises", "16:00")])
+  expect hours_shown(tab).is_empty() and tab.is_visible("Nothing is listed yet")
+  expect tab.texts(words) == ["{hint} The court sits from 10:00 to 16:00."]
+  expect tab.texts(buttons) == ["Change hours", "Add a case"]
+  tab.click("Undo")
+  expect (tab.texts(words), tab.texts(buttons)) == ([hint], ["Add a case"])
+  expect hours_shown(tab) == ["Court sits 10:00 to 16:30", "Lunch 13:00 to 14:00"]
 }

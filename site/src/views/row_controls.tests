@@ -1,7 +1,7 @@
 import test_tabs { css, open_tab }
-import ../helpers/opening { own_list, reopen_after }
-import ../helpers/reading { clock, last_tap, offer, score }
-import ../helpers/steps { change_case, press_court_button, set_hours, skip }
+import ../helpers/opening { open_phone, own_list, reopen_after }
+import ../helpers/reading { clock, last_tap, notes, offer, score, standing }
+import ../helpers/steps { change_case, press_court_button, put_on_call, set_hours, skip }
 
 with test_tabs
 
@@ -59,4 +59,16 @@ test "a hearing that was left on overnight is paused" {
   press_court_button(evening, "Call No. 1")
   tab = reopen_after(evening, 19h)
   expect tab.is_visible(paused) and score(tab) == "40 owed, 0 left, Over by 40"
+}
+
+test "a time that was given is in the notes, until the row is stamped with it" {
+  tab = open_phone()
+  change_case(tab, 6, "14:00")
+  put_on_call(tab, 6, 20)
+  expect (offer(tab, 6), notes(tab, 6)) == ("Mark ready", "30 min · told 14:00 · 20 min notice")
+  tab.click("Mark ready, No. 6")
+  expect (standing(tab, 6), notes(tab, 6)) == ("Due 14:20", "30 min · told 14:00 · 20 min notice")
+  expect score(tab) == "310 owed, 230 left, Over by 80"
+  tab.click("On call / Ring for 14:00, No. 6")
+  expect (offer(tab, 6), notes(tab, 6)) == ("Away till 14:00", "30 min")
 }
