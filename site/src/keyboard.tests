@@ -1,5 +1,5 @@
 import test_tabs { css, open_tab }
-import ./helpers/opening { open_phone }
+import ./helpers/opening { open_phone, own_list }
 import ./helpers/steps { put_on_call, set_hours }
 
 with test_tabs
@@ -88,4 +88,11 @@ test "after a Ring, the focus is on that case's name" {
   put_on_call(tab, 5, 20)
   tab.press_in("On call / Ring for 12:00, No. 5", each("enter", "space"))
   expect tab.is_focused(name_of_case(5))
+}
+
+test "an empty list's Add a case keeps the focus when another tab sets the hours" {
+  tab = own_list([])
+  tab.focus("Add a case")
+  set_hours(open_tab("/"), [("Court rises", "16:00")])
+  expect tab.is_focused("Add a case")
 }

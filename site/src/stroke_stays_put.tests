@@ -237,6 +237,24 @@ test "she can scroll away from a row that's held, and it isn't brought back" {
   expect clock(tab) == "11:41" and tab.bounding_box(css("html")).y == -200.0
 }
 
+test "a touch elsewhere lets go of a row that's held, unless it's ignored as a second touch" {
+  set_time_limit(120s)
+  tab = just_before(:clock_running)
+  tab.resize(390, 844)
+  scroll_to(tab, 0.0)
+  wait(1s)
+  (line, box) = (css("#case-4 .workings"), tab.bounding_box(stroke(4)))
+  was_at = tab.bounding_box(line).y
+  touch(tab, Spot { x: box.x + 20.0, y: box.y + 3.0 })
+  wait(600ms)
+  is_ignored = each(true, false)
+  on_its_name = Spot { x: box.x + 20.0, y: box.y - 15.0 }
+  touch(tab, if is_ignored { on_its_name } else { middle_of(tab, css(".clock")) })
+  wait(1.2s)
+  expect (clock(tab), last_tap(tab)) == ("12:00", "No. 4 stroke added") and not has_dialog(tab)
+  expect ((tab.bounding_box(line).y - was_at).abs() < 1.0) == is_ignored
+}
+
 test "the blank room that held a row goes at the next tap of another kind" {
   tab = just_before(:warning_shown)
   tab.resize(390, 844)

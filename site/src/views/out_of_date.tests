@@ -179,6 +179,19 @@ test "a tap that saves nothing also brings up the warning, in a tab that hasn't 
   expect tab.is_visible(warning) and tab.count(css("dialog, .main-menu")) == 1
 }
 
+test "a second touch that's ignored doesn't bring up the warning, and the next that counts does" {
+  tab = open_phone()
+  open_case(tab, 5)
+  spot = middle_of(tab, "16:00")
+  touch(tab, spot)
+  put_save(tab, "damaged", is_heard: false)
+  for is_warned in [false, true] {
+    wait(600ms)
+    touch(tab, spot)
+    expect tab.is_visible(warning) == is_warned
+  }
+}
+
 test "a page that opened on an unreadable save is out of date once that has changed" {
   tab = open_with("damaged")
   expect not tab.is_visible(warning)
