@@ -9,7 +9,6 @@ import ./views/case_form { AddCasePanel, RenamePanel }
 import ./views/case_list { CaseList }
 import ./views/case_panel { CasePanel }
 import ./views/dock { Dock }
-import ./views/double_touch { DoubleTouchGuard }
 import ./views/gauge { Gauge }
 import ./views/hours_panel { HoursPanel }
 import ./views/manual { Manual }
@@ -17,6 +16,7 @@ import ./views/order_panel { OrderPanel }
 import ./views/out_of_date { OutOfDate }
 import ./views/own_list_notice { OwnListNotice }
 import ./views/panels { Panel }
+import ./views/press_guard { PressGuard }
 import ./views/record { Record }
 import ./views/row_hold
 import ./views/score { Score }
@@ -47,7 +47,7 @@ view Page() {
     </main>
     <aside class="facing-page before"><h2>"Instructions"</h2><div><Manual/></div></aside>
     <aside class="facing-page after"><h2>"Record of taps"</h2><div><Record/></div></aside>
-    <DoubleTouchGuard/>
+    <PressGuard/>
     <OpenPanel/>
     <dialog.ConfirmDialog/>
     <OutOfDate/>

@@ -5,10 +5,9 @@ import ../rules/cases { Case }
 import ../rules/forecast { Slot }
 import ../wording { clock_time, describe }
 import ./clock { PracticeClock, RealClock }
+import ./double_touch
 import ./drill_card { DrillCard }
 import ./main_menu { MainMenu }
-
-const double_tap_ms = 500.0
 
 pub view Dock() {
   <footer class="dock">
@@ -39,17 +38,8 @@ view UndoButton() {
 }
 
 // Does whatever the court needs next, which is to end the hearing, or to call or ring the next
-// case. A double tap counts once, or it would call a case and then strike off all of its strokes.
+// case.
 view CourtButton() {
-  var last_touch: F64? = none
-
-  // A browser counts a mouse's clicks in a row, but it may not count a finger's.
-  fn is_repeat(press: PointerEvent) -> Bool {
-    if not press.touch { return press.click_count > 1 }
-    earlier = replace(edit @last_touch, press.time_stamp) else return false
-    press.time_stamp - earlier < double_tap_ms
-  }
-
   next = desk.order.reached.first()?.slot
   can_act = next is some(slot)
     and (slot.case.is_being_heard() or slot.case.is_on_call() or slot.due == desk.now)
@@ -57,7 +47,7 @@ view CourtButton() {
   <button
     class="control black court"
     disabled={not can_act}
-    on.click={if not is_repeat(event) { move_on(next?.case else return) }}
+    on.click={if double_touch.admit_on_main_button(event) { move_on(next?.case else return) }}
   >
     if next is some(slot) {
       <NextStep slot={slot}/>

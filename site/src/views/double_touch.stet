@@ -1,9 +1,15 @@
-// A touch can put another control under her thumb, so a second one that comes soon after it, at the
-// same place, may not be meant. This stops such a touch before any control or widget hears of it.
+// The two rules for a second touch that she may not have meant.
+//
+// - A touch can put another control under her thumb. So one that lands on another control, within
+//   a second and 20 px of the last that counted, is a stray. press_guard.stet stops those.
+// - The main button stays the same control as it goes from End to Call, so that rule can't cover
+//   it. It ignores a touch that comes within half a second of its last one, counted or not.
 import browser
+import ./row_focus { is_by_keyboard }
 
 const settling_time = 1s
 const reach_px = 20.0
+const main_button_settling_ms = 500.0
 
 // When and where a finger came down.
 data Touch { time: MonotonicTime, x: F64, y: F64 }
@@ -12,41 +18,39 @@ data Counted { touch: Touch, control: Element }
 // This is none if the latest press was a mouse's or a pen's.
 var finger: Touch? = none
 var last_counted: Counted? = none
+var main_button_touched_ms: F64? = none
 
-// A widget may act as the finger lands, a field takes the focus at mousedown, and the rest wait for
-// the click.
-pub view DoubleTouchGuard() {
-  task listen {
-    window.on_pointerdown(press => hear_press(press), capture: true)
-    window.on_mousedown(press => _ = admit(press), capture: true)
-    window.on_click(click => hear_click(click), capture: true)
-  }
-}
-
-fn hear_press(press: browser.PointerEvent) {
+pub fn note_landing(press: browser.PointerEvent) {
   @finger = none
   if press.pointer_type != "touch" { return }
   @finger = Touch { time: Clock.monotonic(), x: press.client_x, y: press.client_y }
-  _ = admit(press)
 }
 
-fn hear_click(click: browser.PointerEvent) {
-  is_by_keyboard = click.detail == 0 and click.pointer_type != "touch"
-  if not is_by_keyboard and admit(click) is some(counted) { @last_counted = counted }
+pub fn is_stray(press: MouseEvent) -> Bool {
+  (some(touch), some(last)) = (@finger, @last_counted) else return false
+  control = control_of(press) else return false
+  touch.is_close_to(last.touch) and not is_same_control(control, last.control)
 }
 
-// Returns none if this isn't a touch on a control, or if it's one that has been stopped.
-fn admit(event: MouseEvent) -> Counted? {
-  (touch, control) = (try @finger, try control_of(event))
-  if @last_counted is some(last)
-      and touch.is_close_to(last.touch)
-      and not is_same_control(control, last.control) {
-    event.prevent_default()
-    event.stop_immediate_propagation()
-    return none
+// Returns false for a stray. Any other touch on a control becomes the last that counted.
+pub fn admit_click(click: browser.PointerEvent) -> Bool {
+  // A key's click has no landing, so `finger` would be left over from an earlier touch.
+  press = PointerEvent { click_count: click.detail, touch: click.pointer_type == "touch" }
+  if is_by_keyboard(press) { return true }
+  if is_stray(click) { return false }
+  if @finger is some(touch) and control_of(click) is some(control) {
+    @last_counted = Counted { touch, control }
   }
 
-  Counted { touch, control }
+  true
+}
+
+// Returns false for the rest of a double click or touch, which would call a case and then strike
+// off all of its strokes. A browser counts a mouse's clicks in a row, but may not count a finger's.
+pub fn admit_on_main_button(press: PointerEvent) -> Bool {
+  if not press.touch { return press.click_count <= 1 }
+  earlier = replace(edit @main_button_touched_ms, press.time_stamp) else return true
+  press.time_stamp - earlier >= main_button_settling_ms
 }
 
 fn Touch.is_close_to(self, earlier: Touch) -> Bool {
@@ -71,3 +75,7 @@ fn control_of(event: MouseEvent) -> Element? {
 fn is_same_control(one: Element, other: Element) -> Bool {
   one.is_same_node(other) or (one.id != "" and one.id == other.id)
 }
+
+// A row's Stroke has this id just for `is_same_control`, so that a run of touches on it goes on
+// counting as the row crosses the rule.
+pub fn stroke_id(number: Int) -> HtmlName { "case-{number}-stroke" }

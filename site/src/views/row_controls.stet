@@ -3,6 +3,7 @@ import ../desk
 import ../rules/cases { Case, Change }
 import ../rules/forecast { Slot }
 import ../wording { clock_time }
+import ./double_touch
 import ./panels
 import ./row_focus { focus_name, is_by_keyboard }
 import ./row_hold
@@ -55,7 +56,7 @@ pub view RowControls(case: Case, slot: Slot?) {
     }
   </div>
   <button
-    id="case-{case.number}-stroke"
+    id={double_touch.stroke_id(case.number)}
     class="control yellow add"
     aria-label="Stroke +5 min, No. {case.number}"
     on.click={add_stroke()}

@@ -24,6 +24,10 @@ pub action begin(number: Int) {
   @held = none
 }
 
+pub fn let_go() {
+  if @held is not none { @held = none }
+}
+
 // This measures the Stroke's line, since the Stroke itself sinks while it's pressed.
 fn top_of(number: Int) -> F64? {
   document.query_selector("#case-{number} .workings")?.get_bounding_client_rect().top
@@ -38,19 +42,27 @@ fn drift() -> F64? {
 task put_the_row_back {
   restart on desk.day
 
+  // The first draw shows the change, so that the row's drift can be measured.
   await next_draw()
+
+  // This is how far the page would have to be scrolled to put the row back, with no room above.
   scroll = (drift() else return) + window.scroll_y - @room_above
+
+  // A page can't scroll above its top, so blank room makes up whatever is below zero. Nor can it
+  // scroll past its end, so it's kept long enough to fill the screen from there.
   @room_above = max(0.0, -scroll)
   @least_height = (max(0.0, scroll) + window.inner_height).ceil()
+
+  // The second draw adds that room, which moves the row again, so its drift is measured afresh.
   await next_draw()
   window.scroll_by(0, drift() else return)
 }
 
-task let_go_when_she_moves_on {
+// A scroll that leaves the row where it was is the page's own, and any other is hers.
+task let_go_when_she_scrolls {
   run while @held is not none
 
-  window.on_click(_ => @held = none, capture: true)
-  window.on_scroll(_ => if drift() is some(moved) and moved.abs() >= 1.0 { @held = none })
+  window.on_scroll(_ => if drift() is some(moved) and moved.abs() >= 1.0 { let_go() })
 }
 
 // The room stays until another tap, since taking it back moves the rows.
