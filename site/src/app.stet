@@ -4,6 +4,7 @@ import site
 import widgets/dialog
 import widgets/toasts
 import ./desk
+import ./save
 import ./rules/notebook { Notebook }
 import ./views/case_form { AddCasePanel, RenamePanel }
 import ./views/case_list { CaseList }
@@ -28,8 +29,8 @@ claim before Notebook.clear_own_list { dialog.confirm returned true }
 claim before Notebook.move_to_today { dialog.confirm returned true }
 claim before Notebook.restart_practice { dialog.confirm returned true }
 
-// No control or timer saves anything until it has checked what it would write over.
-claim before Storage.set { desk.check_save returned true }
+// No control or timer saves anything until it has reread what it would write over.
+claim before Storage.set { save.reread returned :may_write }
 
 view Page() {
   <div class="light spread" class.left-handed={desk.is_left_handed}>

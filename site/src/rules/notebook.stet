@@ -244,6 +244,11 @@ pub fn Notebook.follow_clock(edit self, now: LocalTime) {
   }
 }
 
+pub fn Notebook.at_time(take self, now: LocalTime) -> Notebook {
+  @follow_clock(now)
+  self
+}
+
 // A tab that has missed a save may still offer this once today's list has begun, and mustn't wipe
 // it.
 pub fn Notebook.move_to_today(edit self, now: LocalTime, carries_over: Bool) {

@@ -1,5 +1,6 @@
 // The forms that add a case and correct its name.
 import unicode
+import ../commands
 import ../desk
 import ../rules/cases { Change, Tally }
 import ./estimate { Estimate }
@@ -16,7 +17,7 @@ pub view AddCasePanel() {
 
   fn add() {
     (name, matter) = (unicode.trim(@new_case.name), unicode.trim(@new_case.matter))
-    if not desk.tap(:add_case(name, matter, @new_case.strokes)) { return }
+    if not commands.tap(:add_case(name, matter, @new_case.strokes)) { return }
     @receipt = "{name} is No. {desk.list.cases.size} on the list."
     @new_case = Draft {}
     Window.focus("case-name")
@@ -45,7 +46,7 @@ pub view RenamePanel(number: Int) {
 
   fn save() {
     renaming = Change.rename(unicode.trim(@name), unicode.trim(@matter))
-    desk.save_form(:on_case(number, renaming), @opened_on)
+    commands.save_form(:on_case(number, renaming), @opened_on)
     panels.close()
   }
 

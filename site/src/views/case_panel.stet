@@ -1,5 +1,6 @@
 // Everything that can be done to one case.
 import time { TimeOfDay }
+import ../commands
 import ../desk
 import ../rules/cases { Case, Change, notices }
 import ../rules/forecast { times_to_choose_from }
@@ -15,8 +16,8 @@ pub view CasePanel(number: Int) {
     if not case.is_dealt_with() {
       <Estimate
         tally={case.tally(desk.hours, desk.now)}
-        on.add={desk.change_case(number, :add_stroke)}
-        on.remove={desk.change_case(number, :remove_stroke)}
+        on.add={commands.change_case(number, :add_stroke)}
+        on.remove={commands.change_case(number, :remove_stroke)}
       />
     }
     if case.stage is :waiting | :not_ready { <SendAway case={case}/><OnCall case={case}/> }
@@ -32,7 +33,7 @@ pub view CasePanel(number: Int) {
 
 // A change that's refused leaves the panel open, for another try.
 fn change_and_close(case: Case, change: Change) {
-  if desk.change_case(case.number, change) { panels.close() }
+  if commands.change_case(case.number, change) { panels.close() }
 }
 
 view SendAway(case: Case) {
@@ -61,7 +62,7 @@ view SendAway(case: Case) {
       <button class="control" disabled={@other_time is none}>"Give this " <b>"time"</b></button>
     </form>
     if case.is_away(desk.now) and not case.is_on_call() {
-      <button class="control" on.click={if desk.ask_back(case.number) { panels.close() }}>
+      <button class="control" on.click={if commands.ask_back(case.number) { panels.close() }}>
         <b>"Ask them back now"</b>
       </button>
     }

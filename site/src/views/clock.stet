@@ -1,4 +1,5 @@
 import icons { Icon }
+import ../commands
 import ../desk
 import ../wording { clock_time }
 import ./panels
@@ -13,7 +14,7 @@ pub view PracticeClock() {
 
     loop {
       await sleep(practice_minute)
-      desk.skip_ahead(1)
+      commands.skip_ahead(1)
       if desk.minutes_left == 0 { @is_running = false }
     }
   }
@@ -26,7 +27,7 @@ pub view PracticeClock() {
   >
     if @is_running { <Icon name={icons.pause}/>"Pause" } else { <Icon name={icons.play}/>"Run" }
   </button>
-  <button class="control" on.click={desk.skip_ahead(5)}>
+  <button class="control" on.click={commands.skip_ahead(5)}>
     <Icon name={icons.skip_forward}/>"Skip 5"
   </button>
 }

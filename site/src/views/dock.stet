@@ -1,5 +1,6 @@
 // The controls that stay at the bottom of the screen, within reach of a thumb.
 import icons { Icon }
+import ../commands
 import ../desk
 import ../rules/cases { Case }
 import ../rules/forecast { Slot }
@@ -30,7 +31,7 @@ view UndoButton() {
     aria-label="Undo"
     aria-describedby="last-tap"
     disabled={desk.day.record.is_empty()}
-    on.click={desk.undo()}
+    on.click={commands.undo()}
   >
     <b><Icon name={icons.undo_2}/>" Undo"</b>
     <span id="last-tap" class="detail">{last_tap}</span>
@@ -61,8 +62,8 @@ view CourtButton() {
 }
 
 fn move_on(case: Case) {
-  if case.is_on_call() { return desk.ring(case.number) }
-  desk.change_case(case.number, if case.is_being_heard() { :finish } else { :call_on })
+  if case.is_on_call() { return commands.ring(case.number) }
+  commands.change_case(case.number, if case.is_being_heard() { :finish } else { :call_on })
 }
 
 view NextStep(slot: Slot) {

@@ -1,4 +1,5 @@
 import time { TimeOfDay }
+import ../commands
 import ../desk
 import ../rules/hours { Hours, minute_of, time_of }
 import ./panels { Panel }
@@ -13,7 +14,7 @@ pub view HoursPanel() {
   live entered = read_hours(@opens, @lunch_starts, @lunch_ends, @rises)
 
   fn save() {
-    desk.save_form(:set_hours(@entered else return), @opened_on)
+    commands.save_form(:set_hours(@entered else return), @opened_on)
     panels.close()
   }
 

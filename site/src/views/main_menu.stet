@@ -2,6 +2,7 @@ import icons { Icon }
 import widgets/dialog
 import widgets/floating
 import widgets/menus { Menu, MenuItem }
+import ../commands
 import ../desk
 import ../rules/release { release_on_offer }
 import ../wording { clock_time }
@@ -23,7 +24,7 @@ action ask_to_start_again() {
     return
   }
 
-  if is_practice { desk.restart_practice() } else { desk.clear_own_list(seen) }
+  if is_practice { commands.restart_practice() } else { commands.clear_own_list(seen) }
 }
 
 pub view MainMenu() {
@@ -35,23 +36,23 @@ pub view MainMenu() {
     view label() { <Icon name={icons.menu}/>"Menu" }
     // The menu grows upward, so the other items stay still as this one comes and goes.
     if release_on_offer(desk.list, desk.now) is some(offered) {
-      <MenuItem on.click={desk.release()}>"Release till {clock_time(offered.until)}"</MenuItem>
+      <MenuItem on.click={commands.release()}>"Release till {clock_time(offered.until)}"</MenuItem>
     }
     <MenuItem on.click={panels.open(:add_case)}>"Add a case"</MenuItem>
     <MenuItem on.click={panels.open(:order)}>"Change the order"</MenuItem>
     <MenuItem on.click={panels.open(:hours)}>"Sitting hours"</MenuItem>
     <MenuItem on.click={panels.open(:record)}>"Record of taps"</MenuItem>
     <MenuItem on.click={panels.open(:manual)}>"Instructions"</MenuItem>
-    <MenuItem on.click={desk.switch_hands()}>
+    <MenuItem on.click={commands.switch_hands()}>
       if desk.is_left_handed { "Use my right hand" } else { "Use my left hand" }
     </MenuItem>
     if desk.is_practicing {
-      <MenuItem on.click={desk.switch_drill()}>
+      <MenuItem on.click={commands.switch_drill()}>
         if desk.is_drill_hidden { "Show the drill" } else { "Hide the drill" }
       </MenuItem>
     }
     <MenuItem on.click={ask_to_start_again()}>"Start again"</MenuItem>
-    <MenuItem on.click={desk.switch_lists()}>
+    <MenuItem on.click={commands.switch_lists()}>
       if desk.is_practicing { "Go to my own list" } else { "Go to the practice list" }
     </MenuItem>
   </Menu>

@@ -1,6 +1,7 @@
 // The main list is in the forecast's order, which passes over parties that are away, so a row that
 // was dragged there might not stay where it was dropped. This shows the clerk's own order instead.
 import extra/sortable { Sortable }
+import ../commands
 import ../desk
 import ./panels { Panel }
 
@@ -21,7 +22,7 @@ pub view OrderPanel() {
       id={case => case.number}
       name={case => case.name}
       label="Cases to be heard"
-      on.move={desk.tap(:move(value.id, value.before))}
+      on.move={commands.tap(:move(value.id, value.before))}
     >
       view row(case) {
         <span class="entry"><span class="case-number">"{case.number}"</span>{case.name}</span>

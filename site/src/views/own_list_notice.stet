@@ -2,7 +2,9 @@
 // read.
 import locale
 import widgets/dialog
+import ../commands
 import ../desk
+import ../save
 import ../wording { clock_time }
 import ./panels
 
@@ -11,7 +13,7 @@ live shows_kept_hours =
   not desk.is_practicing and desk.day.record.all(entry => entry.tap is :on_case(_, :add_stroke))
 
 pub view OwnListNotice() {
-  if desk.is_save_unreadable { <UnreadableSave/> }
+  if save.was_unreadable_on_opening { <UnreadableSave/> }
   if desk.is_from_another_day {
     <NewDay/>
   } else {
@@ -45,7 +47,7 @@ action ask_to_move_to_today(carries_over: Bool) {
     is_destructive: true,
   )
 
-  if is_sure { desk.move_to_today(carries_over) }
+  if is_sure { commands.move_to_today(carries_over) }
 }
 
 view NewDay() {

@@ -1,6 +1,6 @@
 // Hears every press before any control or widget does, and stops those that mustn't reach them.
 import browser
-import ../desk
+import ../save
 import ./double_touch
 import ./row_hold
 
@@ -29,7 +29,7 @@ fn hear_click(click: browser.PointerEvent) {
   if not double_touch.admit_click(click) { return stop(click) }
 
   // A tab that was frozen hasn't heard of a new save, so it looks even if this would save nothing.
-  if not desk.check_save() { return stop(click) }
+  if save.reread() == :out_of_date { return stop(click) }
 
   // If the click is on a Stroke, its handler runs after this, and takes hold again.
   row_hold.let_go()

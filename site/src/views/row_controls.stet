@@ -1,4 +1,5 @@
 // The two controls that sit under the thumb on each row.
+import ../commands
 import ../desk
 import ../rules/cases { Case, Change }
 import ../rules/forecast { Slot }
@@ -10,13 +11,13 @@ import ./row_hold
 
 pub view RowControls(case: Case, slot: Slot?) {
   fn change_and_keep_place(change: Change, press: PointerEvent) {
-    desk.change_case(case.number, change)
+    commands.change_case(case.number, change)
     if is_by_keyboard(press) { focus_name(case.number) }
   }
 
   fn add_stroke() {
     row_hold.begin(case.number)
-    desk.change_case(case.number, :add_stroke)
+    commands.change_case(case.number, :add_stroke)
   }
 
   <div class="place">
@@ -67,7 +68,7 @@ pub view RowControls(case: Case, slot: Slot?) {
 
 view RingControl(case: Case) {
   fn ring_and_keep_place(press: PointerEvent) {
-    desk.ring(case.number)
+    commands.ring(case.number)
     if is_by_keyboard(press) { focus_name(case.number) }
   }
 
