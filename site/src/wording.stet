@@ -42,7 +42,7 @@ fn describe_change(change: Change) -> Text {
 }
 
 pub table explain(refusal: Refusal) -> Text {
-  :out_of_date          => "That case has moved on, so nothing was changed."
+  :case_has_moved_on    => "That case has moved on, so nothing was changed."
   :no_stroke_left       => "There’s no unspent stroke to rub out."
   :longer_than_a_day    => "An estimate can’t be longer than a whole day."
   :time_has_passed      => "That time has already passed."

@@ -198,7 +198,7 @@ pub type Change =
 pub Change is Json
 
 pub type Refusal =
-  | out_of_date
+  | case_has_moved_on
   | no_stroke_left
   | longer_than_a_day
   | time_has_passed
@@ -211,13 +211,13 @@ pub type Refusal =
   | list_has_changed
 
 pub fn Case.refusal(self, change: Change, hours: Hours, now: Minute) -> Refusal? {
-  if not @is_at_stage_for(change) { return :out_of_date }
+  if not @is_at_stage_for(change) { return :case_has_moved_on }
   match change {
     :add_stroke if @strokes >= max_strokes => :longer_than_a_day
     :remove_stroke if @tally(hours, now).unspent == 0 => :no_stroke_left
     :send_away(until) if @notice is some(notice) and until < now + notice => :needs_notice(notice)
     :send_away(until) if until < now => :time_has_passed
-    :ring(until) if @ring_time(hours, now) != until => :out_of_date
+    :ring(until) if @ring_time(hours, now) != until => :case_has_moved_on
     :call_on if @is_on_call() => :party_is_on_call
     :call_on if @is_away(now) => :party_is_away
     else => none

@@ -54,8 +54,8 @@ test "changes that make no sense are refused" {
   called = (at(10, 0), Change.call_on)
   expect after(1, [(at(10, 0), :send_away(at(9, 59)))]) fails :time_has_passed
   expect after(1, [called, (at(10, 5), :remove_stroke)]) fails :no_stroke_left
-  expect after(1, [called, called]) fails :out_of_date
-  expect after(1, [(at(10, 0), :adjourn), (at(10, 0), :add_stroke)]) fails :out_of_date
+  expect after(1, [called, called]) fails :case_has_moved_on
+  expect after(1, [(at(10, 0), :adjourn), (at(10, 0), :add_stroke)]) fails :case_has_moved_on
 }
 
 test "renaming a part-heard case changes nothing but its name" {

@@ -161,7 +161,7 @@ pub proof fn release_keeps_what_is_owed(list: CourtList, release: Release, now: 
 // The tap that rings a party now. It holds the time that they're given, for the record.
 pub fn CourtList.ringing(self, number: Int, now: Minute) -> Tap {
   case = @cases[@index_of(number)]
-  if not case.is_on_call() { fail Refusal.out_of_date }
+  if not case.is_on_call() { fail Refusal.case_has_moved_on }
   :on_case(number, :ring(case.ring_time(@hours, now) else fail Refusal.too_late_to_ring))
 }
 
@@ -251,7 +251,7 @@ fn CourtList.release(edit self, release: Release, now: Minute) {
   if numbers.is_empty() { fail Refusal.nobody_to_release }
   if until <= now { fail Refusal.time_has_passed }
   for number in numbers {
-    if not @cases[@index_of(number)].can_be_released(until) { fail Refusal.out_of_date }
+    if not @cases[@index_of(number)].can_be_released(until) { fail Refusal.case_has_moved_on }
   }
 
   for edit case in @cases {
@@ -276,7 +276,7 @@ fn CourtList.move(edit self, number: Int, before: Int?) {
 }
 
 fn CourtList.index_of(self, number: Int) -> Size {
-  @cases.find_where(case => case.number == number) else fail Refusal.out_of_date
+  @cases.find_where(case => case.number == number) else fail Refusal.case_has_moved_on
 }
 
 // A new day's list, of the cases that weren't dealt with and the strokes that they hadn't spent.

@@ -35,7 +35,7 @@ test "a case moves up or down, and keeps its number" {
   expect order_after(:move(1, 4)) == [2, 3, 1, 4]
   expect order_after(:move(2, none)) == [1, 3, 4, 2]
   expect order_after(:move(2, 2)) == [1, 2, 3, 4]
-  expect order_after(:move(2, 9)) fails :out_of_date
+  expect order_after(:move(2, 9)) fails :case_has_moved_on
 }
 
 test "moving a part-heard case doesn't give it back the time that it has had" {
@@ -112,13 +112,13 @@ test "a release is refused whole if it names a case that can't be released" {
 
   list.apply(:on_case(2, change), now)
   untouched = list
-  expect list.apply(release_till_two([1, 2]), now) fails :out_of_date
+  expect list.apply(release_till_two([1, 2]), now) fails :case_has_moved_on
   expect list == untouched
 }
 
 test "a release has to name listed cases, and a time that's still to come" {
   var list = list_of([1])
   expect list.apply(release_till_two([]), at(11, 0)) fails :nobody_to_release
-  expect list.apply(release_till_two([2]), at(11, 0)) fails :out_of_date
+  expect list.apply(release_till_two([2]), at(11, 0)) fails :case_has_moved_on
   expect list.apply(release_till_two([1]), at(14, 0)) fails :time_has_passed
 }

@@ -35,7 +35,7 @@ test "new hours leave the strokes that were inked in for an overrun, and give th
 
 test "a refused tap leaves nothing to undo" {
   var day = Day(list_of([1]), at(10, 0))
-  expect day.tap(:on_case(1, :finish)) fails :out_of_date
+  expect day.tap(:on_case(1, :finish)) fails :case_has_moved_on
   expect day.record.is_empty()
   day.undo()
   expect day == Day(list_of([1]), at(10, 0))
