@@ -3,6 +3,7 @@ import unicode
 import ../commands
 import ../desk
 import ../rules/cases { Change, Tally }
+import ../rules/day { Day }
 import ./estimate { Estimate }
 import ./panels { Panel }
 
@@ -40,21 +41,24 @@ pub view AddCasePanel() {
 }
 
 pub view RenamePanel(number: Int) {
-  var opened_on = desk.day
   var name = desk.list.find(number)?.name else ""
   var matter = desk.list.find(number)?.matter else ""
 
-  fn save() {
+  fn save(opened_on: Day) {
     renaming = Change.rename(unicode.trim(@name), unicode.trim(@matter))
-    commands.save_form(:on_case(number, renaming), @opened_on)
+    commands.save_form(:on_case(number, renaming), opened_on)
     panels.close()
   }
 
   <Panel title="Rename No. {number}">
-    <form class="part" on.submit={save()}>
-      <NameFields name={edit @name} matter={edit @matter}/>
-      <button class="control black" disabled={unicode.trim(@name).is_empty()}><b>"Save"</b></button>
-    </form>
+    view form(opened_on) {
+      <form class="part" on.submit={save(opened_on)}>
+        <NameFields name={edit @name} matter={edit @matter}/>
+        <button class="control black" disabled={unicode.trim(@name).is_empty()}>
+          <b>"Save"</b>
+        </button>
+      </form>
+    }
   </Panel>
 }
 

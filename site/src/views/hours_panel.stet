@@ -1,11 +1,11 @@
 import time { TimeOfDay }
 import ../commands
 import ../desk
+import ../rules/day { Day }
 import ../rules/hours { Hours, minute_of, time_of }
 import ./panels { Panel }
 
 pub view HoursPanel() {
-  var opened_on = desk.day
   var opens: TimeOfDay? = time_of(desk.hours.opens)
   var rises: TimeOfDay? = time_of(desk.hours.rises)
   var lunch_starts: TimeOfDay? = time_of(desk.hours.lunch_starts)
@@ -13,30 +13,32 @@ pub view HoursPanel() {
 
   live entered = read_hours(@opens, @lunch_starts, @lunch_ends, @rises)
 
-  fn save() {
-    commands.save_form(:set_hours(@entered else return), @opened_on)
+  fn save(opened_on: Day) {
+    commands.save_form(:set_hours(@entered else return), opened_on)
     panels.close()
   }
 
   <Panel title="Sitting hours">
-    <form class="part" on.submit={save()}>
-      <div class="controls">
-        <label>"Court sits" <input type="time" value={edit @opens}/></label>
-        <label>"Court rises" <input type="time" value={edit @rises}/></label>
-      </div>
-      <div class="controls">
-        <label>"Lunch starts" <input type="time" value={edit @lunch_starts}/></label>
-        <label>"Lunch ends" <input type="time" value={edit @lunch_ends}/></label>
-      </div>
-      <p class="hint" role="status">
-        if @entered is some(entered) {
-          "That leaves {entered.sitting_left(desk.now).with_noun("sitting minute", "sitting minutes")}."
-        } else {
-          "Give all four times. The court has to rise after it sits, and lunch can’t end before it starts."
-        }
-      </p>
-      <button class="control black" disabled={@entered is none}><b>"Set hours"</b></button>
-    </form>
+    view form(opened_on) {
+      <form class="part" on.submit={save(opened_on)}>
+        <div class="controls">
+          <label>"Court sits" <input type="time" value={edit @opens}/></label>
+          <label>"Court rises" <input type="time" value={edit @rises}/></label>
+        </div>
+        <div class="controls">
+          <label>"Lunch starts" <input type="time" value={edit @lunch_starts}/></label>
+          <label>"Lunch ends" <input type="time" value={edit @lunch_ends}/></label>
+        </div>
+        <p class="hint" role="status">
+          if @entered is some(entered) {
+            "That leaves {entered.sitting_left(desk.now).with_noun("sitting minute", "sitting minutes")}."
+          } else {
+            "Give all four times. The court has to rise after it sits, and lunch can’t end before it starts."
+          }
+        </p>
+        <button class="control black" disabled={@entered is none}><b>"Set hours"</b></button>
+      </form>
+    }
   </Panel>
 }
 

@@ -1,6 +1,7 @@
 // The panels that slide up from the bottom of the screen, one at a time.
 import widgets/dialog
 import ../desk
+import ../rules/day { Day }
 import ./row_focus { focus_name, is_by_keyboard }
 
 pub type Which =
@@ -29,8 +30,9 @@ pub fn close() {
   if @return_to.take() is some(number) { focus_name(number) }
 }
 
-// Close is at the bottom, where a thumb can reach it.
-pub view Panel(title: Str, children: view(), beside_close: view()) {
+// Close is at the bottom, where a thumb can reach it. A form that's filled in from the list goes in
+// `form`, since saving it needs the day that the panel opened on.
+pub view Panel(title: Str, children: view(), form: view(Day), beside_close: view()) {
   var opened_on = desk.day
 
   // What a panel holds is for one list, and another tab can put a different one behind it.
@@ -42,7 +44,7 @@ pub view Panel(title: Str, children: view(), beside_close: view()) {
 
   <dialog.Sheet side={:bottom} class="panel" aria-label={title} on.close={close()}>
     <h2 tabindex="-1">{title}</h2>
-    <div class="panel-body">children()</div>
+    <div class="panel-body">children() form(@opened_on)</div>
     <footer class="controls">
       beside_close()
       <button type="button" class="control" on.click={close()}><b>"Close"</b></button>
