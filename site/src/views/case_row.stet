@@ -6,12 +6,13 @@ import ../rules/forecast { Slot }
 import ../wording { clock_time }
 import ./marks { Marks }
 import ./panels
-import ./row_controls { RowControls }
+import ./row_controls { Offer, RowControls, offer_for }
 import ./row_focus { name_id }
 
 pub view CaseRow(case: Case, slot: Slot? = none) {
   live tally = case.tally(desk.hours, desk.now)
   live reached = if slot is some(it) and it.is_reached(desk.hours) { slot } else { none }
+  live offer = offer_for(case, slot, desk.hours, desk.now)
 
   <li
     id="case-{case.number}"
@@ -36,11 +37,11 @@ pub view CaseRow(case: Case, slot: Slot? = none) {
         <p class="notes">
           <Minutes case={case}/>
           if @reached is some(turn) { <Warnings slot={turn}/> }
-          <TimeGiven case={case}/>
+          <TimeGiven case={case} offer={@offer}/>
           if case.notice is some(notice) { " · " <span class="notice">"{notice} min notice"</span> }
         </p>
       </div>
-      if not case.is_dealt_with() { <RowControls case={case} slot={slot}/> }
+      if not case.is_dealt_with() { <RowControls number={case.number} offer={@offer}/> }
     </div>
   </li>
 }
@@ -79,14 +80,11 @@ view Minutes(case: Case) {
   }
 }
 
-// A ready party that's still away has a stamp in place of this, unless they're on call.
-view TimeGiven(case: Case) {
+// A row that's stamped "Away till" already shows the time.
+view TimeGiven(case: Case, offer: Offer) {
   time = case.told else return
-  has_stamp = case.is_away(desk.now) and not case.is_on_call()
 
-  if (case.stage == :waiting and not has_stamp) or case.stage == :not_ready {
-    " · told {clock_time(time)}"
-  }
+  if case.stage is :waiting | :not_ready and offer is not :away(_) { " · told {clock_time(time)}" }
 }
 
 view Warnings(slot: Slot) {
