@@ -6,7 +6,7 @@ import ../commands
 import ../desk
 import ../save
 import ../wording { clock_time }
-import ./panels
+import ./panels { Which }
 
 // They stay through any Strokes, which would otherwise leave a blank where they had been.
 live shows_kept_hours =
@@ -84,20 +84,36 @@ view KeptHours() {
   </section>
 }
 
+table Shortcut | label: Str     | panel: Which {
+  change_hours | "Change hours" | :hours
+  add_case     | "Add a case"   | :add_case
+}
+
 view EmptyList() {
+  (opens, rises) = (clock_time(desk.hours.opens), clock_time(desk.hours.rises))
+
+  // It gives the hours, and a way to change them, unless `KeptHours` is doing that just above it.
+  (about_hours, shortcuts): (Text, List<Shortcut>) = if @shows_kept_hours {
+    ("", [:add_case])
+  } else {
+    (" The court sits from {opens} to {rises}.", [:change_hours, :add_case])
+  }
+
   <section class="part notice">
     <h2>"Nothing is listed yet"</h2>
     <p class="hint">
-      "This list runs on the real clock, and is kept only in this browser."
-      if not @shows_kept_hours {
-        " The court sits from {clock_time(desk.hours.opens)} to {clock_time(desk.hours.rises)}."
-      }
+      "This list runs on the real clock, and is kept only in this browser.{about_hours}"
     </p>
     <div class="controls">
-      if not @shows_kept_hours {
-        <button class="control" on.click={panels.open(:hours)}><b>"Change hours"</b></button>
+      for shortcut in shortcuts {
+        <button
+          class="control"
+          class.yellow={shortcut == :add_case}
+          on.click={panels.open(shortcut.panel)}
+        >
+          <b>{shortcut.label}</b>
+        </button>
       }
-      <button class="control yellow" on.click={panels.open(:add_case)}><b>"Add a case"</b></button>
     </div>
   </section>
 }
