@@ -124,7 +124,7 @@ pub fn CourtList.apply(edit self, tap: Tap, now: Minute) {
 
   // No tap changes a case's name or matter, unless it renames that case.
   claim every earlier in old @cases {
-    has_name_of(self, earlier)
+    has_name_and_matter_of(self, earlier)
       or (tap is :on_case(number, :rename(_, _)) and number == earlier.number)
   }
 
@@ -192,7 +192,7 @@ pub spec fn is_kept_waiting(case: Case, until: Minute) -> Bool {
   case.stage == :waiting and case.notice is none and not (case.told is some(time) and time >= until)
 }
 
-pub spec fn has_name_of(list: CourtList, case: Case) -> Bool {
+pub spec fn has_name_and_matter_of(list: CourtList, case: Case) -> Bool {
   any listed in list.cases {
     listed.number == case.number and listed.name == case.name and listed.matter == case.matter
   }

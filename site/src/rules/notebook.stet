@@ -4,7 +4,7 @@
 import json { Json }
 import time { Date }
 import ./cases { Refusal, could_ring_for, is_ring_time }
-import ./court_list { CourtList, Release, Tap, accepts, has_name_of }
+import ./court_list { CourtList, Release, Tap, accepts, has_name_and_matter_of }
 import ./day { Day, Entry }
 import ./hours { Minute, last_minute, usual_hours }
 import ./practice { practice_day }
@@ -29,8 +29,11 @@ pub fn Notebook.new(now: LocalTime) -> Notebook {
   Notebook { is_practicing: true, practice: practice_day(), own, own_date: now.date }
 }
 
-pub fn Notebook.open_day(self) -> Day { @day_to_change() }
+pub fn Notebook.open_day(self) -> Day {
+  if @is_practicing { @practice } else { @own }
+}
 
+// The same day, to be changed in place. This is private, so that no other module can do that.
 fn Notebook.day_to_change(self) -> edit Day {
   if @is_practicing { @practice } else { @own }
 }
@@ -52,11 +55,8 @@ pub fn Notebook.tap(edit self, tap: Tap, seen: Day) {
     replaces_only_what_was_shown(day.list(), later, seen.list())
   }
 
-  saved = @open_day()
-  if not saved.goes_on_from(seen) or is_from_stale_form(tap, saved, seen) {
-    fail Refusal.list_has_changed
-  }
-
+  saved = @day_going_on_from(seen)
+  if is_from_stale_form(tap, saved, seen) { fail Refusal.list_has_changed }
   proof current_form_loses_nothing(tap, saved.list(), seen.list(), saved.now)
   @day_to_change().tap(tap)
 }
@@ -90,9 +90,9 @@ pub fn Notebook.ring(edit self, number: Int, seen: Day) {
     }
   }
 
-  saved = @open_day()
-  if not saved.goes_on_from(seen) { fail Refusal.list_has_changed }
-  @tap(saved.list().ringing(number, saved.now), seen)
+  saved = @day_going_on_from(seen)
+  ringing = saved.list().ringing(number, saved.now)
+  @day_to_change().tap(ringing)
 }
 
 // Who is released, and till when, also comes from the saved day and its clock.
@@ -106,14 +106,10 @@ pub fn Notebook.release(edit self, seen: Day) {
     only_records(old self, self, day.record + [Entry { time: day.now, tap: :release(release) }])
   }
 
-  saved = @open_day()
-  if not saved.goes_on_from(seen) { fail Refusal.list_has_changed }
+  saved = @day_going_on_from(seen)
   offered = release_on_offer(saved.list(), saved.now) else fail Refusal.nobody_to_release
-
-  // She can't have spoken to a party whose case another tab has added since.
-  shown = seen.list()
-  if offered.numbers.any(number => shown.find(number) is none) { fail Refusal.list_has_changed }
-  @tap(:release(offered), seen)
+  if names_unseen_case(offered, seen) { fail Refusal.list_has_changed }
+  @day_to_change().tap(:release(offered))
 }
 
 pub fn Notebook.undo(edit self, seen: Day) {

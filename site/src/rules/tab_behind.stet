@@ -2,6 +2,14 @@
 // screen, or that her form opened on, and another tab may have changed the saved day since.
 part of notebook
 
+// The saved day, provided that its numbers still mean the cases that she saw. A tap begins with
+// this, so that she's never given a reason for refusal that's about some other list.
+fn Notebook.day_going_on_from(self, seen: Day) -> Day {
+  saved = @open_day()
+  if not saved.goes_on_from(seen) { fail Refusal.list_has_changed }
+  saved
+}
+
 // A form saves all of its fields, even those that she left alone.
 fn is_from_stale_form(tap: Tap, saved: Day, seen: Day) -> Bool {
   match tap {
@@ -13,6 +21,12 @@ fn is_from_stale_form(tap: Tap, saved: Day, seen: Day) -> Bool {
     }
     else => false
   }
+}
+
+// She can't have spoken to a party whose case another tab has added since.
+fn names_unseen_case(release: Release, seen: Day) -> Bool {
+  shown = seen.list()
+  release.numbers.any(number => shown.find(number) is none)
 }
 
 // The day began as the one that she saw did, and still has each tap that she saw.
@@ -35,7 +49,7 @@ spec fn is_form_current(tap: Tap, saved: CourtList, shown: CourtList) -> Bool {
   match tap {
     :set_hours(_) => saved.hours == shown.hours
     :on_case(number, :rename(_, _)) => every case in saved.cases {
-      if case.number == number { has_name_of(shown, case) }
+      if case.number == number { has_name_and_matter_of(shown, case) }
     }
     else => true
   }
@@ -46,8 +60,9 @@ spec fn replaces_only_what_was_shown(
   later: CourtList,
   shown: CourtList,
 ) -> Bool {
-  (later.hours == earlier.hours or shown.hours == earlier.hours)
-    and every case in earlier.cases { has_name_of(later, case) or has_name_of(shown, case) }
+  (later.hours == earlier.hours or shown.hours == earlier.hours) and every case in earlier.cases {
+    has_name_and_matter_of(later, case) or has_name_and_matter_of(shown, case)
+  }
 }
 
 proof fn current_form_loses_nothing(tap: Tap, saved: CourtList, shown: CourtList, now: Minute) {
