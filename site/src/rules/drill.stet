@@ -3,6 +3,7 @@
 import ./cases { Case }
 import ./day { Day }
 import ./forecast { forecast }
+import ./times_to_give { come_back_time }
 
 pub table Step | story: Str                                 | instruction: Str {
   estimate     | "Counsel in No. 3 wants ten more minutes." | "Tap Stroke beside it twice."
@@ -37,5 +38,5 @@ fn strokes_added(day: Day, case: Case) -> Int {
 fn can_be_sent_away(day: Day, case: Case) -> Bool {
   list = day.list()
   slot = forecast(list, day.now).first_where(slot => slot.case == case) else return false
-  slot.come_back_time(list.hours, day.now) is not none
+  come_back_time(slot, list.hours, day.now) is not none
 }

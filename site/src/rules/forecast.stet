@@ -131,55 +131,3 @@ pub proof fn shortfall_is_what_wont_fit(list: CourtList, now: Minute) {
     }
   }
 }
-
-pub const quarter_hour = 15
-
-const minutes_to_settle = 5
-const shortest_break = 10
-const last_call_before_rising = 30
-
-// The time to offer a party who asks whether they can go, or none if they'd better stay. Those who
-// may not be reached are asked back for the last half hour, in case the list collapses.
-pub fn Slot.come_back_time(self, hours: Hours, now: Minute) -> Minute? {
-  // They get a real break, and are back before their turn and before the court rises.
-  claim if result is some(time) { now + 10 <= time and time < @due and time < hours.rises }
-
-  // The court still has half an hour to sit when they're back, wherever lunch falls.
-  claim if result is some(time) { hours.sitting_left(time) >= 30 }
-
-  // A party that's waiting here is offered the last time that will do, if there is one.
-  spec is_here =
-    @case.stage is not :being_heard(_) and (@case.told else now) <= now and @case.notice is none
-  claim if result is some(time) { is_here and will_do(time, @due, hours, now) }
-  claim every time: Minute {
-    if is_here and will_do(time, @due, hours, now) { result is some(offered) and time <= offered }
-  }
-
-  if @case.is_being_heard() or @case.is_away(now) or @case.is_on_call() { return none }
-  latest = min(@due - minutes_to_settle, try last_call(hours))
-  time = latest.floor_div(quarter_hour) * quarter_hour
-  if time >= now + shortest_break { time } else { none }
-}
-
-// When the last half hour of sitting begins, or none if the court doesn't sit for that long.
-fn last_call(hours: Hours) -> Int? {
-  for time in reverse 0..hours.rises {
-    if hours.sitting_left(time) >= last_call_before_rising { return time }
-  }
-
-  none
-}
-
-spec fn will_do(time: Minute, due: Int, hours: Hours, now: Minute) -> Bool {
-  time % 15 == 0 and now + 10 <= time and time + 5 <= due and hours.sitting_left(time) >= 30
-}
-
-// The quarter hours still to come at which the court will be sitting.
-pub fn times_to_choose_from(hours: Hours, now: Minute) -> List<Minute> {
-  var times = List<Minute>()
-  for time in 0..hours.rises by quarter_hour {
-    if time > now and time == hours.next_start(time) { times.push(time) }
-  }
-
-  times
-}

@@ -1,6 +1,7 @@
 import ./hours { at, usual_hours }
 import ./release { release_on_offer }
 import ./samples { Daytime, Party, list_of, list_with }
+import ./times_to_give { come_back_time }
 
 fn due_times(list: CourtList, now: Minute) -> List<(Int, Int)> {
   forecast(list, now).map(slot => (slot.case.number, slot.due))
@@ -48,13 +49,6 @@ test "a case that's due as the court rises isn't reached" {
   expect slots.map(slot => slot.is_reached(usual_hours)) == [true, false]
 }
 
-test "the time to offer is a quarter hour, at least five minutes before the case is due" {
-  now = at(10, 0)
-  offers =
-    forecast(list_of([3, 1, 5, 60, 1]), now).map(slot => slot.come_back_time(usual_hours, now))
-  expect offers == [none, none, at(10, 15), at(10, 30), at(16, 0)]
-}
-
 // This sits through the day a minute at a time, and calls the first party that's there. Those on
 // call are all rung at the start.
 fn sit_through(parties: [Party], now: Minute) -> List<(Int, Int)> {
@@ -84,7 +78,7 @@ test "giving a party the time on offer changes nobody's turn" (parties: List<Par
   var list = list_with(parties)
   expected = due_times(list, now)
   for slot in forecast(list, now) {
-    time = slot.come_back_time(usual_hours, now) else continue
+    time = come_back_time(slot, usual_hours, now) else continue
     list.apply(:on_case(slot.case.number, :send_away(time)), now)
   }
 

@@ -3,8 +3,8 @@ import time { TimeOfDay }
 import ../commands
 import ../desk
 import ../rules/cases { Case, Change, notices }
-import ../rules/forecast { times_to_choose_from }
 import ../rules/hours { minute_of }
+import ../rules/times_to_give { times_to_choose_from }
 import ../wording { clock_time }
 import ./estimate { Estimate }
 import ./panels { Panel }

@@ -4,6 +4,7 @@ import ../desk
 import ../rules/cases { Case }
 import ../rules/forecast { Slot }
 import ../rules/hours { Hours, Minute }
+import ../rules/times_to_give { come_back_time }
 import ../wording { clock_time }
 import ./double_touch
 import ./panels
@@ -31,7 +32,10 @@ pub fn offer_for(case: Case, slot: Slot?, hours: Hours, now: Minute) -> Offer {
   if case.is_on_call() { return :too_late_to_ring }
   if case.is_away(now) and case.told is some(time) { return :away(time) }
   if case.is_being_heard() { return :in_court }
-  if slot?.come_back_time(hours, now) is some(time) { return :send_away(time) }
+  if slot is some(turn) and come_back_time(turn, hours, now) is some(time) {
+    return :send_away(time)
+  }
+
   if hours.sitting_left(now) > 0 { :stay_close } else { :nothing }
 }
 
