@@ -1,4 +1,5 @@
-// One case on the list: its strokes, its stage, and the time that its parties were given.
+// One case on the list: its strokes, its stage, and the time that its parties were given. After
+// that come the changes that can be made to it, and last, how one is read from an old save.
 import json { Json }
 import ./hours { Hours, Minute, counted_one_by_one }
 
@@ -29,41 +30,6 @@ pub data Case {
   told: Minute? = none,      // The time that the clerk last gave its parties.
   notice: Notice? = none,    // It has one just while its parties are on call.
 }
-
-pub Case is Json {
-  version = 2
-
-  fn upgrade(take old: CaseV1) -> Case {
-    var spells = List<Spell>()
-    if old.stage is :finished(to) and old.heard_earlier > 0 {
-      spells.push(Spell { from: to - old.heard_earlier, to })
-    }
-
-    Case {
-      number: old.number,
-      name: old.name,
-      matter: old.matter,
-      strokes: old.strokes,
-      stage: old.stage,
-      spells,
-      told: old.told,
-    }
-  }
-}
-
-// Cases are saved only as their day began. So the only one that was ever saved with minutes heard
-// is the practice list's No. 1, which had ended after one unbroken spell.
-data CaseV1 {
-  key number: Int,
-  name: Text,
-  matter: Text,
-  strokes: Size,
-  stage: Stage = :waiting,
-  heard_earlier: Size = 0,
-  told: Minute? = none,
-} where heard_earlier == 0 or (stage is :finished(at) and heard_earlier <= at)
-
-pub CaseV1 is Json
 
 pub fn Case.is_being_heard(self) -> Bool { @stage is :being_heard(_) }
 
@@ -369,3 +335,39 @@ fn Case.enter(edit self, stage: Stage, now: Minute) {
   if @stage is :being_heard(since) { @spells.push(Spell { from: since, to: now }) }
   @stage = stage
 }
+
+// A case that was saved before cases kept their spells has just a total of its minutes heard.
+pub Case is Json {
+  version = 2
+
+  fn upgrade(take old: CaseV1) -> Case {
+    var spells = List<Spell>()
+    if old.stage is :finished(to) and old.heard_earlier > 0 {
+      spells.push(Spell { from: to - old.heard_earlier, to })
+    }
+
+    Case {
+      number: old.number,
+      name: old.name,
+      matter: old.matter,
+      strokes: old.strokes,
+      stage: old.stage,
+      spells,
+      told: old.told,
+    }
+  }
+}
+
+// Cases are saved only as their day began. So the only one that was ever saved with minutes heard
+// is the practice list's No. 1, which had ended after one unbroken spell.
+data CaseV1 {
+  key number: Int,
+  name: Text,
+  matter: Text,
+  strokes: Size,
+  stage: Stage = :waiting,
+  heard_earlier: Size = 0,
+  told: Minute? = none,
+} where heard_earlier == 0 or (stage is :finished(at) and heard_earlier <= at)
+
+pub CaseV1 is Json
