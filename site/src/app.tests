@@ -1,7 +1,7 @@
 import test_tabs { css, open_tab }
 import ./helpers/opening { open_phone }
-import ./helpers/reading { last_tap, notes, offer, record, rows, score, standing, strokes }
-import ./helpers/steps { choose, skip }
+import ./helpers/reading { clock, last_tap, notes, offer, record, rows, score, standing, strokes }
+import ./helpers/steps { choose, press_court_button, skip }
 
 with test_tabs
 
@@ -67,6 +67,24 @@ test "Undo names the last tap, and takes the taps back one at a time" {
   expect (last_tap(tab), strokes(tab, 3)) == ("No. 3 stroke added", "7 unspent")
   tab.click("Undo")
   expect tab.is_disabled("Undo") and tab.screen() == untouched
+}
+
+test "README.md's example runs as it's shown" {
+  tab = open_phone()
+  expect (clock(tab), standing(tab, 2)) == ("11:40", "On since 11:30")
+  expect score(tab) == "280 owed, 230 left, Over by 50"
+  for _ in 0..2 { tab.click("Stroke +5 min, No. 3") }
+
+  expect (score(tab), standing(tab, 4)) == ("290 owed, 230 left, Over by 60", "Due 12:35")
+  tab.click("Send away till 12:30, No. 4")
+  expect (score(tab), offer(tab, 4)) == ("290 owed, 230 left, Over by 60", "Away till 12:30")
+  press_court_button(tab, "End No. 2")
+  expect (score(tab), strokes(tab, 2)) == ("275 owed, 230 left, Over by 45", "2 spent, 3 struck")
+  expect rows(tab, ".reached")[..3] == ["3 Due 11:40", "5 Due 12:20", "4 Due 14:00"]
+  for label in ["Skip 5", "Undo"] { tab.click(label) }
+
+  expect (clock(tab), standing(tab, 2)) == ("11:45", "On since 11:30")
+  expect score(tab) == "285 owed, 225 left, Over by 60"
 }
 
 test "on a phone, the menu opens the record and the instructions" {
