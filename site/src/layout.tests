@@ -39,6 +39,15 @@ test "the whole menu fits a small phone, with Release, for either hand" {
   expect tab.count(css(".case")) == 0
 }
 
+test "Undo and the main button share the foot of the screen equally, whatever they say" {
+  tab = open_phone(width: each(320, 390))
+  for _ in 0..2 {
+    (undo, main) = (tab.bounding_box("Undo"), tab.bounding_box(css("button.court")))
+    expect (undo.width - main.width).abs() < 1.0 and undo.height == main.height
+    tab.click(css("button.court"))
+  }
+}
+
 test "using the menu doesn't scroll the list" {
   tab = open_phone(390, 780)
   place = tab.bounding_box(css("#case-3"))

@@ -12,6 +12,6 @@
 .dock > * { min-width: 0 }
 
 .clock-controls, .main-controls { display: flex; gap: 0.5rem }
-.main-controls > * { flex: 1; min-width: 0; min-height: 3.4rem }
+.main-controls > :global(.control) { flex: 1; min-width: 0; min-height: 3.4rem }
 .clock-controls :global(.control) { flex: 0 1 4.2rem; min-height: 2.75rem }
 .clock-controls :global(.control svg) { width: 1.05rem; height: 1.05rem }
